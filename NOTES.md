@@ -1,0 +1,17 @@
+# Notes
+
+## Open questions about the spec
+- **May weaving reorder the items that are still queued?** The spec only protects the played part.
+  Here they keep their order too, since a listener can see what's coming up.
+- **Is "as rarely as possible" meant for subgroups too?** The spec only asks it of top-level groups.
+  Here it holds at every level, which never costs a top-level group anything.
+
+## Rules that must always hold
+1. Every item that I put in comes out exactly once.
+2. In a fresh shuffle, two songs by one artist are neighbors only if that artist has too many to
+   keep apart, and then no other order would have fewer such neighbors.
+3. Adding songs never changes what I've already played.
+4. Adding songs never changes the order of the ones that were queued.
+5. The report names every pair of alike neighbors and no other pair, and its figures describe the
+   order that I was given.
+6. The same items and the same random numbers give me the same order.
