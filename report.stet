@@ -1,0 +1,66 @@
+// Describes how well an order keeps alike items apart.
+
+part of spread
+
+// Items in the order to play them, with figures for the whole of that order.
+pub data Order<T: Owned, K: Owned> {
+  items: List<T>,
+  groups: List<Spacing<K>>,        // Every group and subgroup, in the order that they first appear.
+  collisions: List<Collision<K>>,  // Every pair of alike neighbors, from first to last.
+}
+
+// How one group or subgroup is spread.
+pub data Spacing<K: Owned> {
+  keys: List<K>,  // Such as [artist] for a group, or [artist, album] for a subgroup.
+  size: Size,
+  collisions: Size,  // How many times one member comes straight after another.
+  gaps: Gaps?,       // This is none if the group has only one member.
+}
+
+// The distances from each member of a group to the next. Neighbors are 1 apart.
+pub data Gaps { smallest: Size, mean: F64, largest: Size }
+
+// The items at `position` and `position + 1` are alike, and `keys` is all the keys that they share.
+pub data Collision<K: Owned> { position: Size, keys: List<K> }
+
+// Reports on items in the order that they're in, such as a queue that was edited by hand.
+pub fn measure<T: Copy + Owned, K: Key + Copy + Owned>(
+  take items: List<T>,
+  keys_of: pure fn(T) -> List<K>,
+) -> Order<T, K> {
+  keys = items.map(item => keys_of(item))
+  (grouping, names) = group_by_keys(keys)
+  members = grouping.members()
+  groups = List.filled_by(names.size, group => spacing_of(names[group], members[group]))
+  Order { items, groups, collisions: collisions_of(keys) }
+}
+
+fn spacing_of<K: Copy + Owned>(keys: [K], positions: [Size]) -> Spacing<K> {
+  distances = List.filled_by(positions.size - 1, i => positions[i + 1] - positions[i])
+  Spacing {
+    keys: keys.list(),
+    size: positions.size,
+    collisions: distances.count(distance => distance == 1),
+    gaps: gaps_of(distances),
+  }
+}
+
+fn gaps_of(distances: [Int]) -> Gaps? {
+  Gaps {
+    smallest: try distances.min(),
+    largest: try distances.max(),
+    mean: F64(distances.sum()) / F64(distances.size),
+  }
+}
+
+fn collisions_of<K: Key + Copy + Owned>(keys: [List<K>]) -> List<Collision<K>> {
+  var collisions = List<Collision<K>>()
+  for next in 1..keys.size {
+    shared = keys[next - 1].common_prefix(keys[next])
+    if not shared.is_empty() {
+      collisions.push(Collision { position: next - 1, keys: shared.list() })
+    }
+  }
+
+  collisions
+}

@@ -1,0 +1,35 @@
+// In these tests a song is a word such as "ax1". Its letters are its keys (artist a, album x), and
+// its digits only tell it from other songs.
+
+pub fn letters(song: Str) -> List<Char> { song.char_list().filter(c => not c.is_digit()) }
+
+pub fn songs(words: Str) -> List<Text> { words.words().map(word => "{word}") }
+
+// There are few keys, so that generated songs are often alike.
+pub type Letter = a | b | c
+pub type Keys = List<Letter> where it.size <= 3
+
+// Makes a different song for each list of keys.
+pub fn songs_with(keys: [Keys], first_number: Int = 0) -> List<Text> {
+  List.filled_by(keys.size, i => "{keys[i].map(key => "{key.name}").join("")}{first_number + i}")
+}
+
+// Names each group and subgroup of these songs, in the order that they first appear.
+pub fn group_names(order: [Text]) -> List<Text> {
+  var names = List<Text>()
+  for song in order {
+    for size in 1..=letters(song).size { names.push_unique(song[..size]) }
+  }
+
+  names
+}
+
+// Counts the neighbors that are both in a group.
+pub fn pairs_in(order: [Text], group: Str) -> Int {
+  var pairs = 0
+  for i in 1..order.size {
+    if order[i - 1].starts_with(group) and order[i].starts_with(group) { pairs += 1 }
+  }
+
+  pairs
+}
