@@ -1,6 +1,9 @@
 // In these tests a song is a word such as "ax1". Its letters are its keys (artist a, album x), and
 // its digits only tell it from other songs.
 
+import random
+import spread { Order }
+
 pub fn letters(song: Str) -> List<Char> { song.char_list().filter(c => not c.is_digit()) }
 
 pub fn songs(words: Str) -> List<Text> { words.words().map(word => "{word}") }
@@ -32,4 +35,21 @@ pub fn pairs_in(order: [Text], group: Str) -> Int {
   }
 
   pairs
+}
+
+// Makes `count` songs with each of the given keys.
+pub fn library(sizes: [(Str, Int)]) -> List<Text> {
+  sizes.flat_map(((keys, count)) => List.filled_by(count, i => "{keys}{i}"))
+}
+
+pub fn shuffled(items: [Text], seed: Int) -> Order<Text, Char> {
+  var rng = random.new(seed)
+  spread.shuffle(items, song => letters(song), edit rng)
+}
+
+// Returns the smallest and the largest distance between one member of a group and the next.
+pub fn gap_range(order: Order<Text, Char>, name: Str) -> (Int, Int) {
+  group = order.groups.first_where(group => group.keys == name.char_list())
+  gaps = group?.gaps else panic("the group has at least two members")
+  (gaps.smallest, gaps.largest)
 }

@@ -1,0 +1,51 @@
+import spread { measure }
+import ./helpers { Keys, gap_range, letters, library, shuffled, songs, songs_with }
+
+test "every item comes out exactly once, with figures for that order" (
+  keys: List<Keys>,
+  seed: Int,
+) {
+  items = songs_with(keys)
+  order = shuffled(items, seed)
+  expect order.items.sorted() == items.sorted()
+  expect order == measure(order.items, song => letters(song))
+}
+
+test "equal items are all kept" {
+  expect shuffled(songs("a b a a"), 1).items.sorted() == songs("a a a b")
+}
+
+test "a seed repeats its order, and another seed gives another" {
+  items = library([("ax", 5), ("ay", 5), ("b", 10), ("c", 10)])
+  expect shuffled(items, 1) == shuffled(items, 1)
+  expect shuffled(items, 1).items != shuffled(items, 2).items
+}
+
+test "a group is spread across the whole order, and its albums take turns" {
+  items = library([("ax", 5), ("ay", 5), ("b", 40), ("c", 50), ("d", 50), ("e", 50)])
+  for seed in 0..50 {
+    order = shuffled(items, seed)
+
+    // Even gaps would be 20 for the artist, and 40 for an album.
+    (smallest, largest) = gap_range(order, "a")
+    expect 8 <= smallest and largest <= 32
+    expect gap_range(order, "ax").0 >= 8
+  }
+}
+
+test "an item that's alike no other is as likely to be in one place as another" {
+  items = songs(each("a b c d", "1 2 3 4", "ax ay az aw"))
+  var counts = Map<(Text, Int), Int>()
+  for seed in 0..2000 {
+    for position, song in shuffled(items, seed).items { counts.increment((song, position)) }
+  }
+
+  // Each count should be near 500, with a standard deviation of 19.
+  expect counts.size == 16 and counts.all((_, count) => 420 <= count <= 580)
+}
+
+test "groups of one size don't keep taking turns in the same order" {
+  items = library("a b c d e f g h".words().map(artist => (artist, 10)))
+  artists = shuffled(items, each(0..10)).items.map(song => song[0])
+  expect artists.chunks(8).any(round => round != artists[..8])
+}
