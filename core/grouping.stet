@@ -28,6 +28,10 @@ pub fn group_by_keys<K: Key + Copy + Owned>(keys: [List<K>]) -> (Grouping, List<
   (Grouping { paths, levels: names.map(name => name.size - 1) }, names)
 }
 
+pub fn Grouping.is_in(self, item: Size, group: Group) -> Bool {
+  @paths[item].get(@levels[group]) == group
+}
+
 // Lists each group's items, in rising order.
 pub fn Grouping.members(self) -> List<List<Size>> {
   var members = List.filled(@levels.size, List<Size>())

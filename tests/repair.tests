@@ -1,0 +1,42 @@
+import ./best { collections, collisions_by_level, fewest_by_level }
+import ./helpers { Keys, gap_range, group_names, library, pairs_in, shuffled, songs, songs_with }
+
+test "no order of a few songs has fewer collisions, at any level" {
+  for items in collections(songs("axp axq ay a bx by 1"), each(0..=6)) {
+    fewest = fewest_by_level([], items)
+    for seed in 0..4 {
+      expect collisions_by_level(shuffled(items, seed).items) == fewest
+    }
+  }
+}
+
+type Copies = Int where 0 <= it <= 30
+
+test "a group collides only when the other items can't separate it" (
+  kinds: List<(Keys, Copies)>,
+  seed: Int,
+) {
+  items = songs_with(kinds.flat_map(((keys, copies)) => List.filled(copies, keys)))
+  order = shuffled(items, seed).items
+  for name in group_names(items) {
+    members = items.count(song => song.starts_with(name))
+    separators = items.size - members
+    expect pairs_in(order, name) == max(members - 1 - separators, 0)
+  }
+}
+
+test "a group that only just fits takes every other place" {
+  order = shuffled(library([("a", 51), ("b", 30), ("c", 20)]), each(0..10))
+  expect order.collisions.is_empty() and gap_range(order, "a") == (2, 2)
+}
+
+test "the separators of a group that's too large are spread out" {
+  order = shuffled(library([("a", 90), ("b", 10)]), each(0..10))
+  expect order.collisions.size == 79
+  expect gap_range(order, "b").0 >= 5
+}
+
+test "one artist's albums are kept apart" {
+  order = shuffled(library([("ax", 10), ("ay", 7), ("az", 3)]), each(0..10))
+  expect order.collisions.size == 19 and order.collisions.all(pair => pair.keys == ['a'])
+}
