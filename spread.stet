@@ -7,7 +7,17 @@ part report
 import random { Rng }
 import ./core/draft { draft_times }
 import ./core/grouping { group_by_keys }
+import ./core/parts { Parts }
 import ./core/repair { repair }
+
+// `weave` was told that `played` of an order's `size` items had been played.
+pub data PlayedOutOfRange { played: Int, size: Size }
+
+PlayedOutOfRange is Shown {
+  fn text(self) -> Text {
+    "can't have played {@played} items of an order that has {@size}"
+  }
+}
 
 // Puts items in a random order that spreads each group and subgroup across the whole of it. Two
 // members of one are neighbors only if it's too large to separate, and then as rarely as possible.
@@ -19,7 +29,32 @@ pub fn shuffle<T: Copy + Owned, K: Key + Copy + Owned>(
   keys_of: pure fn(T) -> List<K>,
   edit rng: Rng,
 ) -> Order<T, K> {
+  arrange(items, Parts { played: 0, first_new: 0, count: items.size }, keys_of, edit rng)
+}
+
+// Adds items to an order whose first `played` items have been played, or are playing now. Those
+// stay where they are, and the rest keep their order. The new ones go between them, away from their
+// like.
+pub fn weave<T: Copy + Owned, K: Key + Copy + Owned>(
+  items: [T],
+  played: Int,
+  added: [T],
+  keys_of: pure fn(T) -> List<K>,
+  edit rng: Rng,
+) -> Order<T, K> fails PlayedOutOfRange {
+  if not (0 <= played <= items.size) { fail PlayedOutOfRange { played, size: items.size } }
+
+  all = items + added
+  arrange(all, Parts { played, first_new: items.size, count: all.size }, keys_of, edit rng)
+}
+
+fn arrange<T: Copy + Owned, K: Key + Copy + Owned>(
+  items: [T],
+  parts: Parts,
+  keys_of: pure fn(T) -> List<K>,
+  edit rng: Rng,
+) -> Order<T, K> {
   (grouping, _) = group_by_keys(items.map(item => keys_of(item)))
-  order = repair(grouping, draft_times(grouping, edit rng))
+  order = repair(grouping, parts, draft_times(grouping, parts, edit rng))
   measure(order.map(item => items[item]), keys_of)
 }

@@ -3,19 +3,55 @@
 
 import ./grouping { Grouping }
 import ./lineup { Lineup }
-import ./pool { Pool }
+import ./parts { Parts }
+import ./pool { Pool, Rule }
 
-// Returns the items in their final order.
-pub fn repair(grouping: Grouping, times: [F64]) -> List<Size> {
-  count = grouping.paths.size
-  var order = List<Size>(), pool = Pool(grouping, 0, count), lineup = Lineup(times, 0, count)
+// Returns the items in their final order. Only the new ones are free to move.
+pub fn repair(grouping: Grouping, parts: Parts, times: [F64]) -> List<Size> {
+  var order = List<Size>.filled_by(parts.played, item => item)
+  var pool = Pool(grouping, parts.played, parts.count)
+  var queue = Pool(grouping, parts.played, parts.first_new)
+  var lineup = Lineup(times, parts.first_new, parts.count)
+
   while pool.size > 0 {
-    rule =
-      pool.rule_after(grouping, if order.last() is some(last) { grouping.paths[last] } else { [] })
-    item = lineup.first_allowed(grouping, pool, rule) else panic("some item meets the pool's rule")
+    previous = if order.last() is some(last) { grouping.paths[last] } else { [] }
+    rule = pool.rule_after(grouping, previous)
+    item = if queue.size == 0 {
+      lineup.first_allowed(grouping, pool, rule) else panic("some item meets the pool's rule")
+    } else {
+      head = parts.first_new - queue.size
+      new_item_before(head, rule, grouping, times, pool, queue, edit lineup) else head
+    }
+
+    if queue.has(item) { queue.remove(grouping, item) }
     pool.remove(grouping, item)
     order.push(item)
   }
 
   order
+}
+
+// Returns the new item to put before `head`, the first one in the queue, or none if it's head's
+// turn.
+fn new_item_before(
+  head: Size,
+  rule: Rule,
+  grouping: Grouping,
+  times: [F64],
+  pool: Pool,
+  queue: Pool,
+  edit lineup: Lineup,
+) -> Size? {
+  item = try lineup.first_allowed(grouping, pool, rule)
+  if not rule.allows(grouping, head) { return item }
+  if times[head] <= times[item] { return none }
+
+  // The pool's rule supposes that any waiting item could come next, but the queue's order is fixed.
+  // So the head has to be able to follow this item, at once or after another new one separates
+  // them.
+  queue_rule = queue.rule_after(grouping, grouping.paths[item])
+  if queue_rule.allows(grouping, head) { return item }
+  can_separate =
+    queue_rule is :outside(_) and lineup.first_allowed(grouping, pool, queue_rule) is not none
+  if can_separate { item } else { none }
 }

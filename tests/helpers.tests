@@ -47,6 +47,11 @@ pub fn shuffled(items: [Text], seed: Int) -> Order<Text, Char> {
   spread.shuffle(items, song => letters(song), edit rng)
 }
 
+pub fn woven(items: [Text], played: Int, added: [Text], seed: Int) -> Order<Text, Char> {
+  var rng = random.new(seed)
+  spread.weave(items, played, added, song => letters(song), edit rng)
+}
+
 // Returns the smallest and the largest distance between one member of a group and the next.
 pub fn gap_range(order: Order<Text, Char>, name: Str) -> (Int, Int) {
   group = order.groups.first_where(group => group.keys == name.char_list())

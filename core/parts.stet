@@ -1,0 +1,3 @@
+// Items are numbered in three runs: `0..played` have been played, `played..first_new` are queued in
+// that order, and `first_new..count` are new. In a fresh shuffle, they're all new.
+pub data Parts { played: Size, first_new: Size, count: Size } where played <= first_new <= count

@@ -1,0 +1,96 @@
+import spread { PlayedOutOfRange, measure }
+import ./best { collections, collisions_by_level, fewest_by_level }
+import ./helpers {
+  Keys, gap_range, group_names, letters, library, pairs_in, shuffled, songs, songs_with, woven,
+}
+
+test "in any order, the played part stays and the queue keeps its order" (
+  played: List<Keys>,
+  queued: List<Keys>,
+  new: List<Keys>,
+  seed: Int,
+) {
+  items = songs_with(played + queued)
+  added = songs_with(new, first_number: items.size)
+  order = woven(items, played.size, added, seed)
+  expect order.items[..played.size] == items[..played.size]
+  expect order.items.filter(song => not added.has(song)) == items
+  expect order.items.sorted() == (items + added).sorted()
+  expect order == measure(order.items, song => letters(song))
+}
+
+test "a count of played items that's out of range is refused" {
+  played = each(-1, 3, Int.min_value(), Int.max_value())
+  expect woven(songs("a b"), played, songs("c"), 1) fails PlayedOutOfRange { played, size: 2 }
+}
+
+test "weaving into an empty order is a fresh shuffle" (keys: List<Keys>, seed: Int) {
+  expect woven([], 0, songs_with(keys), seed) == shuffled(songs_with(keys), seed)
+}
+
+test "not even reordering the queue would leave fewer collisions, at any level" {
+  kinds = songs("axp axq ay bx by c")
+  size = each(1..=5)
+  start_size = each(0..size)
+  for start in collections(kinds, start_size) {
+    for added in collections(kinds, size - start_size) {
+      items = shuffled(start, added.size).items
+      for played in 0..=items.size {
+        fewest = fewest_by_level(items[..played], items[played..] + added)
+        expect collisions_by_level(woven(items, played, added, played).items) == fewest
+      }
+    }
+  }
+}
+
+type Few = Int where 0 <= it <= 12
+data Visit { plays: Few, adds: List<(Keys, Few)>, seed: Int } where adds.size <= 5
+
+test "however often songs are added, a group collides only when it has to" (visits: List<Visit>) {
+  var items = List<Text>(), played = 0
+  for visit in visits {
+    played = min(played + visit.plays, items.size)
+    keys = visit.adds.flat_map(((kind, copies)) => List.filled(copies, kind))
+    items = woven(items, played, songs_with(keys, first_number: items.size), visit.seed).items
+
+    // The last played song counts as a member. If it isn't one, it's too early to separate any.
+    for name in group_names(items) {
+      members = items[max(played - 1, 0)..].count(song => song.starts_with(name))
+      separators = items[played..].count(song => not song.starts_with(name))
+      expect pairs_in(items[max(played - 1, 0)..], name) == max(members - 1 - separators, 0)
+    }
+  }
+}
+
+fn loners(count: Int) -> List<Text> { List.filled_by(count, i => "{i}") }
+
+test "new songs go in the spaces between their artist's queued ones" {
+  items = shuffled(library([("ax", 5)]) + loners(195), 1).items
+  order = woven(items, 0, library([("ay", 5)]), each(0..50))
+
+  // Even gaps would be 20.
+  expect gap_range(order, "a").0 >= 8
+}
+
+test "a new song stays away from its album, among the rest of its artist's songs" {
+  items = songs("ax1") + shuffled(library([("ay", 19)]) + loners(180), 1).items
+  order = woven(items, 0, songs("ax2"), each(0..50))
+  expect gap_range(order, "ax").0 >= 50 and gap_range(order, "a").0 >= 4
+}
+
+test "a new song stays away from one by its artist that was just played" {
+  order = woven(songs("a1") + loners(100), 1, songs("a2"), each(0..50))
+  expect gap_range(order, "a").0 >= 45
+}
+
+test "a short queue is spread among many new songs" {
+  added = library([("a", 30), ("b", 30), ("c", 80), ("d", 80), ("e", 80)])
+  order = woven(songs("ax bx ax"), 0, added, each(0..50))
+
+  // Even gaps would be 200 for the queued album, and 9 for the artist.
+  expect gap_range(order, "ax").0 >= 90 and gap_range(order, "a").0 >= 3
+}
+
+test "new songs separate queued ones that collided" {
+  expect woven(songs("a1 a2 a3"), 1, songs("b b"), each(0..20)).items == songs("a1 b a2 b a3")
+}
