@@ -5,9 +5,9 @@ import random { Rng }
 import ./grouping { Grouping }
 import ./parts { Parts }
 
-// How far a member may stray from even spacing, as a part of its group's step. Without this, groups
-// of one size would take turns in the same order throughout.
-const jitter = 0.2
+// The furthest that a member strays from even spacing, as a part of its group's step. Without this,
+// groups of one size would take turns in the same order throughout.
+const max_jitter = 0.2
 
 // Returns a time for each item. Queued items are evenly spaced, and played ones are before 0.
 pub fn draft_times(grouping: Grouping, parts: Parts, edit rng: Rng) -> List<F64> {
@@ -22,15 +22,31 @@ pub fn draft_times(grouping: Grouping, parts: Parts, edit rng: Rng) -> List<F64>
 
   // Subgroups go first. Their parent then gives its members new times but keeps them in the same
   // order, so an artist's albums take turns.
-  for _, members in reverse grouping.members() {
-    spread_group(members, parts, edit times, edit rng)
+  members = grouping.members()
+  for group in reverse 0..members.size {
+    level = grouping.levels[group]
+    path = grouping.paths[members[group][0]]
+    parent_size = if level == 0 { parts.count } else { members[path[level - 1]].size }
+    spread_group(
+      members[group],
+      jitter_for(members[group].size, parent_size),
+      parts,
+      edit times,
+      edit rng,
+    )
   }
 
   times
 }
 
+// The more of its parent a group fills, the less it can stray without passing its siblings and
+// coming up twice in a row. One that fills half has no room at all.
+fn jitter_for(size: Size, parent_size: Size) -> F64 {
+  max_jitter * max(1.0 - 2.0 * F64(size) / F64(parent_size), 0.0)
+}
+
 // Gives a group's new members times that keep them away from its other members and from each other.
-fn spread_group(members: [Size], parts: Parts, edit times: [F64], edit rng: Rng) {
+fn spread_group(members: [Size], jitter: F64, parts: Parts, edit times: [F64], edit rng: Rng) {
   played = members[..members.partition_point(item => item < parts.played)]
   new = members[members.partition_point(item => item < parts.first_new)..]
   queued = members[played.size..members.size - new.size]
@@ -43,7 +59,7 @@ fn spread_group(members: [Size], parts: Parts, edit times: [F64], edit rng: Rng)
   high = 1.0 + step / 2.0
   slots = if queued.is_empty() {
     start = low + step / 2.0
-    even_slots(new.size, edit rng).map(slot => start + slot * (1.0 - start))
+    even_slots(new.size, jitter, edit rng).map(slot => start + slot * (1.0 - start))
   } else {
     slots_between([low] + queued.map(item => times[item]) + [high], step)
   }
@@ -78,7 +94,7 @@ fn move_to_slots(items: [Size], slots: [F64], edit times: [F64]) {
 
 // Returns rising times, one in each of `count` equal steps, at about the same random offset in
 // each.
-fn even_slots(count: Size, edit rng: Rng) -> List<F64> {
+fn even_slots(count: Size, jitter: F64, edit rng: Rng) -> List<F64> {
   offset = rng.float()
   List.filled_by(count, step => {
     strayed = offset + jitter * (2.0 * rng.float() - 1.0)

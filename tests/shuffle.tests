@@ -49,3 +49,9 @@ test "groups of one size don't keep taking turns in the same order" {
   artists = shuffled(items, each(0..10)).items.map(song => song[0])
   expect artists.chunks(8).any(round => round != artists[..8])
 }
+
+test "an artist's two albums of one size strictly take turns" {
+  order = shuffled(library([("ax", 4), ("ay", 4), ("b", 5), ("c", 7)]), each(0..50))
+  albums = order.items.filter(song => song[0] == 'a').map(song => song[1])
+  expect albums.chunks_by(album => album).size == 8
+}
