@@ -28,6 +28,8 @@ pub fn measure<T: Copy + Owned, K: Key + Copy + Owned>(
   take items: List<T>,
   keys_of: pure fn(T) -> List<K>,
 ) -> Order<T, K> {
+  claim identical(result.items, old items)
+
   keys = items.map(item => keys_of(item))
   (grouping, names) = group_by_keys(keys)
   members = grouping.members()

@@ -7,6 +7,7 @@ part report
 import random { Rng }
 import ./core/draft { draft_times }
 import ./core/grouping { group_by_keys }
+import ./core/lemmas
 import ./core/parts { Parts }
 import ./core/repair { repair }
 
@@ -29,6 +30,8 @@ pub fn shuffle<T: Copy + Owned, K: Key + Copy + Owned>(
   keys_of: pure fn(T) -> List<K>,
   edit rng: Rng,
 ) -> Order<T, K> {
+  claim is_permutation(result.items, items)
+
   arrange(items, Parts { played: 0, first_new: 0, count: items.size }, keys_of, edit rng)
 }
 
@@ -42,6 +45,15 @@ pub fn weave<T: Copy + Owned, K: Key + Copy + Owned>(
   keys_of: pure fn(T) -> List<K>,
   edit rng: Rng,
 ) -> Order<T, K> fails PlayedOutOfRange {
+  claim fails == (played < 0 or played > items.size)
+  claim if succeeds { is_permutation(result.items, items + added) }
+  claim if succeeds { identical(result.items[..played], items[..played]) }
+
+  // Leaving out the added items gives back the order as it was.
+  claim if succeeds and every item in added { items.count_of(item) == 0 } {
+    identical(result.items.filter(item => items.count_of(item) > 0), items)
+  }
+
   if not (0 <= played <= items.size) { fail PlayedOutOfRange { played, size: items.size } }
 
   all = items + added
@@ -54,7 +66,25 @@ fn arrange<T: Copy + Owned, K: Key + Copy + Owned>(
   keys_of: pure fn(T) -> List<K>,
   edit rng: Rng,
 ) -> Order<T, K> {
+  require parts.count == items.size
+  claim is_permutation(result.items, items)
+  claim identical(result.items[..parts.played], items[..parts.played])
+  claim lemmas.keeps_order(items, parts.first_new, result.items)
+
   (grouping, _) = group_by_keys(items.map(item => keys_of(item)))
   order = repair(grouping, parts, draft_times(grouping, parts, edit rng))
-  measure(order.map(item => items[item]), keys_of)
+  prove every item in order { 0 <= item < items.size }
+  picked = pick(items, order)
+  proof lemmas.picks_in_order(order, items, parts.first_new)
+  measure(picked, keys_of)
+}
+
+fn pick<T: Copy + Owned>(items: [T], order: [Size]) -> List<T> {
+  proved require is_permutation(order, range_list(0, items.size))
+  proved require every item in order { item < items.size }
+  claim is_permutation(result, items)
+  claim identical(result, order.map(item => items[item]))
+
+  proof lemmas.picks_a_permutation(order, items)
+  order.map(item => items[item])
 }

@@ -12,6 +12,8 @@ pub data Grouping {
 // Numbers the groups in the order that they first appear, and also returns each one's name. A name
 // has all of the keys down to the group's own, so two artists' "Live" albums are different groups.
 pub fn group_by_keys<K: Key + Copy + Owned>(keys: [List<K>]) -> (Grouping, List<List<K>>) {
+  claim result.0.paths.size == keys.size
+
   var numbers = Map<List<K>, Group>(), names = List<List<K>>(), paths = List<List<Group>>()
   for item_keys in keys {
     var path = List<Group>()

@@ -20,14 +20,19 @@ pub fn Rule.allows(self, grouping: Grouping, item: Size) -> Bool {
 
 pub type Pool {
   pub readonly size: Size,
-  is_waiting: List<Bool>,      // For each item.
-  counts: List<Size>,          // For each group, how many of its members are waiting.
-  first_counts: List<Size>,    // The counts before any item was removed.
-  largest_first: List<Group>,  // The groups, by their first counts.
+  pub readonly is_waiting: List<Bool>,  // For each item.
+  counts: List<Size>,                   // For each group, how many of its members are waiting.
+  first_counts: List<Size>,             // The counts before any item was removed.
+  largest_first: List<Group>,           // The groups, by their first counts.
 }
+  claim @size == @is_waiting.count(is_waiting => is_waiting)
 
 // Makes a pool of the items in `from..to`.
 pub fn Pool.new(grouping: Grouping, from: Size, to: Size) -> Pool {
+  require from <= to <= grouping.paths.size
+  claim result.size == to - from and result.is_waiting.size == grouping.paths.size
+  claim every item, is_waiting in result.is_waiting { is_waiting == (from <= item < to) }
+
   var counts = List<Size>.filled(grouping.levels.size, 0)
   for item in from..to {
     for group in grouping.paths[item] { counts[group] += 1 }
@@ -36,6 +41,10 @@ pub fn Pool.new(grouping: Grouping, from: Size, to: Size) -> Pool {
   var largest_first = List<Group>.filled_by(counts.size, group => group)
   largest_first.sort_by_int(group => -counts[group])
   is_waiting = List.filled_by(grouping.paths.size, item => from <= item < to)
+  prove every n in 0..=is_waiting.size {
+    is_waiting[..n].count(is_set => is_set) == max(min(n, to) - from, 0)
+  }
+
   Pool { size: to - from, is_waiting, counts, first_counts: counts, largest_first }
 }
 
@@ -43,6 +52,7 @@ pub fn Pool.has(self, item: Size) -> Bool { @is_waiting[item] }
 
 pub fn Pool.remove(edit self, grouping: Grouping, item: Size) {
   require @has(item)
+  claim @size == old @size - 1 and @is_waiting == (old @is_waiting).with_item_at(item, false)
 
   @is_waiting[item] = false
   @size -= 1

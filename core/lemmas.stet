@@ -1,0 +1,73 @@
+// Facts about lists of item numbers, for the proofs.
+
+pub proof fn range_has_each_once(count: Int, item: Int) {
+  decreases max(count, 0)
+  claim range_list(0, count).count_of(item) == Int(0 <= item < count)
+
+  if count > 0 { range_has_each_once(count - 1, item) }
+}
+
+pub proof fn each_once_is_permutation(order: [Int], count: Int) {
+  require every item in order { 0 <= item < count }
+  require every item in 0..count { order.count_of(item) == 1 }
+  claim is_permutation(order, range_list(0, count))
+
+  prove every item in order + range_list(0, count) {
+    order.count_of(item) == range_list(0, count).count_of(item)
+  } by {
+    range_has_each_once(count, item)
+  }
+}
+
+// If the first `limit` items differ from the rest, they can be picked out by value or by number.
+proof fn filter_by_number<T: Exact>(order: [Int], items: [T], limit: Int) {
+  require 0 <= limit <= items.size, every item in order { 0 <= item < items.size }
+  require every item in items[limit..] { items[..limit].count_of(item) == 0 }
+  decreases order.size
+  claim identical(
+    order.map(item => items[item]).filter(item => items[..limit].count_of(item) > 0),
+    order.filter(item => item < limit).map(item => items[item]),
+  )
+
+  if order.last() is some(last) {
+    filter_by_number(order[..order.size - 1], items, limit)
+    count_of_identical(items[..limit], items[last])
+    prove (items[..limit].count_of(items[last]) > 0) == (last < limit)
+  }
+}
+
+pub proof fn picks_a_permutation<T: Exact>(order: [Int], items: [T]) {
+  require is_permutation(order, range_list(0, items.size))
+  require every item in order { 0 <= item < items.size }
+  claim is_permutation(order.map(item => items[item]), items)
+
+  if items.first() is some(first) {
+    permutation_map(order, range_list(0, items.size), item => items.get(item) else first)
+    prove identical(order.map(item => items.get(item) else first), order.map(item => items[item]))
+    prove identical(range_list(0, items.size).map(item => items.get(item) else first), items)
+  }
+}
+
+// Whether the first `limit` items are still in order in `after`, if they can be told from the rest.
+pub spec fn keeps_order<T: Exact>(items: [T], limit: Int, after: [T]) -> Bool {
+  opaque
+
+  require 0 <= limit <= items.size
+
+  if every item in items[limit..] { items[..limit].count_of(item) == 0 } {
+    identical(after.filter(item => items[..limit].count_of(item) > 0), items[..limit])
+  } else {
+    true
+  }
+}
+
+pub proof fn picks_in_order<T: Exact>(order: [Int], items: [T], limit: Int) {
+  require 0 <= limit <= items.size, every item in order { 0 <= item < items.size }
+  require order.filter(item => item < limit) == range_list(0, limit)
+  claim keeps_order(items, limit, order.map(item => items[item]))
+
+  if every item in items[limit..] { items[..limit].count_of(item) == 0 } {
+    filter_by_number(order, items, limit)
+    prove identical(range_list(0, limit).map(item => items[item]), items[..limit])
+  }
+}
