@@ -6,6 +6,7 @@ part report
 
 import random { Rng }
 import ./core/draft { draft_times }
+import ./core/fewest
 import ./core/grouping { group_by_keys }
 import ./core/lemmas
 import ./core/parts { Parts }
@@ -31,6 +32,7 @@ pub fn shuffle<T: Copy + Owned, K: Key + Copy + Owned>(
   edit rng: Rng,
 ) -> Order<T, K> {
   claim is_permutation(result.items, items)
+  claim fewest.holds_for_every_group(result.items.map(item => keys_of(item)))
 
   arrange(items, Parts { played: 0, first_new: 0, count: items.size }, keys_of, edit rng)
 }
@@ -70,12 +72,18 @@ fn arrange<T: Copy + Owned, K: Key + Copy + Owned>(
   claim is_permutation(result.items, items)
   claim identical(result.items[..parts.played], items[..parts.played])
   claim lemmas.keeps_order(items, parts.first_new, result.items)
+  claim if parts.first_new == 0 {
+    fewest.holds_for_every_group(result.items.map(item => keys_of(item)))
+  }
 
-  (grouping, _) = group_by_keys(items.map(item => keys_of(item)))
+  keys = items.map(item => keys_of(item))
+  (grouping, names) = group_by_keys(keys)
   order = repair(grouping, parts, draft_times(grouping, parts, edit rng))
   prove every item in order { 0 <= item < items.size }
   picked = pick(items, order)
   proof lemmas.picks_in_order(order, items, parts.first_new)
+  proof if parts.first_new == 0 { lemmas.numbers_to_names(grouping, names, keys, order) }
+  prove identical(picked.map(item => keys_of(item)), order.map(item => keys[item]))
   measure(picked, keys_of)
 }
 

@@ -1,5 +1,8 @@
 // Facts about lists of item numbers, for the proofs.
 
+import ./fewest { flags_named, has_fewest_collisions, holds_for_every_group }
+import ./grouping { Grouping }
+
 pub proof fn range_has_each_once(count: Int, item: Int) {
   decreases max(count, 0)
   claim range_list(0, count).count_of(item) == Int(0 <= item < count)
@@ -69,5 +72,39 @@ pub proof fn picks_in_order<T: Exact>(order: [Int], items: [T], limit: Int) {
   if every item in items[limit..] { items[..limit].count_of(item) == 0 } {
     filter_by_number(order, items, limit)
     prove identical(range_list(0, limit).map(item => items[item]), items[..limit])
+  }
+}
+
+// What holds for each numbered group holds for each group that the keys name.
+pub proof fn numbers_to_names<K: Exact + Equal>(
+  grouping: Grouping,
+  names: [List<K>],
+  keys: [List<K>],
+  order: [Int],
+) {
+  require every item in order { 0 <= item < keys.size }
+  require every group, name in names {
+    every item in 0..keys.size {
+      grouping.contains(group, item) == name.is_prefix_of(keys[item])
+    }
+  }
+
+  require every item_keys in keys {
+    every level in 0..item_keys.size { names.has(item_keys[..level + 1]) }
+  }
+
+  require every group in 0..names.size { has_fewest_collisions(grouping.flags(group, order)) }
+  claim holds_for_every_group(order.map(item => keys[item]))
+
+  ordered = order.map(item => keys[item])
+  prove every item_keys in ordered {
+    every level in 0..item_keys.size {
+      has_fewest_collisions(flags_named(item_keys[..level + 1], ordered))
+    }
+  } by {
+    prove names.has(item_keys[..level + 1])
+    if names.find(item_keys[..level + 1]) is some(group) {
+      prove flags_named(item_keys[..level + 1], ordered) == grouping.flags(group, order)
+    }
   }
 }

@@ -23,7 +23,7 @@ pub fn Lineup.new(times: [F64], from: Size, to: Size) -> Lineup {
 // Returns the earliest of these items that's still in the pool and that the rule allows.
 pub fn Lineup.first_allowed(edit self, grouping: Grouping, pool: Pool, rule: Rule) -> Size? {
   claim @items == old @items
-  claim if result is some(item) { @items.has(item) and rule.allows(grouping, item) }
+  claim if result is some(item) { @items.has(item) and rule.admits(grouping, item) }
 
   while not pool.has(try @items.get(@front)) { @front += 1 }
   if rule.allows(grouping, @items[@front]) { return @items[@front] }

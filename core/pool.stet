@@ -5,12 +5,17 @@
 // separator, so two outsiders must never be neighbors. Any other group can be kept apart
 // completely.
 
-import ./grouping { Group, Grouping }
+part proofs/pool
+
+import ./fewest { is_safe_step }
+import ./grouping { Group, Grouping, lies_inside }
 
 // Which items may take the next place.
 pub type Rule = anything | inside(Group) | outside(Group)
 
 pub fn Rule.allows(self, grouping: Grouping, item: Size) -> Bool {
+  claim result == @admits(grouping, item)
+
   match self {
     :anything => true
     :inside(group) => grouping.is_in(item, group)
@@ -21,53 +26,152 @@ pub fn Rule.allows(self, grouping: Grouping, item: Size) -> Bool {
 pub type Pool {
   pub readonly size: Size,
   pub readonly is_waiting: List<Bool>,  // For each item.
-  counts: List<Size>,                   // For each group, how many of its members are waiting.
+  pub readonly counts: List<Size>,      // For each group, how many of its members are waiting.
   first_counts: List<Size>,             // The counts before any item was removed.
   largest_first: List<Group>,           // The groups, by their first counts.
 }
   claim @size == @is_waiting.count(is_waiting => is_waiting)
+  claim @first_counts.size == @counts.size
+    and every group, count in @counts { count <= @first_counts[group] }
+  claim is_largest_first(@largest_first, @first_counts)
 
 // Makes a pool of the items in `from..to`.
 pub fn Pool.new(grouping: Grouping, from: Size, to: Size) -> Pool {
   require from <= to <= grouping.paths.size
   claim result.size == to - from and result.is_waiting.size == grouping.paths.size
   claim every item, is_waiting in result.is_waiting { is_waiting == (from <= item < to) }
+  claim result.has_right_counts(grouping)
 
-  var counts = List<Size>.filled(grouping.levels.size, 0)
-  for item in from..to {
-    for group in grouping.paths[item] { counts[group] += 1 }
-  }
-
-  var largest_first = List<Group>.filled_by(counts.size, group => group)
-  largest_first.sort_by_int(group => -counts[group])
   is_waiting = List.filled_by(grouping.paths.size, item => from <= item < to)
   prove every n in 0..=is_waiting.size {
     is_waiting[..n].count(is_set => is_set) == max(min(n, to) - from, 0)
   }
 
-  Pool { size: to - from, is_waiting, counts, first_counts: counts, largest_first }
+  counts = count_members(grouping, is_waiting)
+  Pool { size: to - from, is_waiting, counts, first_counts: counts, largest_first: by_size(counts) }
+}
+
+fn count_members(grouping: Grouping, is_waiting: [Bool]) -> List<Size> {
+  require is_waiting.size == grouping.paths.size
+  claim result.size == grouping.levels.size
+  claim every group, count in result { count == members_waiting(grouping, group, is_waiting) }
+
+  var counts = List<Size>.filled(grouping.levels.size, 0)
+  for item in 0..grouping.paths.size {
+    invariant counts.size == grouping.levels.size
+    invariant every group, count in counts {
+      count == members_waiting(grouping, group, is_waiting[..item])
+    }
+
+    prove is_waiting[..item + 1][..item] == is_waiting[..item]
+    if is_waiting[item] { add_to_counts(edit counts, grouping, item, 1) }
+  }
+
+  counts
+}
+
+fn add_to_counts(edit counts: [Size], grouping: Grouping, item: Size, change: Int) {
+  proved require counts.size == grouping.levels.size and item < grouping.paths.size
+  claim every group, count in counts {
+    count == (old counts)[group] + if grouping.contains(group, item) { change } else { 0 }
+  }
+
+  for level, group in grouping.paths[item] {
+    invariant every other, count in counts {
+      count
+        == (old counts)[other]
+          + if grouping.contains(other, item) and grouping.levels[other] < level {
+            change
+          } else {
+            0
+          }
+    }
+
+    counts[group] += change
+  }
+}
+
+fn by_size(counts: [Size]) -> List<Group> {
+  claim is_largest_first(result, counts)
+
+  var groups = List<Group>.filled_by(counts.size, group => group)
+  spec unsorted = groups
+  groups.sort_by_int(group => -counts[group])
+  prove every group in 0..counts.size { unsorted[group] == group and groups.has(group) }
+  groups
 }
 
 pub fn Pool.has(self, item: Size) -> Bool { @is_waiting[item] }
 
 pub fn Pool.remove(edit self, grouping: Grouping, item: Size) {
   require @has(item)
+  proved require @has_right_counts(grouping)
   claim @size == old @size - 1 and @is_waiting == (old @is_waiting).with_item_at(item, false)
+  claim @has_right_counts(grouping)
+  claim every group, count in @counts {
+    count == (old @counts)[group] - Int(grouping.contains(group, item))
+  }
+
+  prove every group in 0..@counts.size {
+    members_waiting(grouping, group, @is_waiting.with_item_at(item, false))
+      == @counts[group] - Int(grouping.contains(group, item))
+  } by {
+    removing_one(grouping, group, @is_waiting, item)
+  }
 
   @is_waiting[item] = false
   @size -= 1
-  for group in grouping.paths[item] { @counts[group] -= 1 }
+  add_to_counts(edit @counts, grouping, item, -1)
 }
 
-// Returns the rule for the place after an item whose groups are `previous`. Some waiting item
-// always meets it. Naming one group is enough, since the majorities all lie one inside another.
-pub fn Pool.rule_after(self, grouping: Grouping, previous: [Group]) -> Rule {
-  if @deepest_majority(grouping) is some(group) and not previous.has(group) {
-    return :inside(group)
+// Returns the rule for the place after `previous`, which is none at the start of the order. Some
+// waiting item always meets it. Naming one group is enough, since the majorities all lie one inside
+// another.
+pub fn Pool.rule_after(self, grouping: Grouping, previous: Size?) -> Rule {
+  proved require @has_right_counts(grouping)
+  claim every item in 0..grouping.paths.size {
+    every group in 0..@counts.size {
+      if result.admits(grouping, item) { @is_safe(grouping, group, previous, item) }
+    }
   }
 
-  if previous.first_where(group => not @is_majority(group)) is some(group) {
-    return :outside(group)
+  path = if previous is some(item) { grouping.paths[item] } else { [] }
+  prove every group in 0..@counts.size { path.has(group) == follows(grouping, group, previous) }
+  deepest = @deepest_majority(grouping)
+  if deepest is some(majority) and not path.has(majority) {
+    prove every item in 0..grouping.paths.size {
+      every group in 0..@counts.size {
+        if grouping.contains(majority, item) { @is_safe(grouping, group, previous, item) }
+      }
+    } by {
+      inside_is_safe(self, grouping, majority, group, previous, item)
+    }
+
+    return :inside(majority)
+  }
+
+  prove every group in 0..@counts.size {
+    if @is_majority(group) { follows(grouping, group, previous) }
+  } by {
+    if deepest is some(majority) and previous is some(item) {
+      majorities_nest(self, grouping, majority, group, item)
+    }
+  }
+
+  if path.find_where(group => not @is_majority(group)) is some(level) {
+    prove every item in 0..grouping.paths.size {
+      every group in 0..@counts.size {
+        if not grouping.contains(path[level], item) { @is_safe(grouping, group, previous, item) }
+      }
+    } by {
+      if previous is some(last)
+          and grouping.contains(group, last)
+          and grouping.levels[group] >= level {
+        lies_inside(grouping, group, path[level], last, item)
+      }
+    }
+
+    return :outside(path[level])
   }
 
   :anything
@@ -78,12 +182,76 @@ fn Pool.is_majority(self, group: Group) -> Bool { 2 * @counts[group] > @size }
 // A group is only looked at once the pool is down to twice its first count, so emptying the pool
 // takes linear time.
 fn Pool.deepest_majority(self, grouping: Grouping) -> Group? {
+  proved require @counts.size == grouping.levels.size
+  claim if result is some(found) { found < @counts.size and 2 * @counts[found] > @size }
+  claim every group, count in @counts {
+    if 2 * count > @size {
+      result is some(found) and grouping.levels[group] <= grouping.levels[found]
+    }
+  }
+
   var deepest: Group? = none
-  for group in @largest_first {
+  for at, group in @largest_first {
+    invariant if deepest is some(found) { found < @counts.size and 2 * @counts[found] > @size }
+    invariant every seen in @largest_first[..at] {
+      if 2 * @counts[seen] > @size {
+        deepest is some(found) and grouping.levels[seen] <= grouping.levels[found]
+      }
+    }
+
     if 2 * @first_counts[group] <= @size { break }
     if deepest is some(found) and grouping.levels[found] >= grouping.levels[group] { continue }
     if @is_majority(group) { deepest = group }
   }
 
   deepest
+}
+
+// The claims above are written in terms of these definitions.
+
+pub spec fn Rule.admits(self, grouping: Grouping, item: Int) -> Bool {
+  match self {
+    :anything => true
+    :inside(group) => grouping.contains(group, item)
+    :outside(group) => not grouping.contains(group, item)
+  }
+}
+
+pub spec fn Pool.has_right_counts(self, grouping: Grouping) -> Bool {
+  @is_waiting.size == grouping.paths.size
+    and @counts.size == grouping.levels.size
+    and every group, count in @counts { count == members_waiting(grouping, group, @is_waiting) }
+}
+
+pub spec fn members_waiting(grouping: Grouping, group: Int, is_waiting: [Bool]) -> Int {
+  decreases is_waiting.size
+  claim 0 <= result <= is_waiting.count(is_set => is_set)
+
+  last = is_waiting.size - 1
+  if last < 0 { return 0 }
+  members_waiting(grouping, group, is_waiting[..last])
+    + Int(is_waiting[last] and grouping.contains(group, last))
+}
+
+// Whether putting `next` after `previous` costs this group no collision that it could have avoided.
+pub spec fn Pool.is_safe(self, grouping: Grouping, group: Int, previous: Size?, next: Int) -> Bool {
+  require 0 <= group < @counts.size
+
+  is_safe_step(
+    follows(grouping, group, previous),
+    grouping.contains(group, next),
+    2 * @counts[group] > @size,
+  )
+}
+
+pub spec fn follows(grouping: Grouping, group: Int, previous: Size?) -> Bool {
+  previous is some(item) and grouping.contains(group, item)
+}
+
+spec fn is_largest_first(groups: [Group], counts: [Size]) -> Bool {
+  (every group in groups { group < counts.size })
+    and (every group in 0..counts.size { groups.has(group) })
+    and every j in 0..groups.size {
+      every i in 0..j { counts[groups[i]] >= counts[groups[j]] }
+    }
 }

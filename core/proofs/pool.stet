@@ -1,0 +1,103 @@
+// Lemmas that say why a rule that names one group is safe for all of them.
+
+part of pool
+
+proof fn removing_one(grouping: Grouping, group: Int, is_waiting: [Bool], item: Int) {
+  require 0 <= item < is_waiting.size, is_waiting[item]
+  decreases is_waiting.size
+  claim members_waiting(grouping, group, is_waiting.with_item_at(item, false))
+    == members_waiting(grouping, group, is_waiting) - Int(grouping.contains(group, item))
+
+  last = is_waiting.size - 1
+  if item < last {
+    removing_one(grouping, group, is_waiting[..last], item)
+    prove is_waiting.with_item_at(item, false)[..last]
+      == is_waiting[..last].with_item_at(item, false)
+  } else {
+    prove is_waiting.with_item_at(item, false)[..last] == is_waiting[..last]
+  }
+}
+
+proof fn a_subgroup_is_no_larger(
+  grouping: Grouping,
+  inner: Int,
+  outer: Int,
+  shared: Int,
+  is_waiting: [Bool],
+) {
+  require grouping.contains(inner, shared), grouping.contains(outer, shared)
+  require grouping.levels[outer] <= grouping.levels[inner]
+  decreases is_waiting.size
+  claim members_waiting(grouping, inner, is_waiting) <= members_waiting(grouping, outer, is_waiting)
+
+  if is_waiting.size > 0 {
+    a_subgroup_is_no_larger(grouping, inner, outer, shared, is_waiting[..is_waiting.size - 1])
+    lies_inside(grouping, inner, outer, shared, is_waiting.size - 1)
+  }
+}
+
+// If an item is in `inner` but not in `outer`, which is no deeper, then they have no members in
+// common.
+proof fn separate_groups_fit(
+  grouping: Grouping,
+  inner: Int,
+  outer: Int,
+  item: Int,
+  is_waiting: [Bool],
+) {
+  require grouping.contains(inner, item), not grouping.contains(outer, item)
+  require 0 <= outer < grouping.levels.size, grouping.levels[outer] <= grouping.levels[inner]
+  decreases is_waiting.size
+  claim members_waiting(grouping, inner, is_waiting) + members_waiting(grouping, outer, is_waiting)
+    <= is_waiting.count(is_set => is_set)
+
+  last = is_waiting.size - 1
+  if last >= 0 {
+    separate_groups_fit(grouping, inner, outer, item, is_waiting[..last])
+    if grouping.contains(inner, last) and grouping.contains(outer, last) {
+      lies_inside(grouping, inner, outer, last, item)
+    }
+  }
+}
+
+proof fn majorities_nest(pool: Pool, grouping: Grouping, inner: Int, outer: Int, item: Int) {
+  require pool.has_right_counts(grouping),
+    0 <= outer < pool.counts.size,
+    grouping.contains(inner, item)
+  require 2 * pool.counts[inner] > pool.size, 2 * pool.counts[outer] > pool.size
+  require grouping.levels[outer] <= grouping.levels[inner]
+  claim grouping.contains(outer, item)
+
+  if not grouping.contains(outer, item) {
+    separate_groups_fit(grouping, inner, outer, item, pool.is_waiting)
+  }
+}
+
+// Going into the deepest majority from outside it is safe for any group.
+proof fn inside_is_safe(
+  pool: Pool,
+  grouping: Grouping,
+  majority: Int,
+  group: Int,
+  previous: Size?,
+  item: Int,
+) {
+  require pool.has_right_counts(grouping),
+    0 <= group < pool.counts.size,
+    grouping.contains(majority, item)
+  require 2 * pool.counts[majority] > pool.size, not follows(grouping, majority, previous)
+  require if 2 * pool.counts[group] > pool.size {
+    grouping.levels[group] <= grouping.levels[majority]
+  }
+
+  claim pool.is_safe(grouping, group, previous, item)
+
+  if 2 * pool.counts[group] > pool.size { majorities_nest(pool, grouping, majority, group, item) }
+  if previous is some(last) and grouping.contains(group, item) {
+    if grouping.levels[group] <= grouping.levels[majority] {
+      a_subgroup_is_no_larger(grouping, majority, group, item, pool.is_waiting)
+    } else {
+      lies_inside(grouping, group, majority, item, last)
+    }
+  }
+}
