@@ -29,6 +29,7 @@ pub fn measure<T: Copy + Owned, K: Key + Copy + Owned>(
   keys_of: pure fn(T) -> List<K>,
 ) -> Order<T, K> {
   claim identical(result.items, old items)
+  claim lists_collisions(result.collisions, result.items.map(item => keys_of(item)))
 
   keys = items.map(item => keys_of(item))
   (grouping, names) = group_by_keys(keys)
@@ -56,8 +57,21 @@ fn gaps_of(distances: [Int]) -> Gaps? {
 }
 
 fn collisions_of<K: Key + Copy + Owned>(keys: [List<K>]) -> List<Collision<K>> {
+  claim lists_collisions(result, keys)
+
   var collisions = List<Collision<K>>()
   for next in 1..keys.size {
+    invariant every collision in collisions {
+      collision.position + 1 < next and is_true_of(collision, keys)
+    }
+
+    invariant every i in 1..collisions.size { collisions[i - 1].position < collisions[i].position }
+    invariant every at in 0..next - 1 {
+      if are_alike(keys[at], keys[at + 1]) {
+        any collision in collisions { collision.position == at }
+      }
+    }
+
     shared = keys[next - 1].common_prefix(keys[next])
     if not shared.is_empty() {
       collisions.push(Collision { position: next - 1, keys: shared.list() })
@@ -66,3 +80,29 @@ fn collisions_of<K: Key + Copy + Owned>(keys: [List<K>]) -> List<Collision<K>> {
 
   collisions
 }
+
+// Whether these are all the alike neighbors and no others, in order, given each item's keys.
+pub spec fn lists_collisions<K: Key + Owned>(collisions: [Collision<K>], keys: [List<K>]) -> Bool {
+  opaque
+
+  (every collision in collisions { is_true_of(collision, keys) })
+    and (every i in 1..collisions.size { collisions[i - 1].position < collisions[i].position })
+    and every at in 0..keys.size - 1 {
+      if are_alike(keys[at], keys[at + 1]) {
+        any collision in collisions { collision.position == at }
+      }
+    }
+}
+
+spec fn is_true_of<K: Key + Owned>(collision: Collision<K>, keys: [List<K>]) -> Bool {
+  if collision.position + 1 >= keys.size { return false }
+  first = keys[collision.position]
+  second = keys[collision.position + 1]
+  depth = collision.keys.size
+  depth > 0
+    and collision.keys.is_prefix_of(first)
+    and collision.keys.is_prefix_of(second)
+    and not are_alike(first[depth..], second[depth..])
+}
+
+spec fn are_alike<K: Key>(a: [K], b: [K]) -> Bool { a.size > 0 and b.size > 0 and a[0] == b[0] }

@@ -33,6 +33,7 @@ pub fn shuffle<T: Copy + Owned, K: Key + Copy + Owned>(
 ) -> Order<T, K> {
   claim is_permutation(result.items, items)
   claim fewest.holds_for_every_group(result.items.map(item => keys_of(item)))
+  claim lists_collisions(result.collisions, result.items.map(item => keys_of(item)))
 
   arrange(items, Parts { played: 0, first_new: 0, count: items.size }, keys_of, edit rng)
 }
@@ -50,6 +51,9 @@ pub fn weave<T: Copy + Owned, K: Key + Copy + Owned>(
   claim fails == (played < 0 or played > items.size)
   claim if succeeds { is_permutation(result.items, items + added) }
   claim if succeeds { identical(result.items[..played], items[..played]) }
+  claim if succeeds {
+    lists_collisions(result.collisions, result.items.map(item => keys_of(item)))
+  }
 
   // Leaving out the added items gives back the order as it was.
   claim if succeeds and every item in added { items.count_of(item) == 0 } {
@@ -71,6 +75,7 @@ fn arrange<T: Copy + Owned, K: Key + Copy + Owned>(
   require parts.count == items.size
   claim is_permutation(result.items, items)
   claim identical(result.items[..parts.played], items[..parts.played])
+  claim lists_collisions(result.collisions, result.items.map(item => keys_of(item)))
   claim lemmas.keeps_order(items, parts.first_new, result.items)
   claim if parts.first_new == 0 {
     fewest.holds_for_every_group(result.items.map(item => keys_of(item)))
