@@ -61,17 +61,6 @@ fn collisions_of<K: Key + Copy + Owned>(keys: [List<K>]) -> List<Collision<K>> {
 
   var collisions = List<Collision<K>>()
   for next in 1..keys.size {
-    invariant every collision in collisions {
-      collision.position + 1 < next and is_true_of(collision, keys)
-    }
-
-    invariant every i in 1..collisions.size { collisions[i - 1].position < collisions[i].position }
-    invariant every at in 0..next - 1 {
-      if are_alike(keys[at], keys[at + 1]) {
-        any collision in collisions { collision.position == at }
-      }
-    }
-
     shared = keys[next - 1].common_prefix(keys[next])
     if not shared.is_empty() {
       collisions.push(Collision { position: next - 1, keys: shared.list() })

@@ -66,6 +66,7 @@ pub fn weave<T: Copy + Owned, K: Key + Copy + Owned>(
   arrange(all, Parts { played, first_new: items.size, count: all.size }, keys_of, edit rng)
 }
 
+// Drafts and repairs an order for items that are numbered as `parts` says.
 fn arrange<T: Copy + Owned, K: Key + Copy + Owned>(
   items: [T],
   parts: Parts,
@@ -92,6 +93,7 @@ fn arrange<T: Copy + Owned, K: Key + Copy + Owned>(
   measure(picked, keys_of)
 }
 
+// Returns the items that `order` gives the positions of.
 fn pick<T: Copy + Owned>(items: [T], order: [Size]) -> List<T> {
   proved require is_permutation(order, range_list(0, items.size))
   proved require every item in order { item < items.size }

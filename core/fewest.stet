@@ -38,8 +38,6 @@ pub proof fn no_order_does_better(flags: [Bool], other: [Bool]) {
   require has_fewest_collisions(flags), is_permutation(flags, other)
   claim collisions(flags) <= collisions(other)
 
-  permutation_count_of(flags, other, true)
-  permutation_size(flags, other)
   some_are_unavoidable(other)
 }
 
@@ -47,10 +45,7 @@ proof fn some_are_unavoidable(flags: [Bool]) {
   decreases flags.size
   claim collisions(flags) >= 2 * flags.count_of(true) - flags.size - Int(flags.last() == true)
 
-  if flags.size > 0 {
-    count_of_last(flags, true)
-    some_are_unavoidable(flags[..flags.size - 1])
-  }
+  if flags.size > 0 { some_are_unavoidable(flags[..flags.size - 1]) }
 }
 
 // Whether an unfinished order can still end with the fewest collisions, when `members` of the
@@ -68,16 +63,10 @@ pub spec fn is_safe_step(from_member: Bool, to_member: Bool, is_majority: Bool) 
   from_member != to_member or to_member == is_majority
 }
 
-pub proof fn starts_on_course(members: Int, waiting: Int) {
-  claim is_on_course([], members, waiting)
-}
-
 pub proof fn stays_on_course(flags: [Bool], next: Bool, members: Int, waiting: Int) {
   require is_on_course(flags, members, waiting)
   require is_safe_step(flags.last() == true, next, 2 * members > waiting)
   claim is_on_course(flags + [next], members - Int(next), waiting - 1)
-
-  count_of_last(flags + [next], true)
 }
 
 pub proof fn ends_with_fewest(flags: [Bool]) {

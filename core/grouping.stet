@@ -54,11 +54,7 @@ fn path_of<K: Key + Copy + Owned>(
 
   var path = List<Group>()
   for level in 0..keys.size {
-    invariant is_index(numbers, names) and (old names).is_prefix_of(names)
     invariant path.size == level
-    invariant every above, group in path {
-      group < names.size and names[group] == keys[..above + 1]
-    }
 
     name = keys[..level + 1].list()
     group = numbers.get_or_insert(name, names.size)

@@ -35,7 +35,6 @@ proof fn filter_by_number<T: Exact>(order: [Int], items: [T], limit: Int) {
   if order.last() is some(last) {
     filter_by_number(order[..order.size - 1], items, limit)
     count_of_identical(items[..limit], items[last])
-    prove (items[..limit].count_of(items[last]) > 0) == (last < limit)
   }
 }
 
@@ -47,7 +46,6 @@ pub proof fn picks_a_permutation<T: Exact>(order: [Int], items: [T]) {
   if items.first() is some(first) {
     permutation_map(order, range_list(0, items.size), item => items.get(item) else first)
     prove identical(order.map(item => items.get(item) else first), order.map(item => items[item]))
-    prove identical(range_list(0, items.size).map(item => items.get(item) else first), items)
   }
 }
 
@@ -71,7 +69,6 @@ pub proof fn picks_in_order<T: Exact>(order: [Int], items: [T], limit: Int) {
 
   if every item in items[limit..] { items[..limit].count_of(item) == 0 } {
     filter_by_number(order, items, limit)
-    prove identical(range_list(0, limit).map(item => items[item]), items[..limit])
   }
 }
 

@@ -43,10 +43,6 @@ pub fn Pool.new(grouping: Grouping, from: Size, to: Size) -> Pool {
   claim result.has_right_counts(grouping)
 
   is_waiting = List.filled_by(grouping.paths.size, item => from <= item < to)
-  prove every n in 0..=is_waiting.size {
-    is_waiting[..n].count(is_set => is_set) == max(min(n, to) - from, 0)
-  }
-
   counts = count_members(grouping, is_waiting)
   Pool { size: to - from, is_waiting, counts, first_counts: counts, largest_first: by_size(counts) }
 }
@@ -58,12 +54,6 @@ fn count_members(grouping: Grouping, is_waiting: [Bool]) -> List<Size> {
 
   var counts = List<Size>.filled(grouping.levels.size, 0)
   for item in 0..grouping.paths.size {
-    invariant counts.size == grouping.levels.size
-    invariant every group, count in counts {
-      count == members_waiting(grouping, group, is_waiting[..item])
-    }
-
-    prove is_waiting[..item + 1][..item] == is_waiting[..item]
     if is_waiting[item] { add_to_counts(edit counts, grouping, item, 1) }
   }
 
@@ -95,9 +85,7 @@ fn by_size(counts: [Size]) -> List<Group> {
   claim is_largest_first(result, counts)
 
   var groups = List<Group>.filled_by(counts.size, group => group)
-  spec unsorted = groups
   groups.sort_by_int(group => -counts[group])
-  prove every group in 0..counts.size { unsorted[group] == group and groups.has(group) }
   groups
 }
 
@@ -191,14 +179,7 @@ fn Pool.deepest_majority(self, grouping: Grouping) -> Group? {
   }
 
   var deepest: Group? = none
-  for at, group in @largest_first {
-    invariant if deepest is some(found) { found < @counts.size and 2 * @counts[found] > @size }
-    invariant every seen in @largest_first[..at] {
-      if 2 * @counts[seen] > @size {
-        deepest is some(found) and grouping.levels[seen] <= grouping.levels[found]
-      }
-    }
-
+  for group in @largest_first {
     if 2 * @first_counts[group] <= @size { break }
     if deepest is some(found) and grouping.levels[found] >= grouping.levels[group] { continue }
     if @is_majority(group) { deepest = group }

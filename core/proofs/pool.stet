@@ -9,13 +9,7 @@ proof fn removing_one(grouping: Grouping, group: Int, is_waiting: [Bool], item: 
     == members_waiting(grouping, group, is_waiting) - Int(grouping.contains(group, item))
 
   last = is_waiting.size - 1
-  if item < last {
-    removing_one(grouping, group, is_waiting[..last], item)
-    prove is_waiting.with_item_at(item, false)[..last]
-      == is_waiting[..last].with_item_at(item, false)
-  } else {
-    prove is_waiting.with_item_at(item, false)[..last] == is_waiting[..last]
-  }
+  if item < last { removing_one(grouping, group, is_waiting[..last], item) }
 }
 
 proof fn a_subgroup_is_no_larger(
@@ -32,7 +26,6 @@ proof fn a_subgroup_is_no_larger(
 
   if is_waiting.size > 0 {
     a_subgroup_is_no_larger(grouping, inner, outer, shared, is_waiting[..is_waiting.size - 1])
-    lies_inside(grouping, inner, outer, shared, is_waiting.size - 1)
   }
 }
 
@@ -54,9 +47,6 @@ proof fn separate_groups_fit(
   last = is_waiting.size - 1
   if last >= 0 {
     separate_groups_fit(grouping, inner, outer, item, is_waiting[..last])
-    if grouping.contains(inner, last) and grouping.contains(outer, last) {
-      lies_inside(grouping, inner, outer, last, item)
-    }
   }
 }
 
@@ -96,8 +86,6 @@ proof fn inside_is_safe(
   if previous is some(last) and grouping.contains(group, item) {
     if grouping.levels[group] <= grouping.levels[majority] {
       a_subgroup_is_no_larger(grouping, majority, group, item, pool.is_waiting)
-    } else {
-      lies_inside(grouping, group, majority, item, last)
     }
   }
 }
