@@ -15,3 +15,13 @@
 5. The report names every pair of alike neighbors and no other pair, and its figures describe the
    order that I was given.
 6. The same items and the same random numbers give me the same order.
+
+## Other rules that a user would notice
+- Items that are equal are still separate items, so weaving in a song that's there already adds a
+  second copy.
+- Keys are compared exactly, so "ABBA" and "Abba" are different artists, and an empty text is a key
+  like any other.
+- After a weave, the figures and the collisions cover the whole order, including the played part.
+- An order doesn't wrap around, so its last item and its first aren't neighbors.
+- When a group is too large to separate, the order begins and ends with it.
+- A new song is drafted away from one by its artist that was just played.

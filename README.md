@@ -1,2 +1,76 @@
 # spread
-A Stet package that shuffles items while spacing out those that share a group or a subgroup.
+A Stet package that shuffles the way that listeners expect. It spreads each artist's songs across the whole order, lets their albums take turns, and reports the neighbors that it couldn't keep apart. It can also weave new songs into the part that hasn't been played. The items and their keys can be of your own types.
+
+Add it to your program with `stet add DIR music/spread`, where DIR is this folder.
+
+```stet
+import music/spread
+import random
+
+data Song { artist: Text, album: Text, title: Text }
+
+// An item's keys go from the widest to the narrowest.
+fn keys(song: Song) -> List<Text> { [song.artist, song.album] }
+
+fn main() {
+  songs = [
+    Song { artist: "Ada", album: "Dawn", title: "Lark" },
+    Song { artist: "Ada", album: "Dawn", title: "Dew" },
+    Song { artist: "Ada", album: "Dusk", title: "Owl" },
+    Song { artist: "Bo", album: "Live", title: "Encore" },
+  ]
+
+  var rng = random.new(Random.bytes(8).load_le64(0))  // A fixed seed repeats an order.
+  order = spread.shuffle(songs, keys, edit rng)
+  Console.print(order.items.map(song => song.title).join(", "))
+
+  // Bo's one song can't separate all three of Ada's, so this prints one line.
+  for pair in order.collisions {
+    Console.print("{pair.keys.join(" / ")} plays twice from position {pair.position}")
+  }
+
+  // The first song is playing, so it stays where it is.
+  added = [Song { artist: "Cy", album: "Hits", title: "Radio" }]
+  longer = spread.weave(order.items, 1, added, keys, edit rng)
+  Console.print(longer.items.map(song => song.title).join(", "))
+}
+```
+
+demo/main.stet is a longer program, which prints the spacing figures of a uniform shuffle beside this one's. Build it with `stet build demo/main.stet -o tmp/demo`, and run `tmp/demo`, with a seed if you like.
+
+## The calls
+| Call | What it does |
+|-|-|
+| `shuffle(items, keys_of, edit rng)` | Makes a fresh order. |
+| `weave(items, played, added, keys_of, edit rng)` | Adds items to an order, after its first `played`. Count the one that's playing now as played. The queued items keep their order, and the new ones go between them. It fails with `PlayedOutOfRange` unless `played` is from 0 to `items.size`. |
+| `measure(items, keys_of)` | Reports on an order without changing it. |
+
+Each returns an `Order`, which is plain data. The package keeps no state, so you can save or edit the list between calls.
+
+| Field | What it holds |
+|-|-|
+| `items` | The items, in order. |
+| `groups` | For each group and subgroup: its `keys`, its `size`, its number of `collisions`, and its `gaps`, which are the `smallest`, `mean` and `largest` distance from one member to the next. Neighbors are 1 apart, and a group of one has no gaps. |
+| `collisions` | For each pair of alike neighbors: the first one's `position`, counted from 0, and the `keys` that they share. |
+
+Keys can nest to any depth. An item may have fewer than others do, and one with none is in no group. Two artists' "Live" albums are different subgroups.
+
+A call takes about linear time in all of the items, played ones too, so add many in one call. With two keys each, a million items take one or two seconds.
+
+## How it works
+First each subgroup, and then each group, is spaced evenly from a random offset, with a little jitter (core/draft.stet). In a weave, new members go in the holes between their group's queued ones. Then one pass follows that draft, and departs from it only where it would cost a collision, then or later (core/repair.stet).
+
+## What's proved
+- Every item comes out of `shuffle` and `weave` exactly once.
+- In a fresh shuffle, a group of `m` items among `k` others has exactly `max(m - 1 - k, 0)` collisions, and no order has fewer. That holds for every group and subgroup at once.
+- `weave` leaves the played part as it was, and fails only when `played` is out of range.
+- Leaving the added items out of a woven order gives back the order that you passed in. (This is stated for added items that differ from all of the old ones.)
+- `collisions` lists every pair of alike neighbors and no other, in order, with all of the keys that they share.
+
+The proofs cover the calls that return, and are checked for records with Text keys and with Int keys.
+
+## What's only tested
+- That no call panics, or takes quadratic time on a large library.
+- That a weave has the fewest collisions possible after the played part, as if the queue could have been reordered. This needs a queue that's as `shuffle` or `weave` left it. If you edit it by hand, or lower `played` from one weave to the next, some avoidable collisions may remain. They're still reported.
+- That groups are spread evenly, that orders are random, and that a seed repeats its order.
+- The figures in `groups`.
