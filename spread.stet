@@ -11,6 +11,7 @@ import ./core/grouping { group_by_keys }
 import ./core/lemmas
 import ./core/parts { Parts }
 import ./core/repair { repair }
+import ./core/subsequence { is_subsequence }
 
 // `weave` was told that `played` of an order's `size` items had been played.
 pub data PlayedOutOfRange { played: Int, size: Size }
@@ -55,7 +56,9 @@ pub fn weave<T: Copy + Owned, K: Key + Copy + Owned>(
     lists_collisions(result.collisions, result.items.map(item => keys_of(item)))
   }
 
-  // Leaving out the added items gives back the order as it was.
+  // Leaving out the added items gives back the order as it was. If one equals an old item, then
+  // there's a choice of copies to leave out that does.
+  claim if succeeds { is_subsequence(items, result.items) }
   claim if succeeds and every item in added { items.count_of(item) == 0 } {
     identical(result.items.filter(item => items.count_of(item) > 0), items)
   }
@@ -77,6 +80,7 @@ fn arrange<T: Copy + Owned, K: Key + Copy + Owned>(
   claim is_permutation(result.items, items)
   claim identical(result.items[..parts.played], items[..parts.played])
   claim lists_collisions(result.collisions, result.items.map(item => keys_of(item)))
+  claim is_subsequence(items[..parts.first_new], result.items)
   claim lemmas.keeps_order(items, parts.first_new, result.items)
   claim if parts.first_new == 0 {
     fewest.holds_for_every_group(result.items.map(item => keys_of(item)))

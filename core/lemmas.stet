@@ -2,6 +2,7 @@
 
 import ./fewest { flags_named, has_fewest_collisions, holds_for_every_group }
 import ./grouping { Grouping }
+import ./subsequence { is_subsequence }
 
 pub proof fn range_has_each_once(count: Int, item: Int) {
   decreases max(count, 0)
@@ -65,8 +66,11 @@ pub spec fn keeps_order<T: Exact>(items: [T], limit: Int, after: [T]) -> Bool {
 pub proof fn picks_in_order<T: Exact>(order: [Int], items: [T], limit: Int) {
   require 0 <= limit <= items.size, every item in order { 0 <= item < items.size }
   require order.filter(item => item < limit) == range_list(0, limit)
+  claim is_subsequence(items[..limit], order.map(item => items[item]))
   claim keeps_order(items, limit, order.map(item => items[item]))
 
+  subsequence.of_low_numbers(order, items, limit)
+  prove identical(order.filter(item => item < limit).map(item => items[item]), items[..limit])
   if every item in items[limit..] { items[..limit].count_of(item) == 0 } {
     filter_by_number(order, items, limit)
   }

@@ -12,9 +12,11 @@ pub fn songs(words: Str) -> List<Text> { words.words().map(word => "{word}") }
 pub type Letter = a | b | c
 pub type Keys = List<Letter> where it.size <= 3
 
+pub fn song_with(keys: Keys) -> Text { keys.map(key => "{key.name}").join("") }
+
 // Makes a different song for each list of keys.
 pub fn songs_with(keys: [Keys], first_number: Int = 0) -> List<Text> {
-  List.filled_by(keys.size, i => "{keys[i].map(key => "{key.name}").join("")}{first_number + i}")
+  List.filled_by(keys.size, i => "{song_with(keys[i])}{first_number + i}")
 }
 
 // Names each group and subgroup of these songs, in the order that they first appear.

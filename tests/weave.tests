@@ -1,7 +1,8 @@
 import spread { PlayedOutOfRange, measure }
 import ./best { collections, collisions_by_level, fewest_by_level }
 import ./helpers {
-  Keys, gap_range, group_names, letters, library, pairs_in, shuffled, songs, songs_with, woven,
+  Keys, gap_range, group_names, letters, library, pairs_in, shuffled, song_with, songs, songs_with,
+  woven,
 }
 
 test "in any order, the played part stays and the queue keeps its order" (
@@ -17,6 +18,36 @@ test "in any order, the played part stays and the queue keeps its order" (
   expect order.items.filter(song => not added.has(song)) == items
   expect order.items.sorted() == (items + added).sorted()
   expect order == measure(order.items, song => letters(song))
+}
+
+// Whether `order` can be dealt into these two piles, the first in its order and the second in any.
+fn is_merge_of(order: [Text], items: [Text], added: [Text]) -> Bool {
+  var found = 0, others = List<Text>()
+  for song in order {
+    if items.get(found) == song { found += 1 } else { others.push(song) }
+  }
+
+  found == items.size and others.sorted() == added.sorted()
+}
+
+expect is_merge_of(songs("a b a c"), songs("b a c"), songs("a"))
+expect not is_merge_of(songs("a b c a"), songs("b a c"), songs("a"))
+
+test "the queue keeps its order when the added songs are copies of old ones" (
+  played: List<Keys>,
+  queued: List<Keys>,
+  new: List<Keys>,
+  seed: Int,
+) {
+  items = (played + queued).map(keys => song_with(keys))
+  added = new.map(keys => song_with(keys)) + items
+  order = woven(items, played.size, added, seed).items
+  expect order[..played.size] == items[..played.size]
+  expect is_merge_of(order[played.size..], items[played.size..], added)
+}
+
+test "a song that's there already gets a second copy, apart from the first" {
+  expect woven(songs("a1 b1"), 1, songs("a1"), each(0..20)).items == songs("a1 b1 a1")
 }
 
 test "a count of played items that's out of range is refused" {
