@@ -6,6 +6,10 @@ import ./spread { Order }
 
 pub data Song { title: Text, keys: List<Text> }
 
+pub fn measure_songs(take songs: List<Song>) -> Order<Song, Text> {
+  spread.measure(songs, song => song.keys)
+}
+
 pub fn shuffle_songs(songs: [Song], edit rng: Rng) -> Order<Song, Text> {
   spread.shuffle(songs, song => song.keys, edit rng)
 }

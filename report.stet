@@ -29,17 +29,29 @@ pub fn measure<T: Copy + Owned, K: Key + Copy + Owned>(
   keys_of: pure fn(T) -> List<K>,
 ) -> Order<T, K> {
   claim identical(result.items, old items)
+  claim describes_groups(result.groups, result.items.map(item => keys_of(item)))
   claim lists_collisions(result.collisions, result.items.map(item => keys_of(item)))
 
   keys = items.map(item => keys_of(item))
   (grouping, names) = group_by_keys(keys)
   members = grouping.members()
   groups = List.filled_by(names.size, group => spacing_of(names[group], members[group]))
+  prove every group, spacing in groups { is_spacing_in(spacing, keys) } by {
+    members_by_name(grouping, group, names[group], keys, keys.size)
+    neighbors_are_one_apart(fewest.flags_named(names[group], keys))
+  }
+
   Order { items, groups, collisions: collisions_of(keys) }
 }
 
 fn spacing_of<K: Copy + Owned>(keys: [K], positions: [Size]) -> Spacing<K> {
+  proved require positions.size > 0
+  claim identical(result.keys, keys) and result.size == positions.size
+  claim result.collisions == distances_between(positions).count_of(1)
+  claim are_gaps_of(result.gaps, distances_between(positions))
+
   distances = List.filled_by(positions.size - 1, i => positions[i + 1] - positions[i])
+  prove distances == distances_between(positions)
   Spacing {
     keys: keys.list(),
     size: positions.size,
@@ -49,6 +61,8 @@ fn spacing_of<K: Copy + Owned>(keys: [K], positions: [Size]) -> Spacing<K> {
 }
 
 fn gaps_of(distances: [Int]) -> Gaps? {
+  claim are_gaps_of(result, distances)
+
   Gaps {
     smallest: try distances.min(),
     largest: try distances.max(),
@@ -68,6 +82,54 @@ fn collisions_of<K: Key + Copy + Owned>(keys: [List<K>]) -> List<Collision<K>> {
   }
 
   collisions
+}
+
+// Whether these are the figures of each group and subgroup, given each item's keys.
+pub spec fn describes_groups<K: Key + Owned>(groups: [Spacing<K>], keys: [List<K>]) -> Bool {
+  opaque
+
+  groups.map(group => group.keys) == group_names(keys)
+    and every group in groups { is_spacing_in(group, keys) }
+}
+
+spec fn is_spacing_in<K: Key + Owned>(group: Spacing<K>, keys: [List<K>]) -> Bool {
+  flags = fewest.flags_named(group.keys, keys)
+  group.size == flags.count_of(true)
+    and group.collisions == fewest.collisions(flags)
+    and are_gaps_of(group.gaps, distances_between(positions_of(flags)))
+}
+
+spec fn are_gaps_of(found: Gaps?, distances: [Int]) -> Bool {
+  gaps = found else return distances.size == 0
+  total = distances.sum()
+  distances.has(gaps.smallest)
+    and distances.has(gaps.largest)
+    and (every distance in distances { gaps.smallest <= distance <= gaps.largest })
+    and fits_an_int(total)
+    and fits_an_int(distances.size)
+    and identical(gaps.mean, F64(total) / F64(distances.size))
+}
+
+// A proof's numbers have no limit, and only those that fit can be made into floats.
+spec fn fits_an_int(number: Int) -> Bool { Int.min_value() <= number <= Int.max_value() }
+
+spec fn positions_of(flags: [Bool]) -> [Int] {
+  decreases flags.size
+  claim result.size == flags.count_of(true)
+
+  last = flags.last() else return []
+  before = positions_of(flags[..flags.size - 1])
+  if last { before + [flags.size - 1] } else { before }
+}
+
+spec fn distances_between(positions: [Int]) -> [Int] {
+  decreases positions.size
+  claim result.size == max(positions.size - 1, 0)
+  claim every i, distance in result { distance == positions[i + 1] - positions[i] }
+
+  last = positions.size - 1
+  if last < 1 { return [] }
+  distances_between(positions[..last]) + [positions[last] - positions[last - 1]]
 }
 
 // Whether these are all the alike neighbors and no others, in order, given each item's keys.

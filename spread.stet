@@ -2,13 +2,14 @@
 
 pub module
 
-part report
+part report, core/proofs/report
 
 import random { Rng }
 import ./core/draft { draft_times }
 import ./core/fewest
-import ./core/grouping { group_by_keys }
+import ./core/grouping { Grouping, group_by_keys }
 import ./core/lemmas
+import ./core/names { group_names }
 import ./core/parts { Parts }
 import ./core/repair { repair }
 import ./core/subsequence { is_subsequence }
@@ -34,6 +35,7 @@ pub fn shuffle<T: Copy + Owned, K: Key + Copy + Owned>(
 ) -> Order<T, K> {
   claim is_permutation(result.items, items)
   claim fewest.holds_for_every_group(result.items.map(item => keys_of(item)))
+  claim describes_groups(result.groups, result.items.map(item => keys_of(item)))
   claim lists_collisions(result.collisions, result.items.map(item => keys_of(item)))
 
   arrange(items, Parts { played: 0, first_new: 0, count: items.size }, keys_of, edit rng)
@@ -52,6 +54,10 @@ pub fn weave<T: Copy + Owned, K: Key + Copy + Owned>(
   claim fails == (played < 0 or played > items.size)
   claim if succeeds { is_permutation(result.items, items + added) }
   claim if succeeds { identical(result.items[..played], items[..played]) }
+  claim if succeeds {
+    describes_groups(result.groups, result.items.map(item => keys_of(item)))
+  }
+
   claim if succeeds {
     lists_collisions(result.collisions, result.items.map(item => keys_of(item)))
   }
@@ -79,6 +85,7 @@ fn arrange<T: Copy + Owned, K: Key + Copy + Owned>(
   require parts.count == items.size
   claim is_permutation(result.items, items)
   claim identical(result.items[..parts.played], items[..parts.played])
+  claim describes_groups(result.groups, result.items.map(item => keys_of(item)))
   claim lists_collisions(result.collisions, result.items.map(item => keys_of(item)))
   claim is_subsequence(items[..parts.first_new], result.items)
   claim lemmas.keeps_order(items, parts.first_new, result.items)

@@ -1,5 +1,7 @@
 // Turns the caller's nested keys into numbered groups, so that nothing else has to compare keys.
 
+import ./names { group_names, with_groups_of }
+
 // A group's or a subgroup's number. A subgroup's is always higher than its parent's.
 pub type Group = Size
 
@@ -12,11 +14,13 @@ pub type Grouping {
 }
   claim has_levels(@paths, @levels)
   claim is_nested(@paths)
+  claim has_no_empty_group(@paths, @levels.size)
 
 // Numbers the groups in the order that they first appear, and also returns each one's name. A name
 // has all of the keys down to the group's own, so two artists' "Live" albums are different groups.
 pub fn group_by_keys<K: Key + Copy + Owned>(keys: [List<K>]) -> (Grouping, List<List<K>>) {
   claim result.0.paths.size == keys.size and result.0.levels.size == result.1.size
+  claim result.1 == group_names(keys)
   claim every group, name in result.1 {
     every item in 0..keys.size {
       result.0.contains(group, item) == name.is_prefix_of(keys[item])
@@ -31,6 +35,8 @@ pub fn group_by_keys<K: Key + Copy + Owned>(keys: [List<K>]) -> (Grouping, List<
   for at, item_keys in keys {
     invariant is_index(numbers, names) and paths.size == at
     invariant every item in 0..at { spells(paths[item], names, keys[item]) }
+    invariant names == group_names(keys[..at])
+    invariant has_no_empty_group(paths, names.size)
 
     path = path_of(item_keys, edit numbers, edit names)
     prove every item in 0..at { spells(paths[item], names, keys[item]) }
@@ -51,10 +57,14 @@ fn path_of<K: Key + Copy + Owned>(
   proved require is_index(numbers, names)
   claim is_index(numbers, names) and (old names).is_prefix_of(names)
   claim spells(result, names, keys)
+  claim names == with_groups_of(old names, keys)
+  claim every group in (old names).size..names.size { result.has(group) }
 
   var path = List<Group>()
   for level in 0..keys.size {
     invariant path.size == level
+    invariant names == with_groups_of(old names, keys[..level])
+    invariant every group in (old names).size..names.size { path.has(group) }
 
     name = keys[..level + 1].list()
     group = numbers.get_or_insert(name, names.size)
@@ -73,9 +83,23 @@ pub fn Grouping.is_in(self, item: Size, group: Group) -> Bool {
 
 // Lists each group's items, in rising order.
 pub fn Grouping.members(self) -> List<List<Size>> {
+  claim result.size == @levels.size
+  claim every group, items in result { items == @members_below(group, @paths.size) }
+  claim every items in result { items.size > 0 }
+
   var members = List.filled(@levels.size, List<Size>())
   for item, path in @paths {
-    for group in path { members[group].push(item) }
+    invariant members.size == @levels.size
+    invariant every group, items in members { items == @members_below(group, item) }
+
+    for level, group in path {
+      invariant members.size == @levels.size
+      invariant every other, items in members {
+        items == @members_below(other, item + Int(@levels[other] < level))
+      }
+
+      members[group].push(item)
+    }
   }
 
   members
@@ -89,6 +113,24 @@ pub spec fn Grouping.contains(self, group: Int, item: Int) -> Bool {
     and @paths[item].get(@levels[group]) == group
 }
 
+// Lists a group's members whose numbers are below `limit`.
+pub spec fn Grouping.members_below(self, group: Int, limit: Int) -> [Int] {
+  decreases max(limit, 0)
+  claim result.size <= max(limit, 0)
+  claim every item in result { item < limit and @contains(group, item) }
+  claim every item in 0..limit {
+    if @contains(group, item) { result.size > 0 }
+  }
+
+  claim every j in 0..result.size {
+    every i in 0..j { result[i] < result[j] }
+  }
+
+  if limit <= 0 { return [] }
+  before = @members_below(group, limit - 1)
+  if @contains(group, limit - 1) { before + [limit - 1] } else { before }
+}
+
 // Says which items of an order are in a group.
 pub spec fn Grouping.flags(self, group: Int, order: [Int]) -> [Bool] {
   order.map(item => @contains(group, item))
@@ -97,6 +139,14 @@ pub spec fn Grouping.flags(self, group: Int, order: [Int]) -> [Bool] {
 spec fn has_levels(paths: [List<Group>], levels: [Size]) -> Bool {
   every path in paths {
     every level, group in path { group < levels.size and levels[group] == level }
+  }
+}
+
+spec fn has_no_empty_group(paths: [List<Group>], count: Int) -> Bool {
+  opaque
+
+  every group in 0..count {
+    any path in paths { path.has(group) }
   }
 }
 
