@@ -28,6 +28,8 @@ pub fn measure<T: Copy + Owned, K: Key + Copy + Owned>(
   take items: List<T>,
   keys_of: pure fn(T) -> List<K>,
 ) -> Order<T, K> {
+  claim never panics
+  claim terminates
   claim identical(result.items, old items)
   claim describes_groups(result.groups, result.items.map(item => keys_of(item)))
   claim lists_collisions(result.collisions, result.items.map(item => keys_of(item)))
@@ -45,13 +47,12 @@ pub fn measure<T: Copy + Owned, K: Key + Copy + Owned>(
 }
 
 fn spacing_of<K: Copy + Owned>(keys: [K], positions: [Size]) -> Spacing<K> {
-  proved require positions.size > 0
+  proved require is_rising(positions)
   claim identical(result.keys, keys) and result.size == positions.size
   claim result.collisions == distances_between(positions).count_of(1)
   claim are_gaps_of(result.gaps, distances_between(positions))
 
-  distances = List.filled_by(positions.size - 1, i => positions[i + 1] - positions[i])
-  prove distances == distances_between(positions)
+  distances = distances_of(positions)
   Spacing {
     keys: keys.list(),
     size: positions.size,
@@ -60,7 +61,25 @@ fn spacing_of<K: Copy + Owned>(keys: [K], positions: [Size]) -> Spacing<K> {
   }
 }
 
-fn gaps_of(distances: [Int]) -> Gaps? {
+fn distances_of(positions: [Size]) -> List<Size> {
+  proved require is_rising(positions)
+  claim result == distances_between(positions)
+  claim fits_an_int(result.sum())
+
+  var distances = List<Size>()
+  for i in 1..positions.size {
+    invariant distances == distances_between(positions[..min(i, positions.size)])
+    invariant distances.sum()
+      == if i <= positions.size { positions[i - 1] - positions[0] } else { 0 }
+
+    distances.push(positions[i] - positions[i - 1])
+  }
+
+  distances
+}
+
+fn gaps_of(distances: [Size]) -> Gaps? {
+  proved require fits_an_int(distances.sum())
   claim are_gaps_of(result, distances)
 
   Gaps {
@@ -108,6 +127,10 @@ spec fn are_gaps_of(found: Gaps?, distances: [Int]) -> Bool {
     and fits_an_int(total)
     and fits_an_int(distances.size)
     and identical(gaps.mean, F64(total) / F64(distances.size))
+}
+
+spec fn is_rising(positions: [Int]) -> Bool {
+  every i in 1..positions.size { positions[i - 1] < positions[i] }
 }
 
 // A proof's numbers have no limit, and only those that fit can be made into floats.

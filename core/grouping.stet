@@ -5,6 +5,9 @@ import ./names { group_names, with_groups_of }
 // A group's or a subgroup's number. A subgroup's is always higher than its parent's.
 pub type Group = Size
 
+// All of the keys down to a group's own, so two artists' "Live" albums are different groups.
+pub type Name<K: Owned> = List<K> where it.size > 0
+
 // Which items are in which groups. An item is known by its position in the caller's list.
 pub type Grouping {
   // For each item, its top-level group and then its subgroups.
@@ -16,9 +19,8 @@ pub type Grouping {
   claim is_nested(@paths)
   claim has_no_empty_group(@paths, @levels.size)
 
-// Numbers the groups in the order that they first appear, and also returns each one's name. A name
-// has all of the keys down to the group's own, so two artists' "Live" albums are different groups.
-pub fn group_by_keys<K: Key + Copy + Owned>(keys: [List<K>]) -> (Grouping, List<List<K>>) {
+// Numbers the groups in the order that they first appear, and also returns each one's name.
+pub fn group_by_keys<K: Key + Copy + Owned>(keys: [List<K>]) -> (Grouping, List<Name<K>>) {
   claim result.0.paths.size == keys.size and result.0.levels.size == result.1.size
   claim result.1 == group_names(keys)
   claim every group, name in result.1 {
@@ -31,7 +33,7 @@ pub fn group_by_keys<K: Key + Copy + Owned>(keys: [List<K>]) -> (Grouping, List<
     every level in 0..item_keys.size { result.1.has(item_keys[..level + 1]) }
   }
 
-  var numbers = Map<List<K>, Group>(), names = List<List<K>>(), paths = List<List<Group>>()
+  var numbers = Map<List<K>, Group>(), names = List<Name<K>>(), paths = List<List<Group>>()
   for at, item_keys in keys {
     invariant is_index(numbers, names) and paths.size == at
     invariant every item in 0..at { spells(paths[item], names, keys[item]) }
@@ -52,7 +54,7 @@ pub fn group_by_keys<K: Key + Copy + Owned>(keys: [List<K>]) -> (Grouping, List<
 fn path_of<K: Key + Copy + Owned>(
   keys: [K],
   edit numbers: Map<List<K>, Group>,
-  edit names: List<List<K>>,
+  edit names: List<Name<K>>,
 ) -> List<Group> {
   proved require is_index(numbers, names)
   claim is_index(numbers, names) and (old names).is_prefix_of(names)
