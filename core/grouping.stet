@@ -78,6 +78,7 @@ fn path_of<K: Key + Copy + Owned>(
 }
 
 pub fn Grouping.is_in(self, item: Size, group: Group) -> Bool {
+  require item < @paths.size, group < @levels.size
   claim result == @contains(group, item)
 
   @paths[item].get(@levels[group]) == group

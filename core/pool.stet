@@ -14,6 +14,7 @@ import ./grouping { Group, Grouping, lies_inside }
 pub type Rule = anything | inside(Group) | outside(Group)
 
 pub fn Rule.allows(self, grouping: Grouping, item: Size) -> Bool {
+  proved require item < grouping.paths.size and @is_about(grouping)
   claim result == @admits(grouping, item)
 
   match self {
@@ -62,6 +63,11 @@ fn count_members(grouping: Grouping, is_waiting: [Bool]) -> List<Size> {
 
 fn add_to_counts(edit counts: [Size], grouping: Grouping, item: Size, change: Int) {
   proved require counts.size == grouping.levels.size and item < grouping.paths.size
+  proved require -1 <= change <= 1
+  proved require every group, count in counts {
+    if grouping.contains(group, item) { 0 <= count + change <= grouping.paths.size }
+  }
+
   claim every group, count in counts {
     count == (old counts)[group] + if grouping.contains(group, item) { change } else { 0 }
   }
@@ -89,10 +95,14 @@ fn by_size(counts: [Size]) -> List<Group> {
   groups
 }
 
-pub fn Pool.has(self, item: Size) -> Bool { @is_waiting[item] }
+pub fn Pool.has(self, item: Size) -> Bool {
+  require item < @is_waiting.size
+
+  @is_waiting[item]
+}
 
 pub fn Pool.remove(edit self, grouping: Grouping, item: Size) {
-  require @has(item)
+  require item < @is_waiting.size, @has(item)
   proved require @has_right_counts(grouping)
   claim @size == old @size - 1 and @is_waiting == (old @is_waiting).with_item_at(item, false)
   claim @has_right_counts(grouping)
@@ -117,6 +127,8 @@ pub fn Pool.remove(edit self, grouping: Grouping, item: Size) {
 // another.
 pub fn Pool.rule_after(self, grouping: Grouping, previous: Size?) -> Rule {
   proved require @has_right_counts(grouping)
+  proved require if previous is some(item) { item < grouping.paths.size }
+  claim result.is_about(grouping) and @calls_for(grouping, previous, result)
   claim every item in 0..grouping.paths.size {
     every group in 0..@counts.size {
       if result.admits(grouping, item) { @is_safe(grouping, group, previous, item) }
@@ -165,7 +177,11 @@ pub fn Pool.rule_after(self, grouping: Grouping, previous: Size?) -> Rule {
   :anything
 }
 
-fn Pool.is_majority(self, group: Group) -> Bool { 2 * @counts[group] > @size }
+fn Pool.is_majority(self, group: Group) -> Bool {
+  require group < @counts.size
+
+  2 * @counts[group] > @size
+}
 
 // A group is only looked at once the pool is down to twice its first count, so emptying the pool
 // takes linear time.
@@ -195,6 +211,35 @@ pub spec fn Rule.admits(self, grouping: Grouping, item: Int) -> Bool {
     :anything => true
     :inside(group) => grouping.contains(group, item)
     :outside(group) => not grouping.contains(group, item)
+  }
+}
+
+pub spec fn Rule.is_about(self, grouping: Grouping) -> Bool {
+  match self {
+    :anything => true
+    :inside(group) | :outside(group) => group < grouping.levels.size
+  }
+}
+
+// Whether the rule is needed, in that any item which breaks it would cost its group a collision.
+pub spec fn Pool.calls_for(self, grouping: Grouping, previous: Size?, rule: Rule) -> Bool {
+  match rule {
+    :anything => true
+    :inside(group) => @mostly_holds(group) and not follows(grouping, group, previous)
+    :outside(group) => not @mostly_holds(group) and follows(grouping, group, previous)
+  }
+}
+
+pub spec fn Pool.mostly_holds(self, group: Int) -> Bool { 2 * @members(group) > @size }
+
+pub spec fn Pool.members(self, group: Int) -> Int { @counts.get(group) else 0 }
+
+// Counts the waiting items that a rule admits.
+pub spec fn Pool.admitted(self, rule: Rule) -> Int {
+  match rule {
+    :anything => @size
+    :inside(group) => @members(group)
+    :outside(group) => @size - @members(group)
   }
 }
 

@@ -8,11 +8,13 @@ import ./grouping { Grouping }
 import ./lemmas
 import ./lineup { Lineup }
 import ./parts { Parts }
-import ./pool { Pool, Rule }
+import ./pool { Pool, Rule, beyond_a_part }
 
 // Returns the items in their final order. Only the new ones are free to move.
 pub fn repair(grouping: Grouping, parts: Parts, times: [F64]) -> List<Size> {
-  require parts.count == grouping.paths.size
+  require parts.count == grouping.paths.size, parts.count == times.size
+  claim never panics
+  claim terminates
   claim is_permutation(result, range_list(0, parts.count))
   claim result.size == parts.count and every i in 0..parts.played { result[i] == i }
   claim result.filter(item => item < parts.first_new) == range_list(0, parts.first_new)
@@ -42,10 +44,16 @@ pub fn repair(grouping: Grouping, parts: Parts, times: [F64]) -> List<Size> {
     invariant order.filter(item => item < parts.first_new)
       == range_list(0, parts.first_new - queue.size)
 
+    invariant lineup.skips_no_candidate(grouping, pool.is_waiting)
+    invariant every item in parts.first_new..parts.count { lineup.items.has(item) }
+    invariant every item in lineup.items { parts.first_new <= item < parts.count }
+    decreases pool.size
+
     // In a fresh shuffle, no step gives up the chance of ending with the fewest collisions.
     invariant if parts.first_new == 0 { is_on_course(grouping, order, pool) }
 
     rule = pool.rule_after(grouping, order.last())
+    proof beyond_a_part(pool, queue, grouping, rule)
     item = if queue.size == 0 {
       lineup.first_allowed(grouping, pool, rule) else panic("some item meets the pool's rule")
     } else {
@@ -80,9 +88,11 @@ fn new_item_before(
   queue: Pool,
   edit lineup: Lineup,
 ) -> Size? {
-  proved require queue.has_right_counts(grouping)
-  claim lineup.items == old lineup.items
-  claim if result is some(item) { lineup.items.has(item) }
+  proved require pool.has_right_counts(grouping) and queue.has_right_counts(grouping)
+  proved require head < times.size and times.size == grouping.paths.size and rule.is_about(grouping)
+  proved require lineup.skips_no_candidate(grouping, pool.is_waiting)
+  claim lineup.items == old lineup.items and lineup.skips_no_candidate(grouping, pool.is_waiting)
+  claim if result is some(item) { lineup.items.has(item) and pool.is_waiting[item] }
 
   item = try lineup.first_allowed(grouping, pool, rule)
   if not rule.allows(grouping, head) { return item }

@@ -89,3 +89,55 @@ proof fn inside_is_safe(
     }
   }
 }
+
+// A pool has more items that meet a rule than a part of it does, unless none of the others meets
+// it.
+pub proof fn beyond_a_part(pool: Pool, queue: Pool, grouping: Grouping, rule: Rule) {
+  require pool.has_right_counts(grouping), queue.has_right_counts(grouping), rule.is_about(grouping)
+  require every item, is_queued in queue.is_waiting {
+    if is_queued { pool.is_waiting[item] }
+  }
+
+  claim queue.admitted(rule) <= pool.admitted(rule)
+  claim (queue.admitted(rule) == pool.admitted(rule))
+    == admits_no_others(grouping, rule, pool.is_waiting, queue.is_waiting)
+
+  count_beyond_a_part(grouping, rule, pool.is_waiting, queue.is_waiting)
+}
+
+pub spec fn admits_no_others(
+  grouping: Grouping,
+  rule: Rule,
+  whole: [Bool],
+  some_of: [Bool],
+) -> Bool {
+  every item in 0..min(whole.size, some_of.size) {
+    if whole[item] and not some_of[item] { not rule.admits(grouping, item) }
+  }
+}
+
+spec fn admitted_among(grouping: Grouping, rule: Rule, is_waiting: [Bool]) -> Int {
+  size = is_waiting.count(is_set => is_set)
+  match rule {
+    :anything => size
+    :inside(group) => members_waiting(grouping, group, is_waiting)
+    :outside(group) => size - members_waiting(grouping, group, is_waiting)
+  }
+}
+
+proof fn count_beyond_a_part(grouping: Grouping, rule: Rule, whole: [Bool], some_of: [Bool]) {
+  require whole.size == some_of.size
+  require every item, is_set in some_of {
+    if is_set { whole[item] }
+  }
+
+  decreases whole.size
+  claim admitted_among(grouping, rule, some_of) <= admitted_among(grouping, rule, whole)
+  claim (admitted_among(grouping, rule, some_of) == admitted_among(grouping, rule, whole))
+    == admits_no_others(grouping, rule, whole, some_of)
+
+  last = whole.size - 1
+  if last >= 0 {
+    count_beyond_a_part(grouping, rule, whole[..last], some_of[..last])
+  }
+}
