@@ -2,6 +2,8 @@
 
 pub module
 
+must not panic
+
 part report, core/proofs/report
 
 import random { Rng }
@@ -33,6 +35,8 @@ pub fn shuffle<T: Copy + Owned, K: Key + Copy + Owned>(
   keys_of: pure fn(T) -> List<K>,
   edit rng: Rng,
 ) -> Order<T, K> {
+  claim never panics
+  claim terminates
   claim is_permutation(result.items, items)
   claim fewest.holds_for_every_group(result.items.map(item => keys_of(item)))
   claim describes_groups(result.groups, result.items.map(item => keys_of(item)))
@@ -51,6 +55,8 @@ pub fn weave<T: Copy + Owned, K: Key + Copy + Owned>(
   keys_of: pure fn(T) -> List<K>,
   edit rng: Rng,
 ) -> Order<T, K> fails PlayedOutOfRange {
+  claim never panics
+  claim terminates
   claim fails == (played < 0 or played > items.size)
   claim if succeeds { is_permutation(result.items, items + added) }
   claim if succeeds { identical(result.items[..played], items[..played]) }
@@ -107,7 +113,7 @@ fn arrange<T: Copy + Owned, K: Key + Copy + Owned>(
 // Returns the items that `order` gives the positions of.
 fn pick<T: Copy + Owned>(items: [T], order: [Size]) -> List<T> {
   proved require is_permutation(order, range_list(0, items.size))
-  proved require every item in order { item < items.size }
+  require every item in order { item < items.size }
   claim is_permutation(result, items)
   claim identical(result, order.map(item => items[item]))
 

@@ -16,6 +16,7 @@ pub fn repair(grouping: Grouping, parts: Parts, times: [F64]) -> List<Size> {
   claim never panics
   claim terminates
   claim is_permutation(result, range_list(0, parts.count))
+  claim every item in result { item < parts.count }
   claim result.size == parts.count and every i in 0..parts.played { result[i] == i }
   claim result.filter(item => item < parts.first_new) == range_list(0, parts.first_new)
   claim if parts.first_new == 0 {

@@ -1,0 +1,39 @@
+import random
+import ../core/draft { draft_times }
+import ../core/grouping { group_by_keys }
+import ../core/parts { Parts }
+
+// Drafts times for an order and some new items, which are all in the group that the flags mark.
+fn times_of_new_members(is_member: [Bool], played: Size, added: Size, seed: Int) -> List<F64> {
+  keys = (is_member + List.filled(added, true)).map(flag => List.filled(Int(flag), 0))
+  parts = Parts { played, first_new: is_member.size, count: keys.size }
+  var rng = random.new(seed)
+  copy draft_times(group_by_keys(keys).0, parts, edit rng)[is_member.size..]
+}
+
+// A member that had no slot would get an infinite time, and the order would still be a valid one.
+fn each_has_its_own_slot(times: [F64]) -> Bool {
+  rising = times.sorted()
+  rising.all(time => time.is_finite()) and rising.chunks_by(time => time.bits()).size == times.size
+}
+
+test "in every small order, the holes between a group's members have a slot for each new one" {
+  size = each(0..=8)
+  for pattern in 0..(1 << size) {
+    is_member = List.filled_by(size, i => ((pattern >> i) & 1) == 1)
+    for played in 0..=size {
+      for added in 1..=6 {
+        expect each_has_its_own_slot(times_of_new_members(is_member, played, added, pattern))
+      }
+    }
+  }
+}
+
+type Length = Int where 0 <= it <= 300
+
+test "in a long order, they do too" (runs: List<(Bool, Length)>, played: Length, added: Length) {
+  is_member = runs.flat_map(((flag, length)) => List.filled(length, flag))
+  expect each_has_its_own_slot(
+    times_of_new_members(is_member, min(played, is_member.size), added, 1)
+  )
+}
