@@ -1,6 +1,8 @@
 // Defines "as rarely as possible" for the proofs. They look at one group at a time, and see an
 // order as a list of flags that say which of its items are members.
 
+import ./grouping { Grouping }
+
 // Counts the neighbors that are both members.
 pub spec fn collisions(flags: [Bool]) -> Int {
   decreases flags.size
@@ -38,24 +40,68 @@ pub proof fn no_order_does_better(flags: [Bool], other: [Bool]) {
   require has_fewest_collisions(flags), is_permutation(flags, other)
   claim collisions(flags) <= collisions(other)
 
-  some_are_unavoidable(other)
+  some_are_unavoidable(other, 0)
 }
 
-proof fn some_are_unavoidable(flags: [Bool]) {
-  decreases flags.size
-  claim collisions(flags) >= 2 * flags.count_of(true) - flags.size - Int(flags.last() == true)
-
-  if flags.size > 0 { some_are_unavoidable(flags[..flags.size - 1]) }
+// The fewest collisions that an unfinished order can end with, when `members` of the `waiting`
+// items are in the group. If its last item is a member, that has to be separated from them too.
+spec fn best_total(flags: [Bool], members: Int, waiting: Int) -> Int {
+  collisions(flags) + unavoidable(members + Int(flags.last() == true), waiting - members)
 }
 
-// Whether an unfinished order can still end with the fewest collisions, when `members` of the
-// `waiting` items are in the group.
-pub spec fn is_on_course(flags: [Bool], members: Int, waiting: Int) -> Bool {
+// Whether an order has the fewest collisions, given that its first `played` items can't move.
+pub spec fn has_fewest_after(flags: [Bool], played: Int) -> Bool {
   opaque
 
-  all_members = flags.count_of(true) + members
-  collisions(flags) + unavoidable(members + Int(flags.last() == true), waiting - members)
-    == unavoidable(all_members, flags.size + waiting - all_members)
+  0 <= played <= flags.size
+    and collisions(flags)
+      == best_total(flags[..played], flags[played..].count_of(true), flags.size - played)
+}
+
+// Says so of every numbered group, given the items of an order by their numbers.
+pub spec fn is_spread_after(grouping: Grouping, order: [Int], played: Int) -> Bool {
+  opaque
+
+  every group in 0..grouping.levels.size { has_fewest_after(grouping.flags(group, order), played) }
+}
+
+// That's the fewest too: no order of the same items that begins the same way does better.
+pub proof fn no_ending_does_better(flags: [Bool], played: Int, other: [Bool]) {
+  require has_fewest_after(flags, played), is_permutation(flags, other)
+  require played <= other.size, flags[..played] == other[..played]
+  claim collisions(flags) <= collisions(other)
+
+  some_are_unavoidable(other, played)
+  count_of_concat(flags[..played], flags[played..], true)
+  count_of_concat(other[..played], other[played..], true)
+}
+
+proof fn some_are_unavoidable(flags: [Bool], played: Int) {
+  require 0 <= played <= flags.size
+  decreases flags.size - played
+  claim collisions(flags)
+    >= best_total(flags[..played], flags[played..].count_of(true), flags.size - played)
+
+  if played < flags.size {
+    some_are_unavoidable(flags, played + 1)
+    prove flags[played..].count_of(true) == Int(flags[played]) + flags[played + 1..].count_of(true)
+  }
+}
+
+pub proof fn with_nothing_played(flags: [Bool]) {
+  claim has_fewest_after(flags, 0) == has_fewest_collisions(flags)
+}
+
+// Whether an unfinished order can still end with the fewest collisions after its played part.
+pub spec fn is_on_course(flags: [Bool], played: Int, members: Int, waiting: Int) -> Bool {
+  opaque
+
+  0 <= played <= flags.size
+    and best_total(flags, members, waiting) == best_total(
+      flags[..played],
+      flags[played..].count_of(true) + members,
+      flags.size - played + waiting,
+    )
 }
 
 // Two members may be neighbors only if the group is a majority, and two outsiders only if it isn't.
@@ -63,13 +109,20 @@ pub spec fn is_safe_step(from_member: Bool, to_member: Bool, is_majority: Bool) 
   from_member != to_member or to_member == is_majority
 }
 
-pub proof fn stays_on_course(flags: [Bool], next: Bool, members: Int, waiting: Int) {
-  require is_on_course(flags, members, waiting)
-  require is_safe_step(flags.last() == true, next, 2 * members > waiting)
-  claim is_on_course(flags + [next], members - Int(next), waiting - 1)
+pub proof fn starts_on_course(flags: [Bool], members: Int, waiting: Int) {
+  claim is_on_course(flags, flags.size, members, waiting)
 }
 
-pub proof fn ends_with_fewest(flags: [Bool]) {
-  require is_on_course(flags, 0, 0)
-  claim has_fewest_collisions(flags)
+pub proof fn stays_on_course(flags: [Bool], played: Int, next: Bool, members: Int, waiting: Int) {
+  require is_on_course(flags, played, members, waiting)
+  require is_safe_step(flags.last() == true, next, 2 * members > waiting)
+  claim is_on_course(flags + [next], played, members - Int(next), waiting - 1)
+
+  prove (flags + [next])[..played] == flags[..played]
+  prove (flags + [next])[played..] == flags[played..] + [next]
+}
+
+pub proof fn ends_with_fewest(flags: [Bool], played: Int) {
+  require is_on_course(flags, played, 0, 0)
+  claim has_fewest_after(flags, played)
 }

@@ -94,7 +94,7 @@ pub proof fn numbers_to_names<K: Exact + Equal>(
     every level in 0..item_keys.size { names.has(item_keys[..level + 1]) }
   }
 
-  require every group in 0..names.size { has_fewest_collisions(grouping.flags(group, order)) }
+  require names.size == grouping.levels.size, fewest.is_spread_after(grouping, order, 0)
   claim holds_for_every_group(order.map(item => keys[item]))
 
   ordered = order.map(item => keys[item])
@@ -106,6 +106,7 @@ pub proof fn numbers_to_names<K: Exact + Equal>(
     prove names.has(item_keys[..level + 1])
     if names.find(item_keys[..level + 1]) is some(group) {
       prove flags_named(item_keys[..level + 1], ordered) == grouping.flags(group, order)
+      fewest.with_nothing_played(grouping.flags(group, order))
     }
   }
 }

@@ -3,7 +3,7 @@
 
 part proofs/repair
 
-import ./fewest
+import ./fewest { is_spread_after }
 import ./grouping { Grouping }
 import ./lemmas
 import ./lineup { Lineup }
@@ -19,16 +19,13 @@ pub fn repair(grouping: Grouping, parts: Parts, times: [F64]) -> List<Size> {
   claim every item in result { item < parts.count }
   claim result.size == parts.count and every i in 0..parts.played { result[i] == i }
   claim result.filter(item => item < parts.first_new) == range_list(0, parts.first_new)
-  claim if parts.first_new == 0 {
-    every group in 0..grouping.levels.size {
-      fewest.has_fewest_collisions(grouping.flags(group, result))
-    }
-  }
+  claim if parts.first_new == 0 { is_spread_after(grouping, result, parts.played) }
 
   var order = List<Size>.filled_by(parts.played, item => item)
   var pool = Pool(grouping, parts.played, parts.count)
   var queue = Pool(grouping, parts.played, parts.first_new)
   var lineup = Lineup(times, parts.first_new, parts.count)
+  proof starts_on_course(grouping, order, pool)
 
   while pool.size > 0 {
     invariant every item in order { item < parts.count }
@@ -51,7 +48,7 @@ pub fn repair(grouping: Grouping, parts: Parts, times: [F64]) -> List<Size> {
     decreases pool.size
 
     // In a fresh shuffle, no step gives up the chance of ending with the fewest collisions.
-    invariant if parts.first_new == 0 { is_on_course(grouping, order, pool) }
+    invariant if parts.first_new == 0 { is_on_course(grouping, order, parts.played, pool) }
 
     rule = pool.rule_after(grouping, order.last())
     proof beyond_a_part(pool, queue, grouping, rule)
@@ -65,15 +62,17 @@ pub fn repair(grouping: Grouping, parts: Parts, times: [F64]) -> List<Size> {
     if queue.has(item) { queue.remove(grouping, item) }
     spec before = pool
     pool.remove(grouping, item)
-    prove if parts.first_new == 0 { is_on_course(grouping, order + [item], pool) } by {
-      stays_on_course(grouping, order, item, before, pool)
+    prove if parts.first_new == 0 {
+      is_on_course(grouping, order + [item], parts.played, pool)
+    } by {
+      stays_on_course(grouping, order, parts.played, item, before, pool)
     }
 
     order.push(item)
   }
 
   prove every item in 0..parts.count { not pool.is_waiting[item] }
-  proof if parts.first_new == 0 { ends_with_fewest(grouping, order, pool) }
+  proof if parts.first_new == 0 { ends_with_fewest(grouping, order, parts.played, pool) }
   proof lemmas.each_once_is_permutation(order, parts.count)
   order
 }
