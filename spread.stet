@@ -13,7 +13,7 @@ import ./core/grouping { Grouping, group_by_keys }
 import ./core/lemmas
 import ./core/names { group_names }
 import ./core/parts { Parts }
-import ./core/repair { repair }
+import ./core/repair { repair, was_spread }
 import ./core/subsequence { is_subsequence }
 
 // `weave` was told that `played` of an order's `size` items had been played.
@@ -105,6 +105,7 @@ fn arrange<T: Copy + Owned, K: Key + Copy + Owned>(
   prove every item in order { 0 <= item < items.size }
   picked = pick(items, order)
   proof lemmas.picks_in_order(order, items, parts.first_new)
+  prove if parts.first_new == 0 { was_spread(grouping, parts) }
   proof if parts.first_new == 0 { lemmas.numbers_to_names(grouping, names, keys, order) }
   prove identical(picked.map(item => keys_of(item)), order.map(item => keys[item]))
   measure(picked, keys_of)

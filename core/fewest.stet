@@ -126,3 +126,20 @@ pub proof fn ends_with_fewest(flags: [Bool], played: Int) {
   require is_on_course(flags, played, 0, 0)
   claim has_fewest_after(flags, played)
 }
+
+// An order that has the fewest collisions still does once more of it has been played, and it got
+// there by safe steps.
+pub proof fn each_step_is_safe(flags: [Bool], played: Int, at: Int) {
+  require has_fewest_after(flags, played), 0 <= played <= at < flags.size
+  decreases at - played
+  claim has_fewest_after(flags, at + 1)
+  claim is_safe_step(
+    flags[..at].last() == true,
+    flags[at],
+    2 * flags[at..].count_of(true) > flags.size - at,
+  )
+
+  if played < at { each_step_is_safe(flags, played, at - 1) }
+  some_are_unavoidable(flags, at + 1)
+  prove flags[at..].count_of(true) == Int(flags[at]) + flags[at + 1..].count_of(true)
+}

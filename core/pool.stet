@@ -129,6 +129,12 @@ pub fn Pool.rule_after(self, grouping: Grouping, previous: Size?) -> Rule {
   proved require @has_right_counts(grouping)
   proved require if previous is some(item) { item < grouping.paths.size }
   claim result.is_about(grouping) and @calls_for(grouping, previous, result)
+  claim if result is not :inside(_) {
+    every group in 0..@counts.size {
+      if @mostly_holds(group) { follows(grouping, group, previous) }
+    }
+  }
+
   claim every item in 0..grouping.paths.size {
     every group in 0..@counts.size {
       if result.admits(grouping, item) { @is_safe(grouping, group, previous, item) }

@@ -1,14 +1,14 @@
 // Turns a draft into an order with as few collisions as possible. It fills one place at a time, and
 // follows the draft except where that would cost a collision.
 
-part proofs/repair
+part proofs/repair, proofs/queue
 
 import ./fewest { is_spread_after }
 import ./grouping { Grouping }
 import ./lemmas
 import ./lineup { Lineup }
 import ./parts { Parts }
-import ./pool { Pool, Rule, beyond_a_part }
+import ./pool { Pool, Rule, beyond_a_part, compare_groups, follows, members_waiting }
 
 // Returns the items in their final order. Only the new ones are free to move.
 pub fn repair(grouping: Grouping, parts: Parts, times: [F64]) -> List<Size> {
@@ -19,13 +19,16 @@ pub fn repair(grouping: Grouping, parts: Parts, times: [F64]) -> List<Size> {
   claim every item in result { item < parts.count }
   claim result.size == parts.count and every i in 0..parts.played { result[i] == i }
   claim result.filter(item => item < parts.first_new) == range_list(0, parts.first_new)
-  claim if parts.first_new == 0 { is_spread_after(grouping, result, parts.played) }
+  claim if was_spread(grouping, parts) { is_spread_after(grouping, result, parts.played) }
 
   var order = List<Size>.filled_by(parts.played, item => item)
   var pool = Pool(grouping, parts.played, parts.count)
   var queue = Pool(grouping, parts.played, parts.first_new)
   var lineup = Lineup(times, parts.first_new, parts.count)
   proof starts_on_course(grouping, order, pool)
+  proof if was_spread(grouping, parts) and queue.size > 0 {
+    follows_its_neighbor(grouping, parts, pool, queue, order.last(), parts.played)
+  }
 
   while pool.size > 0 {
     invariant every item in order { item < parts.count }
@@ -47,8 +50,11 @@ pub fn repair(grouping: Grouping, parts: Parts, times: [F64]) -> List<Size> {
     invariant every item in lineup.items { parts.first_new <= item < parts.count }
     decreases pool.size
 
-    // In a fresh shuffle, no step gives up the chance of ending with the fewest collisions.
-    invariant if parts.first_new == 0 { is_on_course(grouping, order, parts.played, pool) }
+    // No step gives up the chance of ending with the fewest collisions.
+    invariant if was_spread(grouping, parts) { is_on_course(grouping, order, parts.played, pool) }
+    invariant if was_spread(grouping, parts) and queue.size > 0 {
+      avoids_dead_ends(grouping, pool, queue, order.last(), parts.first_new - queue.size)
+    }
 
     rule = pool.rule_after(grouping, order.last())
     proof beyond_a_part(pool, queue, grouping, rule)
@@ -59,10 +65,34 @@ pub fn repair(grouping: Grouping, parts: Parts, times: [F64]) -> List<Size> {
       new_item_before(head, rule, grouping, times, pool, queue, edit lineup) else head
     }
 
+    prove if was_spread(grouping, parts) { rule.admits(grouping, item) } by {
+      if queue.size > 0 {
+        some_item_meets_the_rule(
+          grouping,
+          pool,
+          queue,
+          order.last(),
+          parts.first_new - queue.size,
+          rule,
+        )
+      }
+    }
+
     if queue.has(item) { queue.remove(grouping, item) }
     spec before = pool
     pool.remove(grouping, item)
-    prove if parts.first_new == 0 {
+    prove if was_spread(grouping, parts) and queue.size > 0 {
+      avoids_dead_ends(grouping, pool, queue, item, parts.first_new - queue.size)
+    } by {
+      next = parts.first_new - queue.size
+      if item < parts.first_new {
+        follows_its_neighbor(grouping, parts, pool, queue, item, next)
+      } else {
+        after_a_new_item(grouping, before, pool, queue, order.last(), item, next, rule)
+      }
+    }
+
+    prove if was_spread(grouping, parts) {
       is_on_course(grouping, order + [item], parts.played, pool)
     } by {
       stays_on_course(grouping, order, parts.played, item, before, pool)
@@ -72,7 +102,7 @@ pub fn repair(grouping: Grouping, parts: Parts, times: [F64]) -> List<Size> {
   }
 
   prove every item in 0..parts.count { not pool.is_waiting[item] }
-  proof if parts.first_new == 0 { ends_with_fewest(grouping, order, parts.played, pool) }
+  proof if was_spread(grouping, parts) { ends_with_fewest(grouping, order, parts.played, pool) }
   proof lemmas.each_once_is_permutation(order, parts.count)
   order
 }
@@ -91,9 +121,24 @@ fn new_item_before(
   proved require pool.has_right_counts(grouping) and queue.has_right_counts(grouping)
   proved require head < times.size and times.size == grouping.paths.size and rule.is_about(grouping)
   proved require lineup.skips_no_candidate(grouping, pool.is_waiting)
+  proved require every item, is_queued in queue.is_waiting {
+    if is_queued { pool.is_waiting[item] }
+  }
+
+  proved require every item, is_waiting in pool.is_waiting {
+    if is_waiting { lineup.items.has(item) == not queue.is_waiting[item] }
+  }
+
   claim lineup.items == old lineup.items and lineup.skips_no_candidate(grouping, pool.is_waiting)
   claim if result is some(item) { lineup.items.has(item) and pool.is_waiting[item] }
+  claim if result is some(item) {
+    rule.admits(grouping, item)
+      and (not rule.admits(grouping, head) or can_follow(grouping, pool, queue, item, head))
+  } else {
+    rule.admits(grouping, head) or pool.admitted(rule) == queue.admitted(rule)
+  }
 
+  proof beyond_a_part(pool, queue, grouping, rule)
   item = try lineup.first_allowed(grouping, pool, rule)
   if not rule.allows(grouping, head) { return item }
   if times[head] <= times[item] { return none }
@@ -105,5 +150,19 @@ fn new_item_before(
   if queue_rule.allows(grouping, head) { return item }
   can_separate =
     queue_rule is :outside(_) and lineup.first_allowed(grouping, pool, queue_rule) is not none
+  prove every group in 0..grouping.levels.size {
+    if can_separate and grouping.contains(group, item) and not queue.mostly_holds(group) {
+      has_new_outsider(pool, queue, group)
+    }
+  } by {
+    beyond_a_part(pool, queue, grouping, :outside(group))
+  }
+
   if can_separate { item } else { none }
+}
+
+// Whether the old items had the fewest collisions after the played ones. In a fresh shuffle there
+// are none, so they did.
+pub spec fn was_spread(grouping: Grouping, parts: Parts) -> Bool {
+  is_spread_after(grouping, range_list(0, parts.first_new), parts.played)
 }
