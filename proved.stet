@@ -2,6 +2,7 @@
 // function is proved for the types that it's called with, so these call the package as a music
 // player would.
 import random { Rng }
+import ./core/fewest
 import ./spread { Order }
 
 pub data Song { title: Text, keys: List<Text> }
@@ -16,4 +17,26 @@ pub fn shuffle_songs(songs: [Song], edit rng: Rng) -> Order<Song, Text> {
 
 pub fn weave_songs(songs: [Song], played: Int, added: [Song], edit rng: Rng) -> Order<Song, Text> {
   spread.weave(songs, played, added, song => song.keys, edit rng)
+}
+
+// The listener has heard `played` songs in all, and now adds some more.
+pub data Visit { played: Size, added: List<Song> }
+
+// However often songs are added to a shuffle, no other order of those that are still to come would
+// have fewer collisions. This returns the last order, and how much of it has been played.
+pub fn listen(songs: [Song], visits: [Visit], edit rng: Rng) -> (List<Song>, Size) {
+  claim fewest.holds_after(result.0.map(song => song.keys), result.1)
+
+  var order = shuffle_songs(songs, edit rng).items, played: Size = 0
+  proof fewest.holds_from_the_start(order.map(song => song.keys))
+  for visit in visits {
+    invariant fewest.holds_after(order.map(song => song.keys), played)
+
+    if not (played <= visit.played <= order.size) { continue }
+    proof fewest.holds_as_play_goes_on(order.map(song => song.keys), played, visit.played)
+    played = visit.played
+    order = (weave_songs(order, played, visit.added, edit rng) catch _ { never }).items
+  }
+
+  (order, played)
 }

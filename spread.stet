@@ -13,7 +13,7 @@ import ./core/grouping { Grouping, group_by_keys }
 import ./core/lemmas
 import ./core/names { group_names }
 import ./core/parts { Parts }
-import ./core/repair { repair, was_spread }
+import ./core/repair { repair }
 import ./core/subsequence { is_subsequence }
 
 // `weave` was told that `played` of an order's `size` items had been played.
@@ -75,9 +75,17 @@ pub fn weave<T: Copy + Owned, K: Key + Copy + Owned>(
     identical(result.items.filter(item => items.count_of(item) > 0), items)
   }
 
+  // If no order of the old items had fewer collisions after the played part, then none of all the
+  // items has fewer than this one. proved.stet shows that `shuffle` and `weave` leave such an
+  // order.
+  claim if succeeds and fewest.holds_after(items.map(item => keys_of(item)), played) {
+    fewest.holds_after(result.items.map(item => keys_of(item)), played)
+  }
+
   if not (0 <= played <= items.size) { fail PlayedOutOfRange { played, size: items.size } }
 
   all = items + added
+  prove identical(all[..items.size].map(item => keys_of(item)), items.map(item => keys_of(item)))
   arrange(all, Parts { played, first_new: items.size, count: all.size }, keys_of, edit rng)
 }
 
@@ -95,6 +103,10 @@ fn arrange<T: Copy + Owned, K: Key + Copy + Owned>(
   claim lists_collisions(result.collisions, result.items.map(item => keys_of(item)))
   claim is_subsequence(items[..parts.first_new], result.items)
   claim lemmas.keeps_order(items, parts.first_new, result.items)
+  claim if fewest.holds_after(items[..parts.first_new].map(item => keys_of(item)), parts.played) {
+    fewest.holds_after(result.items.map(item => keys_of(item)), parts.played)
+  }
+
   claim if parts.first_new == 0 {
     fewest.holds_for_every_group(result.items.map(item => keys_of(item)))
   }
@@ -105,8 +117,14 @@ fn arrange<T: Copy + Owned, K: Key + Copy + Owned>(
   prove every item in order { 0 <= item < items.size }
   picked = pick(items, order)
   proof lemmas.picks_in_order(order, items, parts.first_new)
-  prove if parts.first_new == 0 { was_spread(grouping, parts) }
-  proof if parts.first_new == 0 { lemmas.numbers_to_names(grouping, names, keys, order) }
+  prove keys[..parts.first_new] == items[..parts.first_new].map(item => keys_of(item))
+  prove if parts.first_new == 0 { fewest.holds_after(keys[..parts.first_new], parts.played) }
+  proof if fewest.holds_after(keys[..parts.first_new], parts.played) {
+    lemmas.names_to_numbers(grouping, names, keys, parts.first_new, parts.played)
+    lemmas.numbers_to_names(grouping, names, keys, order, parts.played)
+    fewest.holds_from_the_start(order.map(item => keys[item]))
+  }
+
   prove identical(picked.map(item => keys_of(item)), order.map(item => keys[item]))
   measure(picked, keys_of)
 }

@@ -58,6 +58,17 @@ pub spec fn has_fewest_after(flags: [Bool], played: Int) -> Bool {
       == best_total(flags[..played], flags[played..].count_of(true), flags.size - played)
 }
 
+// Says so of every group and subgroup, given the keys of each item in an order.
+pub spec fn holds_after<K: Exact + Equal>(keys: [List<K>], played: Int) -> Bool {
+  opaque
+
+  every item_keys in keys {
+    every level in 0..item_keys.size {
+      has_fewest_after(flags_named(item_keys[..level + 1], keys), played)
+    }
+  }
+}
+
 // Says so of every numbered group, given the items of an order by their numbers.
 pub spec fn is_spread_after(grouping: Grouping, order: [Int], played: Int) -> Bool {
   opaque
@@ -142,4 +153,44 @@ pub proof fn each_step_is_safe(flags: [Bool], played: Int, at: Int) {
   if played < at { each_step_is_safe(flags, played, at - 1) }
   some_are_unavoidable(flags, at + 1)
   prove flags[at..].count_of(true) == Int(flags[at]) + flags[at + 1..].count_of(true)
+}
+
+pub proof fn holds_from_the_start<K: Exact + Equal>(keys: [List<K>]) {
+  claim holds_after(keys, 0) == holds_for_every_group(keys)
+
+  prove every item_keys in keys {
+    every level in 0..item_keys.size {
+      has_fewest_after(flags_named(item_keys[..level + 1], keys), 0)
+        == has_fewest_collisions(flags_named(item_keys[..level + 1], keys))
+    }
+  } by {
+    with_nothing_played(flags_named(item_keys[..level + 1], keys))
+  }
+}
+
+pub proof fn holds_as_play_goes_on<K: Exact + Equal>(keys: [List<K>], played: Int, later: Int) {
+  require holds_after(keys, played), 0 <= played <= later <= keys.size
+  claim holds_after(keys, later)
+
+  prove every item_keys in keys {
+    every level in 0..item_keys.size {
+      has_fewest_after(flags_named(item_keys[..level + 1], keys), later)
+    }
+  } by {
+    if played < later {
+      each_step_is_safe(flags_named(item_keys[..level + 1], keys), played, later - 1)
+    }
+  }
+}
+
+pub proof fn holds_with_no_members(flags: [Bool], played: Int) {
+  require 0 <= played <= flags.size, every flag in flags { not flag }
+  decreases flags.size
+  claim collisions(flags) == 0 and has_fewest_after(flags, played)
+
+  if flags.size > 0 {
+    holds_with_no_members(flags[..flags.size - 1], min(played, flags.size - 1))
+  }
+
+  if played < flags.size { holds_with_no_members(flags[..played], played) }
 }

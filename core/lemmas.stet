@@ -1,6 +1,6 @@
 // Facts about lists of item numbers, for the proofs.
 
-import ./fewest { flags_named, has_fewest_collisions, holds_for_every_group }
+import ./fewest { flags_named, has_fewest_after, holds_after, is_spread_after }
 import ./grouping { Grouping }
 import ./subsequence { is_subsequence }
 
@@ -82,6 +82,7 @@ pub proof fn numbers_to_names<K: Exact + Equal>(
   names: [List<K>],
   keys: [List<K>],
   order: [Int],
+  played: Int,
 ) {
   require every item in order { 0 <= item < keys.size }
   require every group, name in names {
@@ -94,19 +95,51 @@ pub proof fn numbers_to_names<K: Exact + Equal>(
     every level in 0..item_keys.size { names.has(item_keys[..level + 1]) }
   }
 
-  require names.size == grouping.levels.size, fewest.is_spread_after(grouping, order, 0)
-  claim holds_for_every_group(order.map(item => keys[item]))
+  require names.size == grouping.levels.size, is_spread_after(grouping, order, played)
+  claim holds_after(order.map(item => keys[item]), played)
 
   ordered = order.map(item => keys[item])
   prove every item_keys in ordered {
     every level in 0..item_keys.size {
-      has_fewest_collisions(flags_named(item_keys[..level + 1], ordered))
+      has_fewest_after(flags_named(item_keys[..level + 1], ordered), played)
     }
   } by {
     prove names.has(item_keys[..level + 1])
     if names.find(item_keys[..level + 1]) is some(group) {
       prove flags_named(item_keys[..level + 1], ordered) == grouping.flags(group, order)
-      fewest.with_nothing_played(grouping.flags(group, order))
+    }
+  }
+}
+
+// The same the other way, for the first `limit` items. Some groups may have no members among those.
+pub proof fn names_to_numbers<K: Exact + Equal>(
+  grouping: Grouping,
+  names: [List<K>],
+  keys: [List<K>],
+  limit: Int,
+  played: Int,
+) {
+  require 0 <= played <= limit <= keys.size, names.size == grouping.levels.size
+  require every group, name in names {
+    name.size > 0 and every item in 0..keys.size {
+      grouping.contains(group, item) == name.is_prefix_of(keys[item])
+    }
+  }
+
+  require holds_after(keys[..limit], played)
+  claim is_spread_after(grouping, range_list(0, limit), played)
+
+  prove every group in 0..names.size {
+    has_fewest_after(grouping.flags(group, range_list(0, limit)), played)
+  } by {
+    name = names[group]
+    flags = flags_named(name, keys[..limit])
+    prove flags == grouping.flags(group, range_list(0, limit))
+    if flags.find(true) is some(item) {
+      prove keys[..limit][item][..(name.size - 1) + 1] == name
+      prove has_fewest_after(flags, played)
+    } else {
+      fewest.holds_with_no_members(flags, played)
     }
   }
 }

@@ -163,6 +163,6 @@ fn new_item_before(
 
 // Whether the old items had the fewest collisions after the played ones. In a fresh shuffle there
 // are none, so they did.
-pub spec fn was_spread(grouping: Grouping, parts: Parts) -> Bool {
+spec fn was_spread(grouping: Grouping, parts: Parts) -> Bool {
   is_spread_after(grouping, range_list(0, parts.first_new), parts.played)
 }
