@@ -19,23 +19,27 @@ pub fn weave_songs(songs: [Song], played: Int, added: [Song], edit rng: Rng) -> 
   spread.weave(songs, played, added, song => song.keys, edit rng)
 }
 
-// The listener has heard `played` songs in all, and now adds some more.
-pub data Visit { played: Size, added: List<Song> }
+// The listener plays some more songs, or as many as are left, and then adds some.
+pub data Visit { plays: Size, added: List<Song> }
 
 // However often songs are added to a shuffle, no other order of those that are still to come would
 // have fewer collisions. This returns the last order, and how much of it has been played.
 pub fn listen(songs: [Song], visits: [Visit], edit rng: Rng) -> (List<Song>, Size) {
-  claim fewest.holds_after(result.0.map(song => song.keys), result.1)
+  claim succeeds and fewest.holds_after(result.0.map(song => song.keys), result.1)
+  claim succeeds and result.0.size == songs.size + visits.sum(visit => visit.added.size)
+  claim succeeds and result.1 <= visits.sum(visit => visit.plays)
 
   var order = shuffle_songs(songs, edit rng).items, played: Size = 0
   proof fewest.holds_from_the_start(order.map(song => song.keys))
-  for visit in visits {
-    invariant fewest.holds_after(order.map(song => song.keys), played)
+  for at, visit in visits {
+    invariant fewest.holds_after(order.map(song => song.keys), played) and played <= order.size
+    invariant order.size == songs.size + visits[..at].sum(done => done.added.size)
+    invariant played <= visits[..at].sum(done => done.plays)
 
-    if not (played <= visit.played <= order.size) { continue }
-    proof fewest.holds_as_play_goes_on(order.map(song => song.keys), played, visit.played)
-    played = visit.played
-    order = (weave_songs(order, played, visit.added, edit rng) catch _ { never }).items
+    later = min(played + visit.plays, order.size)
+    proof fewest.holds_as_play_goes_on(order.map(song => song.keys), played, later)
+    played = later
+    order = weave_songs(order, played, visit.added, edit rng).items
   }
 
   (order, played)
