@@ -11,10 +11,12 @@ fn times_of_new_members(is_member: [Bool], played: Size, added: Size, seed: Int)
   copy draft_times(group_by_keys(keys).0, parts, edit rng)[is_member.size..]
 }
 
-// A member that had no slot would get an infinite time, and the order would still be a valid one.
+// Slots lie from 0 to 1, but for rounding. A member that had none would get an infinite time, and
+// the order would still be a valid one, so no other test would be sure to notice.
 fn each_has_its_own_slot(times: [F64]) -> Bool {
   rising = times.sorted()
-  rising.all(time => time.is_finite()) and rising.chunks_by(time => time.bits()).size == times.size
+  rising.all(time => -1e-9 <= time <= 1.0 + 1e-9)
+    and rising.chunks_by(time => time.bits()).size == times.size
 }
 
 test "in every small order, the holes between a group's members have a slot for each new one" {
@@ -36,4 +38,22 @@ test "in a long order, they do too" (runs: List<(Bool, Length)>, played: Length,
   expect each_has_its_own_slot(
     times_of_new_members(is_member, min(played, is_member.size), added, 1)
   )
+}
+
+test "a group's times are as likely to be in one part of their steps as in another" {
+  // The group is a small part of the order, so it gets nearly the most jitter.
+  keys = List.filled(4, List.filled(1, 0)) + List.filled(36, List<Int>())
+  grouping = group_by_keys(keys).0
+  var rng = random.new(1), counts = [0; 20]
+  for _ in 0..10_000 {
+    times = draft_times(grouping, Parts { played: 0, first_new: 0, count: keys.size }, edit rng)
+    for step, time in times[..4].sorted() {
+      part = ((time * 4.0 - F64(step)) * 20.0).floor().to_int() else panic("a time is finite")
+      expect 0 <= part < 20
+      counts[part] += 1
+    }
+  }
+
+  // Each count should be near 2,000, with a standard deviation of about 60.
+  expect counts.all(count => 1750 <= count <= 2250)
 }

@@ -44,6 +44,13 @@ pub fn library(sizes: [(Str, Int)]) -> List<Text> {
   sizes.flat_map(((keys, count)) => List.filled_by(count, i => "{keys}{i}"))
 }
 
+// Makes songs that are in no group.
+pub fn loners(count: Int) -> List<Text> { List.filled_by(count, i => "{i}") }
+
+pub fn position_of_first(order: Order<Text, Char>, prefix: Str) -> Int {
+  order.items.find_where(song => song.starts_with(prefix)) else panic("the order has such a song")
+}
+
 pub fn shuffled(items: [Text], seed: Int) -> Order<Text, Char> {
   var rng = random.new(seed)
   spread.shuffle(items, song => letters(song), edit rng)

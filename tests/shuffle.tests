@@ -1,5 +1,7 @@
 import spread { measure }
-import ./helpers { Keys, gap_range, letters, library, shuffled, songs, songs_with }
+import ./helpers {
+  Keys, gap_range, letters, library, loners, position_of_first, shuffled, songs, songs_with,
+}
 
 test "every item comes out exactly once, with figures for that order" (
   keys: List<Keys>,
@@ -54,4 +56,16 @@ test "an artist's two albums of one size strictly take turns" {
   order = shuffled(library([("ax", 4), ("ay", 4), ("b", 5), ("c", 7)]), each(0..50))
   albums = order.items.filter(song => song[0] == 'a').map(song => song[1])
   expect albums.chunks_by(album => album).size == 8
+}
+
+test "a group's offset is random, so its first member is as likely to be early as late" {
+  items = library([("a", 4)]) + loners(196)
+  var counts = [0; 5]
+  for seed in 0..500 {
+    first = position_of_first(shuffled(items, seed), "a")
+    counts[min(first / 10, 4)] += 1
+  }
+
+  // Its step is 50 places. Each count should be near 100, with a standard deviation of 9.
+  expect counts.all(count => 65 <= count <= 135)
 }

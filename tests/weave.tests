@@ -1,8 +1,8 @@
 import spread { PlayedOutOfRange, measure }
 import ./best { collections, collisions_by_level, fewest_by_level }
 import ./helpers {
-  Keys, gap_range, group_names, letters, library, pairs_in, shuffled, song_with, songs, songs_with,
-  woven,
+  Keys, gap_range, group_names, letters, library, loners, pairs_in, position_of_first, shuffled,
+  song_with, songs, songs_with, woven,
 }
 
 test "in any order, the played part stays and the queue keeps its order" (
@@ -93,8 +93,6 @@ test "however often songs are added, a group collides only when it has to" (visi
   }
 }
 
-fn loners(count: Int) -> List<Text> { List.filled_by(count, i => "{i}") }
-
 test "new songs go in the spaces between their artist's queued ones" {
   items = shuffled(library([("ax", 5)]) + loners(195), 1).items
   order = woven(items, 0, library([("ay", 5)]), each(0..50))
@@ -124,4 +122,32 @@ test "a short queue is spread among many new songs" {
 
 test "new songs separate queued ones that collided" {
   expect woven(songs("a1 a2 a3"), 1, songs("b b"), each(0..20)).items == songs("a1 b a2 b a3")
+}
+
+test "a song that was played long ago doesn't hold back a new one by its artist" {
+  items = songs("ax1") + loners(200)
+  places =
+    List.filled_by(200, seed => position_of_first(woven(items, 101, songs("ay1"), seed), "ay"))
+  expect places.any(place => place < 111) and places.any(place => place > 191)
+}
+
+test "a new song is as likely to go early in the queue as late" {
+  var counts = [0; 3]
+  for seed in 0..1000 {
+    counts[position_of_first(woven(songs("a b"), 0, songs("c"), seed), "c")] += 1
+  }
+
+  // Each end is half a space, so should get about 250, with a standard deviation of 14.
+  expect 200 <= counts[0] <= 300 and 200 <= counts[2] <= 300
+}
+
+test "a new song may take any of the free spaces that its artist has" {
+  items = songs("ax1 b ax2 c ax3 d ax4") + loners(193)
+  places = List.filled_by(100, seed => position_of_first(woven(items, 0, songs("ay1"), seed), "ay"))
+  expect places.any(place => place < 70) and places.any(place => place > 140)
+}
+
+test "a new song may go before a queued one by its artist, if another can separate them" {
+  orders = List.filled_by(50, seed => woven(songs("a1 c"), 0, songs("a2 b"), seed).items)
+  expect orders.has(songs("a2 b a1 c"))
 }
