@@ -1,5 +1,5 @@
-// Shuffles and weaves large libraries of awkward shapes. Any step that took quadratic time would
-// keep this from finishing. A number on the command line sets their size.
+// Shuffles and weaves large libraries of awkward shapes, and fails if one takes far longer than a
+// library with no alike songs does. A number on the command line sets their size.
 import random
 import spread { Order }
 
@@ -11,6 +11,11 @@ type Shape =
   | too_large
   | one_album_too_large
   | runs
+  | one_new_artist
+
+// Shapes differ by a few times at most. At the default size, a step that takes quadratic time makes
+// one take about a hundred times as long.
+const max_slowdown = 20
 
 data Song { id: Int, artist: Int, album: Int }
 
@@ -25,6 +30,7 @@ fn song_of(shape: Shape, id: Int, size: Int) -> Song {
     :too_large => (if id % 5 > 0 { 0 } else { id }, id)
     :one_album_too_large => (0, if id % 3 > 0 { 0 } else { id })
     :runs => (id * 2 / size, id % 3)  // The added songs are by other artists than the first ones.
+    :one_new_artist => (min(id, size), 0)
   }
 
   Song { id, artist, album }
@@ -42,21 +48,28 @@ fn check_has_each_song_once(songs: [Song], size: Int) {
 }
 
 fn main() {
-  size = Env.args().first()?.to_int() else 100_000
+  size = Env.args().first()?.to_int() else 200_000
   var rng = random.new(1)
+  var usual: Duration? = none
   for shape in Shape.all {
     started = Clock.monotonic()
     order = spread.shuffle(List.filled_by(size, id => song_of(shape, id, size)), keys, edit rng)
     shuffled = Clock.monotonic()
-    added = List.filled_by(size, i => song_of(shape, size + i, size))
+
+    // The new artist has to be in a minority, so that each of its songs is followed by a search for
+    // a new one by someone else.
+    added_size = if shape is :one_new_artist { size * 4 / 5 } else { size }
+    added = List.filled_by(added_size, i => song_of(shape, size + i, size))
     longer = spread.weave(order.items, size / 10, added, keys, edit rng)
-    Console.print(
-      "{shape.name}: shuffle {shuffled - started}, weave {Clock.monotonic() - shuffled}"
-    )
+    ended = Clock.monotonic()
+    Console.print("{shape.name}: shuffle {shuffled - started}, weave {ended - shuffled}")
+
+    if shape is :loners { usual = ended - started }
+    if usual is some(time) and ended - started > time * max_slowdown { panic("far too slow") }
 
     check_fresh(order)
     check_has_each_song_once(order.items, size)
-    check_has_each_song_once(longer.items, 2 * size)
+    check_has_each_song_once(longer.items, size + added_size)
     if not longer.items.starts_with(order.items[..size / 10]) { panic("the played part changed") }
     if longer.items.filter(song => song.id < size) != order.items { panic("the queue changed") }
   }
