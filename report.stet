@@ -27,7 +27,7 @@ pub data Collision<K: Owned> { position: Size, keys: List<K> }
 pub fn measure<T: Copy + Owned, K: Key + Copy + Owned>(
   take items: List<T>,
   keys_of: pure fn(T) -> List<K>,
-) -> Order<T, K> {
+) -> Order<T, K> uses nothing {
   claim never panics
   claim terminates
   claim identical(result.items, old items)

@@ -34,7 +34,7 @@ pub fn shuffle<T: Copy + Owned, K: Key + Copy + Owned>(
   items: [T],
   keys_of: pure fn(T) -> List<K>,
   edit rng: Rng,
-) -> Order<T, K> {
+) -> Order<T, K> uses nothing {
   claim never panics
   claim terminates
   claim is_permutation(result.items, items)
@@ -54,7 +54,7 @@ pub fn weave<T: Copy + Owned, K: Key + Copy + Owned>(
   added: [T],
   keys_of: pure fn(T) -> List<K>,
   edit rng: Rng,
-) -> Order<T, K> fails PlayedOutOfRange {
+) -> Order<T, K> fails PlayedOutOfRange uses nothing {
   claim never panics
   claim terminates
   claim fails == (played < 0 or played > items.size)

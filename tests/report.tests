@@ -30,6 +30,13 @@ test "albums with one name by different artists aren't alike" {
   expect order.collisions.is_empty() and order.groups.all(group => group.size == 1)
 }
 
+test "keys are compared exactly, and an empty one is a key too" {
+  artists: List<Text> = ["ABBA", "Abba", "", ""]
+  order = measure(artists, artist => [copy artist])
+  expect order.groups.map(group => group.size) == [1, 1, 2]
+  expect order.collisions.map(pair => pair.position) == [2]
+}
+
 test "items with no keys are in no group" {
   order = measure(songs(each("", "1", "1 2")), song => letters(song))
   expect order.groups.is_empty() and order.collisions.is_empty()

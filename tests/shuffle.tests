@@ -1,6 +1,7 @@
+import random
 import spread { measure }
 import ./helpers {
-  Keys, gap_range, letters, library, loners, position_of_first, shuffled, songs, songs_with,
+  Keys, gap_range, letters, library, loners, position_of_first, shuffled, songs, songs_with, woven,
 }
 
 test "every item comes out exactly once, with figures for that order" (
@@ -21,6 +22,23 @@ test "a seed repeats its order, and another seed gives another" {
   items = library([("ax", 5), ("ay", 5), ("b", 10), ("c", 10)])
   expect shuffled(items, 1) == shuffled(items, 1)
   expect shuffled(items, 1).items != shuffled(items, 2).items
+}
+
+test "the same random numbers repeat a shuffle and a weave" (
+  first: List<Keys>,
+  new: List<Keys>,
+  seed: Int,
+) {
+  items = songs_with(first)
+  added = songs_with(new, first_number: items.size)
+  expect shuffled(items, seed) == shuffled(items, seed)
+  expect woven(items, items.size / 2, added, seed) == woven(items, items.size / 2, added, seed)
+}
+
+test "a generator that's used again gives another order" {
+  var rng = random.new(1)
+  first = spread.shuffle(loners(20), song => letters(song), edit rng)
+  expect spread.shuffle(loners(20), song => letters(song), edit rng).items != first.items
 }
 
 test "a group is spread across the whole order, and its albums take turns" {
