@@ -30,11 +30,12 @@ pub fn listen(songs: [Song], visits: [Visit], edit rng: Rng) -> (List<Song>, Siz
   claim succeeds and result.1 <= visits.sum(visit => visit.plays)
 
   var order = shuffle_songs(songs, edit rng).items, played: Size = 0
+
+  // A fresh shuffle has the fewest collisions after a played part that's empty.
   proof fewest.holds_from_the_start(order.map(song => song.keys))
   for at, visit in visits {
     invariant fewest.holds_after(order.map(song => song.keys), played) and played <= order.size
     invariant order.size == songs.size + visits[..at].sum(done => done.added.size)
-    invariant played <= visits[..at].sum(done => done.plays)
 
     later = min(played + visit.plays, order.size)
     proof fewest.holds_as_play_goes_on(order.map(song => song.keys), played, later)

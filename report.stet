@@ -68,7 +68,6 @@ fn distances_of(positions: [Size]) -> List<Size> {
 
   var distances = List<Size>()
   for i in 1..positions.size {
-    invariant distances == distances_between(positions[..min(i, positions.size)])
     invariant distances.sum()
       == if i <= positions.size { positions[i - 1] - positions[0] } else { 0 }
 

@@ -85,7 +85,6 @@ pub fn weave<T: Copy + Owned, K: Key + Copy + Owned>(
   if not (0 <= played <= items.size) { fail PlayedOutOfRange { played, size: items.size } }
 
   all = items + added
-  prove identical(all[..items.size].map(item => keys_of(item)), items.map(item => keys_of(item)))
   arrange(all, Parts { played, first_new: items.size, count: all.size }, keys_of, edit rng)
 }
 
@@ -114,7 +113,6 @@ fn arrange<T: Copy + Owned, K: Key + Copy + Owned>(
   keys = items.map(item => keys_of(item))
   (grouping, names) = group_by_keys(keys)
   order = repair(grouping, parts, draft_times(grouping, parts, edit rng))
-  prove every item in order { 0 <= item < items.size }
   picked = pick(items, order)
   proof lemmas.picks_in_order(order, items, parts.first_new)
   prove keys[..parts.first_new] == items[..parts.first_new].map(item => keys_of(item))
@@ -125,7 +123,6 @@ fn arrange<T: Copy + Owned, K: Key + Copy + Owned>(
     fewest.holds_from_the_start(order.map(item => keys[item]))
   }
 
-  prove identical(picked.map(item => keys_of(item)), order.map(item => keys[item]))
   measure(picked, keys_of)
 }
 

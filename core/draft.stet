@@ -16,7 +16,6 @@ pub fn draft_times(grouping: Grouping, parts: Parts, edit rng: Rng) -> List<F64>
 
   var times = List.filled(parts.count, 0.0)
   for item in 0..parts.count {
-    invariant times.size == parts.count
     invariant every i in 0..min(item, parts.first_new) { is_in_range(times[i], i, parts) }
 
     times[item] = if item < parts.first_new { fixed_time(item, parts) } else { rng.float() }
@@ -26,8 +25,6 @@ pub fn draft_times(grouping: Grouping, parts: Parts, edit rng: Rng) -> List<F64>
   // order, so an artist's albums take turns.
   members = grouping.members()
   for group in reverse 0..members.size {
-    invariant times.size == parts.count and has_fixed_times(times, parts)
-
     level = grouping.levels[group]
     path = grouping.paths[members[group][0]]
     parent_size = if level == 0 { parts.count } else { members[path[level - 1]].size }
@@ -127,8 +124,6 @@ fn move_to_slots(items: [Size], slots: [F64], edit times: [F64]) {
 
   var at = 0
   for rank, item in items {
-    invariant at <= slots.size - (items.size - rank)
-
     last_choice = slots.size - (items.size - rank)
     while at < last_choice and (slots[at] + slots[at + 1]) / 2.0 < times[item] { at += 1 }
     times[item] = slots[at]

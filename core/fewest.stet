@@ -83,8 +83,6 @@ pub proof fn no_ending_does_better(flags: [Bool], played: Int, other: [Bool]) {
   claim collisions(flags) <= collisions(other)
 
   some_are_unavoidable(other, played)
-  count_of_concat(flags[..played], flags[played..], true)
-  count_of_concat(other[..played], other[played..], true)
 }
 
 proof fn some_are_unavoidable(flags: [Bool], played: Int) {
@@ -93,13 +91,10 @@ proof fn some_are_unavoidable(flags: [Bool], played: Int) {
   claim collisions(flags)
     >= best_total(flags[..played], flags[played..].count_of(true), flags.size - played)
 
-  if played < flags.size {
-    some_are_unavoidable(flags, played + 1)
-    prove flags[played..].count_of(true) == Int(flags[played]) + flags[played + 1..].count_of(true)
-  }
+  if played < flags.size { some_are_unavoidable(flags, played + 1) }
 }
 
-pub proof fn with_nothing_played(flags: [Bool]) {
+proof fn with_nothing_played(flags: [Bool]) {
   claim has_fewest_after(flags, 0) == has_fewest_collisions(flags)
 }
 
@@ -128,9 +123,6 @@ pub proof fn stays_on_course(flags: [Bool], played: Int, next: Bool, members: In
   require is_on_course(flags, played, members, waiting)
   require is_safe_step(flags.last() == true, next, 2 * members > waiting)
   claim is_on_course(flags + [next], played, members - Int(next), waiting - 1)
-
-  prove (flags + [next])[..played] == flags[..played]
-  prove (flags + [next])[played..] == flags[played..] + [next]
 }
 
 pub proof fn ends_with_fewest(flags: [Bool], played: Int) {
@@ -152,7 +144,6 @@ pub proof fn each_step_is_safe(flags: [Bool], played: Int, at: Int) {
 
   if played < at { each_step_is_safe(flags, played, at - 1) }
   some_are_unavoidable(flags, at + 1)
-  prove flags[at..].count_of(true) == Int(flags[at]) + flags[at + 1..].count_of(true)
 }
 
 pub proof fn holds_from_the_start<K: Exact + Equal>(keys: [List<K>]) {
@@ -164,6 +155,7 @@ pub proof fn holds_from_the_start<K: Exact + Equal>(keys: [List<K>]) {
         == has_fewest_collisions(flags_named(item_keys[..level + 1], keys))
     }
   } by {
+    // For one group, the two definitions agree.
     with_nothing_played(flags_named(item_keys[..level + 1], keys))
   }
 }

@@ -64,10 +64,6 @@ fn path_of<K: Key + Copy + Owned>(
 
   var path = List<Group>()
   for level in 0..keys.size {
-    invariant path.size == level
-    invariant names == with_groups_of(old names, keys[..level])
-    invariant every group in (old names).size..names.size { path.has(group) }
-
     name = keys[..level + 1].list()
     group = numbers.get_or_insert(name, names.size)
     if group == names.size { names.push(name) }

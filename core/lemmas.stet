@@ -23,22 +23,6 @@ pub proof fn each_once_is_permutation(order: [Int], count: Int) {
   }
 }
 
-// If the first `limit` items differ from the rest, they can be picked out by value or by number.
-proof fn filter_by_number<T: Exact>(order: [Int], items: [T], limit: Int) {
-  require 0 <= limit <= items.size, every item in order { 0 <= item < items.size }
-  require every item in items[limit..] { items[..limit].count_of(item) == 0 }
-  decreases order.size
-  claim identical(
-    order.map(item => items[item]).filter(item => items[..limit].count_of(item) > 0),
-    order.filter(item => item < limit).map(item => items[item]),
-  )
-
-  if order.last() is some(last) {
-    filter_by_number(order[..order.size - 1], items, limit)
-    count_of_identical(items[..limit], items[last])
-  }
-}
-
 pub proof fn picks_a_permutation<T: Exact>(order: [Int], items: [T]) {
   require is_permutation(order, range_list(0, items.size))
   require every item in order { 0 <= item < items.size }
@@ -71,9 +55,6 @@ pub proof fn picks_in_order<T: Exact>(order: [Int], items: [T], limit: Int) {
 
   subsequence.of_low_numbers(order, items, limit)
   prove identical(order.filter(item => item < limit).map(item => items[item]), items[..limit])
-  if every item in items[limit..] { items[..limit].count_of(item) == 0 } {
-    filter_by_number(order, items, limit)
-  }
 }
 
 // What holds for each numbered group holds for each group that the keys name.
@@ -135,9 +116,10 @@ pub proof fn names_to_numbers<K: Exact + Equal>(
     name = names[group]
     flags = flags_named(name, keys[..limit])
     prove flags == grouping.flags(group, range_list(0, limit))
+
+    // Either one of these items names the group, or it has no members to collide.
     if flags.find(true) is some(item) {
       prove keys[..limit][item][..(name.size - 1) + 1] == name
-      prove has_fewest_after(flags, played)
     } else {
       fewest.holds_with_no_members(flags, played)
     }

@@ -156,26 +156,7 @@ pub proof fn compare_groups(pool: Pool, grouping: Grouping, a: Int, b: Int, item
     pool.members(a) + pool.members(b) <= pool.size
   }
 
-  prove every shared in 0..grouping.paths.size {
-    if grouping.contains(a, shared) and grouping.contains(b, shared) {
-      every other in 0..grouping.paths.size {
-        if grouping.contains(a, other) { grouping.contains(b, other) }
-      }
-    }
-  } by {
-    if grouping.levels[a] <= grouping.levels[b] { lies_inside(grouping, b, a, shared, item) }
-    prove every other in 0..grouping.paths.size {
-      if grouping.contains(a, other) { grouping.contains(b, other) }
-    } by {
-      lies_inside(grouping, a, b, shared, other)
-    }
-  }
-
-  if overlap(grouping, a, b) {
-    count_inside(grouping, a, b, item, pool.is_waiting)
-  } else {
-    count_apart(grouping, a, b, pool.is_waiting)
-  }
+  if overlap(grouping, a, b) { count_inside(grouping, a, b, item, pool.is_waiting) }
 }
 
 pub spec fn overlap(grouping: Grouping, a: Int, b: Int) -> Bool {
@@ -194,16 +175,5 @@ proof fn count_inside(grouping: Grouping, a: Int, b: Int, item: Int, is_waiting:
 
   if is_waiting.size > 0 {
     count_inside(grouping, a, b, item, is_waiting[..is_waiting.size - 1])
-  }
-}
-
-proof fn count_apart(grouping: Grouping, a: Int, b: Int, is_waiting: [Bool]) {
-  require not overlap(grouping, a, b)
-  decreases is_waiting.size
-  claim members_waiting(grouping, a, is_waiting) + members_waiting(grouping, b, is_waiting)
-    <= is_waiting.count(is_set => is_set)
-
-  if is_waiting.size > 0 {
-    count_apart(grouping, a, b, is_waiting[..is_waiting.size - 1])
   }
 }

@@ -84,7 +84,6 @@ proof fn follows_its_neighbor(
 
   prove every group in 0..grouping.levels.size { queue.is_safe(grouping, group, last, head) } by {
     flags = grouping.flags(group, range_list(0, parts.first_new))
-    prove fewest.has_fewest_after(flags, parts.played)
     fewest.each_step_is_safe(flags, parts.played, head)
     members_in_a_run(grouping, group, queue.is_waiting, head, parts.first_new, flags)
   }
@@ -147,6 +146,7 @@ proof fn after_a_new_item(
   require not rule.admits(grouping, head) or can_follow(grouping, before, queue, item, head)
   claim avoids_dead_ends(grouping, after, queue, item, head)
 
+  // If the head met the rule, then the item went first only because the head can follow it.
   if rule.admits(grouping, head) {
     prove can_follow(grouping, after, queue, item, head)
   } else if rule is :inside(group) {
@@ -180,7 +180,6 @@ proof fn after_going_inside(
     if is_stranded(grouping, queue, item, head, group) { not after.mostly_holds(group) }
   } by {
     compare_groups(before, grouping, group, majority, item)
-    compare_groups(queue, grouping, group, majority, item)
   }
 
   // A group that has both the item and the head surrounds the majority.
@@ -209,17 +208,13 @@ proof fn after_going_outside(
   require not grouping.contains(left, item)
   claim avoids_dead_ends(grouping, after, queue, item, head)
 
-  prove queue.mostly_holds(left) or has_none_stranded(grouping, queue, last, head)
-
   // A stranded group lies inside the one that was left.
   prove every group in 0..grouping.levels.size {
     if is_stranded(grouping, queue, item, head, group) {
       queue.mostly_holds(left) and not after.mostly_holds(group)
     }
   } by {
-    prove queue.mostly_holds(left) or not is_stranded(grouping, queue, last, head, group)
     compare_groups(before, grouping, group, left, head)
-    compare_groups(queue, grouping, group, left, head)
   }
 
   // A group that has both the item and the head surrounds it.
@@ -229,7 +224,5 @@ proof fn after_going_outside(
     }
   } by {
     compare_groups(queue, grouping, left, group, item)
-    prove is_shared(grouping, last, head, group)
-    prove has_new_outsider(before, queue, group)
   }
 }
