@@ -15,6 +15,10 @@
 5. The report names every pair of alike neighbors and no other pair, and its figures describe the
    order that I was given.
 6. The same items and the same random numbers give me the same order.
+7. Adding songs leaves no more alike neighbors after the played part than any other order would,
+   unless I've edited the queue or gone back in it.
+8. I always get an order, unless I say that I've played more songs than there are, or fewer than
+   none.
 
 ## Other rules that a user would notice
 - Items that are equal are still separate items, so weaving in a song that's there already adds a

@@ -61,16 +61,24 @@ A call takes about linear time in all of the items, played ones too, so add many
 First each subgroup, and then each group, is spaced evenly from a random offset, with a little jitter (core/draft.stet). In a weave, new members go in the holes between their group's queued ones. Then one pass follows that draft, and departs from it only where it would cost a collision, then or later (core/repair.stet).
 
 ## What's proved
+- `shuffle`, `weave` and `measure` never panic, and always finish. The only failure is `weave`'s, exactly when `played` is out of range.
 - Every item comes out of `shuffle` and `weave` exactly once.
 - In a fresh shuffle, a group of `m` items among `k` others has exactly `max(m - 1 - k, 0)` collisions, and no order has fewer. That holds for every group and subgroup at once.
-- `weave` leaves the played part as it was, and fails only when `played` is out of range.
-- Leaving the added items out of a woven order gives back the order that you passed in. (This is stated for added items that differ from all of the old ones.)
+- `weave` leaves the played part as it was.
+- Leaving the added items out of a woven order gives back the order that you passed in. If an added item equals an old one, there's a choice of which copy to leave out that does.
+- A weave has the fewest collisions possible after the played part, for every group and subgroup, as if the queue could have been reordered. This needs an order that had the fewest after its played part already. Any that `shuffle` returned does, and so does one that was then woven any number of times, as long as `played` never goes down.
 - `collisions` lists every pair of alike neighbors and no other, in order, with all of the keys that they share.
+- `groups` lists each group and subgroup once, in the order that they first appear, and each one's size, collisions and gaps are those of the order in `items`.
 
-The proofs cover the calls that return, and are checked for records with Text keys and with Int keys.
+The compiler also checks that the calls use no port, so they can't read a clock, or any random numbers but yours.
+
+## Where the proofs stop
+- If you edit a queue by hand, or lower `played` from one weave to the next, some avoidable collisions may remain. They're still reported, and everything else above still holds.
+- The claims are proved for records with Text keys and with Int keys, and for the `keys_of` functions in this project. If yours panics or never returns, so does the call.
+- They assume that memory doesn't run out, and that Stet's own libraries do as their claims say.
+- A build keeps some checks of indexes and counts even though they're proved to pass, so your release's report may still count places where this package can panic.
 
 ## What's only tested
-- That no call panics, or takes quadratic time on a large library.
-- That a weave has the fewest collisions possible after the played part, as if the queue could have been reordered. This needs a queue that's as `shuffle` or `weave` left it. If you edit it by hand, or lower `played` from one weave to the next, some avoidable collisions may remain. They're still reported.
-- That groups are spread evenly, that orders are random, and that a seed repeats its order.
-- The figures in `groups`.
+- That groups are spread evenly from a random offset, that albums take turns, and that a weave puts new items in the spaces that their group has. The proofs count only neighbors, so an order that wasn't random at all could meet them.
+- That the same random numbers repeat an order.
+- That no call takes quadratic time on a large library.
