@@ -85,7 +85,11 @@ pub fn weave<T: Copy + Owned, K: Key + Copy + Owned>(
   if not (0 <= played <= items.size) { fail PlayedOutOfRange { played, size: items.size } }
 
   all = items + added
-  arrange(all, Parts { played, first_new: items.size, count: all.size }, keys_of, edit rng)
+  order = arrange(all, Parts { played, first_new: items.size, count: all.size }, keys_of, edit rng)
+
+  // Without this step the search is too long for `stet add`.
+  proof lemmas.leaving_out_added(items, added, order.items)
+  order
 }
 
 // Drafts and repairs an order for items that are numbered as `parts` says.

@@ -47,6 +47,17 @@ pub spec fn keeps_order<T: Exact>(items: [T], limit: Int, after: [T]) -> Bool {
   }
 }
 
+// Puts `keeps_order` in terms of two lists that were joined.
+pub proof fn leaving_out_added<T: Exact>(items: [T], added: [T], after: [T]) {
+  require keeps_order(items + added, items.size, after)
+  claim if every item in added { items.count_of(item) == 0 } {
+    identical(after.filter(item => items.count_of(item) > 0), items)
+  }
+
+  prove identical((items + added)[..items.size], items)
+  prove identical((items + added)[items.size..], added)
+}
+
 pub proof fn picks_in_order<T: Exact>(order: [Int], items: [T], limit: Int) {
   require 0 <= limit <= items.size, every item in order { 0 <= item < items.size }
   require order.filter(item => item < limit) == range_list(0, limit)
