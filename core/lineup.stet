@@ -19,6 +19,8 @@ pub fn Lineup.new(times: [F64], from: Size, to: Size) -> Lineup {
   claim result.is_unsearched()
 
   var items = List<Size>.filled_by(to - from, i => from + i)
+  prove every item in from..to { items[item - from] == item }
+  prove every item in from..to { items.has(item) }
   items.sort_by(item => times[item])
   Lineup { items }
 }

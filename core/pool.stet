@@ -55,6 +55,11 @@ fn count_members(grouping: Grouping, is_waiting: [Bool]) -> List<Size> {
 
   var counts = List<Size>.filled(grouping.levels.size, 0)
   for item in 0..grouping.paths.size {
+    invariant counts.size == grouping.levels.size
+    invariant every group, count in counts {
+      count == members_waiting(grouping, group, is_waiting[..item])
+    }
+
     if is_waiting[item] { add_to_counts(edit counts, grouping, item, 1) }
   }
 
