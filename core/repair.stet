@@ -31,6 +31,7 @@ pub fn repair(grouping: Grouping, parts: Parts, times: [F64]) -> List<Size> {
   }
 
   while pool.size > 0 {
+    invariant order.size >= parts.played and every i in 0..parts.played { order[i] == i }
     invariant every item in order { item < parts.count }
     invariant every item in 0..parts.count {
       order.count_of(item) == Int(not pool.is_waiting[item])
@@ -101,7 +102,10 @@ pub fn repair(grouping: Grouping, parts: Parts, times: [F64]) -> List<Size> {
     order.push(item)
   }
 
-  prove every item in 0..parts.count { not pool.is_waiting[item] }
+  prove every item in 0..parts.count { not pool.is_waiting[item] } by {
+    count_range(pool.is_waiting, is_waiting => is_waiting)
+  }
+
   proof if was_spread(grouping, parts) { ends_with_fewest(grouping, order, parts.played, pool) }
   proof lemmas.each_once_is_permutation(order, parts.count)
   order

@@ -8,5 +8,5 @@ set -- proofs/found/*.found
 
 echo "These proofs took a long search, so a user's \`stet add\` may not find them:"
 printf '  %s\n' "$@"
-echo "Add steps to each one, until \`stet prove --thorough\` removes its file."
+echo "Add steps until you can delete them, and \`stet prove --thorough --fresh\` saves no more."
 exit 1
