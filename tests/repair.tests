@@ -40,3 +40,8 @@ test "one artist's albums are kept apart" {
   order = shuffled(library([("ax", 10), ("ay", 7), ("az", 3)]), each(0..10))
   expect order.collisions.size == 19 and order.collisions.all(pair => pair.keys == ['a'])
 }
+
+test "two albums take turns even when there's no other artist" (seed: Int) {
+  order = shuffled(library([("ax", 2), ("ay", 2)]), seed)
+  expect order.collisions.map(pair => pair.keys) == [['a'], ['a'], ['a']]
+}

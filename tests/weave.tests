@@ -1,3 +1,4 @@
+import random
 import spread { PlayedOutOfRange, measure }
 import ./best { collections, collisions_by_level, fewest_by_level }
 import ./helpers {
@@ -150,4 +151,21 @@ test "a new song may take any of the free spaces that its artist has" {
 test "a new song may go before a queued one by its artist, if another can separate them" {
   orders = List.filled_by(50, seed => woven(songs("a1 c"), 0, songs("a2 b"), seed).items)
   expect orders.has(songs("a2 b a1 c"))
+}
+
+test "leaving out the two added songs gives back the five in their old order" (seed: Int) {
+  items = songs("a1 b1 a2 c1 b2")
+  added = songs("a3 d1")
+  expect woven(items, 1, added, seed).items.filter(song => not added.has(song)) == items
+}
+
+fn hundreds_and_tens(number: Int) -> List<Int> { [number / 100, number / 10] }
+
+test "a whole number that's woven in separates the only collision" (seed: Int) {
+  var rng = random.new(seed)
+  order = spread.shuffle([101, 102, 111, 201], hundreds_and_tens, edit rng)
+  expect order.collisions.map(pair => pair.keys) == [[1]]
+
+  longer = spread.weave(order.items, 1, [301], hundreds_and_tens, edit rng)
+  expect longer.items[0] == order.items[0] and longer.collisions.is_empty()
 }
