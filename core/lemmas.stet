@@ -54,8 +54,9 @@ pub proof fn leaving_out_added<T: Exact>(items: [T], added: [T], after: [T]) {
     identical(after.filter(item => items.count_of(item) > 0), items)
   }
 
+  // Cutting the joined list where they meet gives back both.
   prove identical((items + added)[..items.size], items)
-  prove identical((items + added)[items.size..], added)
+    and identical((items + added)[items.size..], added)
 }
 
 pub proof fn picks_in_order<T: Exact>(order: [Int], items: [T], limit: Int) {

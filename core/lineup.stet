@@ -20,7 +20,6 @@ pub fn Lineup.new(times: [F64], from: Size, to: Size) -> Lineup {
 
   var items = List<Size>.filled_by(to - from, i => from + i)
   prove every item in from..to { items[item - from] == item }
-  prove every item in from..to { items.has(item) }
   items.sort_by(item => times[item])
   Lineup { items }
 }
@@ -39,6 +38,7 @@ pub fn Lineup.first_allowed(edit self, grouping: Grouping, pool: Pool, rule: Rul
   }
 
   while not pool.has(try @items.get(@front)) {
+    // The front only passes items that have left the pool.
     invariant @skips_no_candidate(grouping, pool.is_waiting)
     decreases @items.size - @front
 
@@ -50,6 +50,7 @@ pub fn Lineup.first_allowed(edit self, grouping: Grouping, pool: Pool, rule: Rul
   edit at = @resume_at.get_or_insert(rule, @front)
   at = max(at, @front)
   while @items.get(at) is some(item) {
+    // No candidate has been passed over.
     invariant every i in 0..min(at, @items.size) {
       not is_candidate(grouping, pool.is_waiting, rule, @items[i])
     }

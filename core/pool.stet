@@ -55,7 +55,6 @@ fn count_members(grouping: Grouping, is_waiting: [Bool]) -> List<Size> {
 
   var counts = List<Size>.filled(grouping.levels.size, 0)
   for item in 0..grouping.paths.size {
-    invariant counts.size == grouping.levels.size
     invariant every group, count in counts {
       count == members_waiting(grouping, group, is_waiting[..item])
     }
@@ -147,6 +146,8 @@ pub fn Pool.rule_after(self, grouping: Grouping, previous: Size?) -> Rule {
   }
 
   path = if previous is some(item) { grouping.paths[item] } else { [] }
+
+  // The path has just the groups that the previous item is in.
   prove every group in 0..@counts.size { path.has(group) == follows(grouping, group, previous) }
   deepest = @deepest_majority(grouping)
   if deepest is some(majority) and not path.has(majority) {

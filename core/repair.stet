@@ -25,12 +25,15 @@ pub fn repair(grouping: Grouping, parts: Parts, times: [F64]) -> List<Size> {
   var pool = Pool(grouping, parts.played, parts.count)
   var queue = Pool(grouping, parts.played, parts.first_new)
   var lineup = Lineup(times, parts.first_new, parts.count)
+
+  // Nothing has been placed after the played part, so no chance has been given up yet.
   proof starts_on_course(grouping, order, pool)
   proof if was_spread(grouping, parts) and queue.size > 0 {
     follows_its_neighbor(grouping, parts, pool, queue, order.last(), parts.played)
   }
 
   while pool.size > 0 {
+    // The played part stays. The prover can find this by itself, but only by a long search.
     invariant order.size >= parts.played and every i in 0..parts.played { order[i] == i }
     invariant every item in order { item < parts.count }
     invariant every item in 0..parts.count {
@@ -46,9 +49,11 @@ pub fn repair(grouping: Grouping, parts: Parts, times: [F64]) -> List<Size> {
     invariant order.filter(item => item < parts.first_new)
       == range_list(0, parts.first_new - queue.size)
 
+    // The lineup has just the new items, and a search of it misses none that's waiting.
     invariant lineup.skips_no_candidate(grouping, pool.is_waiting)
-    invariant every item in parts.first_new..parts.count { lineup.items.has(item) }
-    invariant every item in lineup.items { parts.first_new <= item < parts.count }
+      and (every item in parts.first_new..parts.count { lineup.items.has(item) })
+      and every item in lineup.items { parts.first_new <= item < parts.count }
+
     decreases pool.size
 
     // No step gives up the chance of ending with the fewest collisions.
