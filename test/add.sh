@@ -1,0 +1,65 @@
+#!/bin/sh
+# Adds the package to a new program as README.md says, with an empty cache. The argument names one of
+# the programs below. The gate runs the first, and slow/add.sh runs the others.
+set -eu
+
+package=$(pwd)
+work=$(mktemp -d)
+trap 'rm -rf "$work"' EXIT
+
+fail() {
+  echo "FAILED: $1" >&2
+  exit 1
+}
+
+add() {
+  status=0
+  stet add "$1" music/spread >"$work/log" 2>&1 || status=$?
+  cat "$work/log"
+  [ "$status" = 0 ] || fail "adding the package ended with exit status $status"
+  if grep -qi 'not proved' "$work/log"; then fail "something was reported as not proved"; fi
+}
+
+readme_example() {
+  add "$package"
+  sed -n '/^```stet$/,/^```$/p' "$package/README.md" | grep -v '^```' >src/main.stet
+  stet build
+  tmp/main >"$work/output"
+  cat "$work/output"
+  [ "$(wc -l <"$work/output")" -eq 3 ] || fail "the example didn't print three lines"
+  sed -n 2p "$work/output" | grep -qx 'Ada plays twice from position [02]' ||
+    fail "the example didn't report Ada's collision"
+}
+
+# The program already has the package as it was first built. This needs the project's git history.
+upgrade() {
+  mkdir "$work/first"
+  git -C "$package" archive 06a4a43 | tar -xf - -C "$work/first"
+  add "$work/first"
+  add "$package"
+}
+
+whole_numbers() {
+  cat >src/main.stet <<'STET'
+import music/spread
+import random
+
+fn keys(number: Int) -> List<Int> { [number / 100, number / 10] }
+
+fn main() {
+  var rng = random.new(1)
+  order = spread.shuffle([101, 102, 111, 201], keys, edit rng)
+  longer = spread.weave(order.items, 1, [301], keys, edit rng)
+  shared = order.collisions.map(pair => pair.keys)
+  Console.print("{shared} {longer.items[0] == order.items[0]} {longer.collisions.size}")
+}
+STET
+  add "$package"
+  stet build
+  [ "$(tmp/main)" = "[[1]] true 0" ] || fail "the numbers gave $(tmp/main)"
+}
+
+export STET_CACHE="$work/cache"
+stet new "$work/program" tool empty >/dev/null
+cd "$work/program"
+"${1:-readme_example}"
