@@ -1,17 +1,15 @@
 # Notes
 
 ## Open questions about the spec
-- **May weaving reorder the items that are still queued?** The spec only protects the played part.
-  Here they keep their order too, since a listener can see what's coming up.
-- **Is "as rarely as possible" meant for subgroups too?** The spec only asks it of top-level groups.
-  Here it holds at every level, which never costs a top-level group anything.
+None.
 
 ## Rules that must always hold
 1. Every item that I put in comes out exactly once.
 2. In a fresh shuffle, two songs by one artist are neighbors only if that artist has too many to
-   keep apart, and then no other order would have fewer such neighbors.
+   keep apart, and then no other order would have fewer such neighbors. The same goes for an album,
+   and for subgroups at every depth.
 3. Adding songs never changes what I've already played.
-4. Adding songs never changes the order of the ones that were queued.
+4. A weave keeps the order of the queued items, so adding songs never reorders what's coming up.
 5. The report names every pair of alike neighbors and no other pair, and its figures describe the
    order that I was given.
 6. The same items and the same random numbers give me the same order.
@@ -19,6 +17,8 @@
    unless I've edited the queue or gone back in it.
 8. I always get an order, unless I say that I've played more songs than there are, or fewer than
    none.
+9. I can add a clean copy of the package to a new program as README.md says. It ends with exit
+   status 0 and reports nothing as not proved, even on a machine that has never proved anything.
 
 ## Other rules that a user would notice
 - Items that are equal are still separate items, so weaving in a song that's there already adds a
