@@ -121,6 +121,14 @@ test "a short queue is spread among many new songs" {
   expect gap_range(order, "ax").0 >= 90 and gap_range(order, "a").0 >= 3
 }
 
+test "a new artist is spread over the whole queue when an old one gets more songs too" {
+  items = shuffled(library([("a", 30), ("b", 40), ("c", 30)]), 1).items
+  order = woven(items, 0, library([("ax", 40), ("d", 5)]), each(0..50)).items
+
+  // Even gaps would be 29, so each third of the order has room for one or two.
+  expect order.chunks(49).all(third => third.any(song => song.starts_with("d")))
+}
+
 test "new songs separate queued ones that collided" {
   expect woven(songs("a1 a2 a3"), 1, songs("b b"), each(0..20)).items == songs("a1 b a2 b a3")
 }
