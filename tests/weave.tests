@@ -129,6 +129,12 @@ test "a new artist is spread over the whole queue when an old one gets more song
   expect order.chunks(49).all(third => third.any(song => song.starts_with("d")))
 }
 
+test "a new artist isn't used up early to separate a few more songs by one who only just fits" {
+  items = shuffled(library([("a", 51), ("b", 50)]), 1).items
+  order = woven(items, 0, library([("a", 7), ("d", 8)]), each(0..50)).items
+  expect order.chunks(29).all(quarter => quarter.any(song => song.starts_with("d")))
+}
+
 test "new songs separate queued ones that collided" {
   expect woven(songs("a1 a2 a3"), 1, songs("b b"), each(0..20)).items == songs("a1 b a2 b a3")
 }
