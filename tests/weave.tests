@@ -135,6 +135,38 @@ test "a new artist isn't used up early to separate a few more songs by one who o
   expect order.chunks(29).all(quarter => quarter.any(song => song.starts_with("d")))
 }
 
+type Many = Int where 30 <= it <= 100
+type Extra = Int where 1 <= it <= 100
+type Percent = Int where 0 <= it <= 50
+type Extras = List<(Keys, Extra)> where it.size <= 3
+
+test "whatever else is added, each of a new group's songs stays near its own part of the queue" (
+  sizes: (Many, Many),
+  room_to_spare: Percent,
+  percent_played: Percent,
+  extras: Extras,
+  seed: Int,
+) {
+  // With a parent, the artists are subgroups.
+  parent = each("", "p")
+
+  // No artist is too large to separate, or the new songs would be needed where the queue collides.
+  largest = (sizes.0 + sizes.1 + 1) * (100 - room_to_spare) / 100
+  first = library([("aa", largest), ("ba", sizes.0), ("ca", sizes.1)]).map(song => parent + song)
+  others = songs_with(extras.flat_map(((keys, count)) => List.filled(count, keys)))
+  added = (others + library([("ab", each(0, 7, 25, 60)), ("d", 8)])).map(song => parent + song)
+  played = first.size * percent_played / 100
+  queue = copy woven(shuffled(first, seed).items, played, added, seed).items[played..]
+
+  // The queue has a part for each of the eight, and they may stray as far as the next one.
+  var rank = 0
+  for position, song in queue {
+    if not song.starts_with("{parent}d") { continue }
+    expect (position * 8 / queue.size - rank).abs() <= 1
+    rank += 1
+  }
+}
+
 test "new songs separate queued ones that collided" {
   expect woven(songs("a1 a2 a3"), 1, songs("b b"), each(0..20)).items == songs("a1 b a2 b a3")
 }
