@@ -189,6 +189,25 @@ pub fn Pool.rule_after(self, grouping: Grouping, previous: Size?) -> Rule {
   :anything
 }
 
+// Returns the widest of an item's groups that won't be a majority once the item has been placed.
+// The next place then has to go to an outsider.
+pub fn Pool.group_to_leave(self, grouping: Grouping, item: Size) -> Group? {
+  proved require @has_right_counts(grouping) and item < grouping.paths.size
+  claim if result is some(group) { group < grouping.levels.size }
+
+  grouping.paths[item].first_where(group => 2 * (@counts[group] - 1) <= @size - 1)
+}
+
+// Returns the drafted time from one member to the next, in the widest group that has `item` and not
+// `other`. If there's none, the item has the whole order to itself.
+pub fn Pool.step_of(self, grouping: Grouping, item: Size, other: Size) -> F64 {
+  proved require @has_right_counts(grouping) and max(item, other) < grouping.paths.size
+
+  group =
+    grouping.paths[item].first_where(group => not grouping.is_in(other, group)) else return 1.0
+  1.0 / F64(@first_counts[group])
+}
+
 fn Pool.is_majority(self, group: Group) -> Bool {
   require group < @counts.size
 

@@ -152,6 +152,15 @@ fn new_item_before(
   if not rule.allows(grouping, head) { return item }
   if times[head] <= times[item] { return none }
 
+  // Before a head that's like it, the item needs another new one as a separator. That may come half
+  // of its group's step early. With no such limit, a group could be used up long before its time.
+  if pool.group_to_leave(grouping, item) is some(group) and grouping.is_in(head, group) {
+    separator = try lineup.first_allowed(grouping, pool, :outside(group))
+    if times[separator] - times[head] >= pool.step_of(grouping, separator, item) / 2.0 {
+      return none
+    }
+  }
+
   // The pool's rule supposes that any waiting item could come next, but the queue's order is fixed.
   // So the head has to be able to follow this item, at once or after another new one separates
   // them.

@@ -135,6 +135,12 @@ test "a new artist isn't used up early to separate a few more songs by one who o
   expect order.chunks(29).all(quarter => quarter.any(song => song.starts_with("d")))
 }
 
+test "a new album isn't held back when the songs that could separate it are running early" {
+  items = shuffled(library([("ax", 40), ("ay", 40), ("b", 20)]), 1).items
+  order = woven(items, 0, library([("az", 8)]) + loners(70), each(0..50)).items
+  expect order.chunks(45).all(quarter => quarter.any(song => song.starts_with("az")))
+}
+
 type Many = Int where 30 <= it <= 100
 type Extra = Int where 1 <= it <= 100
 type Percent = Int where 0 <= it <= 50
