@@ -4,3 +4,4 @@ set -eu
 
 test/add.sh upgrade
 test/add.sh whole_numbers
+test/add.sh no_panics

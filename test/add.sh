@@ -59,6 +59,32 @@ STET
   [ "$(tmp/main)" = "[[1]] true 0" ] || fail "the numbers gave $(tmp/main)"
 }
 
+# The program forbids panics, so Stet checks every place in the package that its calls can reach.
+no_panics() {
+  cat >src/main.stet <<'STET'
+must not panic
+
+import music/spread
+import random
+
+type Genre = rock | other(Text)
+data Song { genre: Genre, rating: F64 }
+
+fn keys(song: Song) -> List<Genre> { [song.genre] }
+
+fn main() {
+  songs = Env.args().map(word => Song { genre: :other("{word}"), rating: 0.5 })
+  var rng = random.new(1)
+  order = spread.shuffle(songs, keys, edit rng)
+  longer = spread.weave(order.items, 1, [Song { genre: :rock, rating: 1.0 }], keys, edit rng)
+  Console.print("{spread.measure(songs, keys).collisions.size} {longer.collisions.size}")
+}
+STET
+  add "$package"
+  stet release || fail "a program that says \`must not panic\` can't be released"
+  [ "$(out/main ska ska)" = "1 0" ] || fail "the songs gave $(out/main ska ska)"
+}
+
 export STET_CACHE="$work/cache"
 stet new "$work/program" tool empty >/dev/null
 cd "$work/program"
