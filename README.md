@@ -76,10 +76,10 @@ The compiler also checks that the calls use no port, so they can't read a clock,
 - If you edit a queue by hand, or lower `played` from one weave to the next, some avoidable collisions may remain. They're still reported, and everything else above still holds.
 - The claims are proved for records with Text keys and with Int keys, and for the `keys_of` functions in this project. If yours panics or never returns, so does the call.
 - They assume that memory doesn't run out, and that Stet's own libraries do as their claims say.
-- A build keeps some checks of indexes and counts even though they're proved to pass, so your release's report may still count places where this package can panic. If your own program says `must not panic`, Stet reports two of them as unproved, and rejects a release. `must only panic explicitly` leaves them out.
+- A build keeps some checks of indexes and counts even though they're proved to pass, so your release's report may still count places where this package can panic. A program that says `must not panic` can still use it.
 
 ## What's only tested
 - That groups are spread evenly from a random offset, that albums take turns, and that a weave puts new items in the spaces that their group has. The proofs count only neighbors, so an order that wasn't random at all could meet them.
 - That the same random numbers repeat an order.
 - That no call takes quadratic time on a large library.
-- That the package can be added to a new program (test/add.sh, and slow/add.sh, which is run by hand). `stet add` doesn't use saved proofs, so test/no_long_proofs.sh checks that none is needed.
+- That the package can be added to a new program (test/add.sh), even one that says `must not panic` (slow/add.sh, which is run by hand). `stet add` doesn't use saved proofs, so test/no_long_proofs.sh checks that none is needed.

@@ -57,34 +57,41 @@ fn spacing_of<K: Copy + Owned>(keys: [K], positions: [Size]) -> Spacing<K> {
     keys: keys.list(),
     size: positions.size,
     collisions: distances.count(distance => distance == 1),
-    gaps: gaps_of(distances),
+    gaps: gaps_of(distances, span_of(positions)),
   }
 }
+
+// These three functions have no guard that takes a claim to prove. A user's program that says
+// `must not panic` would be refused for one, as slow/add.sh shows.
 
 fn distances_of(positions: [Size]) -> List<Size> {
   proved require is_rising(positions)
   claim result == distances_between(positions)
-  claim fits_an_int(result.sum())
+  claim result.sum() == span_of(positions)
 
   var distances = List<Size>()
   for i in 1..positions.size {
     invariant distances.sum()
       == if i <= positions.size { positions[i - 1] - positions[0] } else { 0 }
 
-    distances.push(positions[i] - positions[i - 1])
+    distances.push((positions[i] - positions[i - 1]).abs())
   }
 
   distances
 }
 
-fn gaps_of(distances: [Size]) -> Gaps? {
-  proved require fits_an_int(distances.sum())
+fn span_of(positions: [Size]) -> Int {
+  if positions.is_empty() { 0 } else { positions[positions.size - 1] - positions[0] }
+}
+
+fn gaps_of(distances: [Size], span: Int) -> Gaps? {
+  proved require span == distances.sum()
   claim are_gaps_of(result, distances)
 
   Gaps {
     smallest: try distances.min(),
     largest: try distances.max(),
-    mean: F64(distances.sum()) / F64(distances.size),
+    mean: F64(span) / F64(distances.size),
   }
 }
 
