@@ -1,7 +1,14 @@
 # Notes
 
 ## Open questions about the spec
-None.
+1. How hard should a weave try when the queue already has alike neighbors that could have been
+   avoided, because I edited it or went back in it? SPEC.md promises the fewest only in a fresh
+   shuffle.
+   - As built, it keeps the queue's order and promises nothing about collisions. Adding a song by A
+     to A A B can give A A A B, though A A B A was possible. Adding one by B can leave the two As
+     together.
+   - The alternative is the fewest that the queue's order allows. That needs a new repair pass and
+     its proof, and a rule for which pair to separate when there are too few new songs for all.
 
 ## Rules that must always hold
 1. Every item that I put in comes out exactly once.
@@ -27,5 +34,7 @@ None.
   like any other.
 - After a weave, the figures and the collisions cover the whole order, including the played part.
 - An order doesn't wrap around, so its last item and its first aren't neighbors.
-- When a group is too large to separate, the order begins and ends with it.
+- When a group is too large to separate, a fresh shuffle begins and ends with it.
 - A new song is drafted away from one by its artist that was just played.
+- New songs on a queued album take random ones of its free spaces, with a slight lean toward the
+  end. So they needn't be evenly spaced among themselves.

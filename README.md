@@ -55,7 +55,7 @@ Each returns an `Order`, which is plain data. The package keeps no state, so you
 
 Keys can nest to any depth. An item may have fewer than others do, and one with none is in no group. Two artists' "Live" albums are different subgroups.
 
-A call takes about linear time in all of the items, played ones too, so add many in one call. With two keys each, a million items take one or two seconds.
+A call takes about linear time in all of the items, played ones too, so add many in one call. With two keys each, a million items take one or two seconds. An item's cost grows with the square of its number of keys, which matters only if it has hundreds.
 
 ## How it works
 First each subgroup, and then each group, is spaced evenly from a random offset, with a little jitter (core/draft.stet). In a weave, new members go in the holes between their group's queued ones. Then one pass follows that draft, and departs from it only where it would cost a collision, then or later (core/repair.stet).
@@ -73,13 +73,14 @@ First each subgroup, and then each group, is spaced evenly from a random offset,
 The compiler also checks that the calls use no port, so they can't read a clock, or any random numbers but yours.
 
 ## Where the proofs stop
-- If you edit a queue by hand, or lower `played` from one weave to the next, some avoidable collisions may remain. They're still reported, and everything else above still holds.
+- A queue may have an avoidable collision if you made or edited it yourself, or lowered `played` from one weave to the next. A weave may then leave it there, and may even add another: weaving a song by A into A A B can give A A A B. They're still reported, and everything else above still holds.
 - The claims are proved for records with Text keys and with Int keys, and for the `keys_of` functions in this project. If yours panics or never returns, so does the call.
 - They assume that memory doesn't run out, and that Stet's own libraries do as their claims say.
 - A build keeps some checks of indexes and counts even though they're proved to pass, so your release's report may still count places where this package can panic. A program that says `must not panic` can still use it.
 
 ## What's only tested
 - That groups are spread evenly from a random offset, that albums take turns, and that a weave puts new items in the spaces that their group has. The proofs count only neighbors, so an order that wasn't random at all could meet them.
+- That a weave spreads a new group over the whole of the unplayed part, whatever else is added. If one group fills half of the queue or more, keeping it apart comes first, and the new items can be uneven.
 - That the same random numbers repeat an order.
 - That no call takes quadratic time on a large library.
 - That the package can be added to a new program (test/add.sh), even one that says `must not panic` (slow/add.sh, which is run by hand). `stet add` doesn't use saved proofs, so test/no_long_proofs.sh checks that none is needed.

@@ -47,7 +47,7 @@ pub fn shuffle<T: Copy + Owned, K: Key + Copy + Owned>(
 
 // Adds items to an order whose first `played` items have been played, or are playing now. Those
 // stay where they are, and the rest keep their order. The new ones go between them, away from their
-// like.
+// like. If the order has a collision that it could have avoided, the result may have more.
 pub fn weave<T: Copy + Owned, K: Key + Copy + Owned>(
   items: [T],
   played: Int,
