@@ -7,6 +7,7 @@ must not panic
 part report, core/proofs/report
 
 import random { Rng }
+import ./core/best_weave { is_best_weave }
 import ./core/draft { draft_times }
 import ./core/fewest
 import ./core/grouping { Grouping, group_by_keys }
@@ -73,6 +74,11 @@ pub fn weave<T: Copy + Owned, K: Key + Copy + Owned>(
   claim if succeeds { is_subsequence(items, result.items) }
   claim if succeeds and every item in added { items.count_of(item) == 0 } {
     identical(result.items.filter(item => items.count_of(item) > 0), items)
+  }
+
+  // Whatever order the old items were in, no other way to add these has fewer alike neighbors.
+  claim if succeeds {
+    is_best_weave(items.map(item => keys_of(item)), played, result.items.map(item => keys_of(item)))
   }
 
   // If no order of the old items had fewer collisions after the played part, then none of all the

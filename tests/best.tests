@@ -40,3 +40,53 @@ expect collisions_by_level(["ax", "ax", "ay", "by"]) == [2, 1, 0]
 expect fewest_by_level([], ["ax", "ax", "ay", "b"]) == [1, 0, 0]
 expect fewest_by_level(["ax"], ["ax", "ax", "b"]) == [1, 1, 0]
 expect collections(["a", "b", "c"], 2).size == 6
+
+// Returns the fewest neighbors by one artist, over every order that keeps the played part and the
+// queue's order.
+pub fn fewest_in_any_weave(items: [Text], played: Int, added: [Text]) -> Int {
+  var known = Map<Ending, Int>()
+  ending = Ending {
+    previous: copy items[..played].last() else "",
+    queue: copy items[played..],
+    added: added.sorted(),
+  }
+
+  collisions_by_level(items[..played])[0] + fewest_in(ending, edit known)
+}
+
+// What's left to arrange after the song `previous`.
+data Ending { previous: Text, queue: List<Text>, added: List<Text> }
+
+fn fewest_in(ending: Ending, edit known: Map<Ending, Int>) -> Int {
+  if known.get(ending) is some(fewest) { return fewest }
+
+  var choices = List<Ending>()
+  if ending.queue.first() is some(head) {
+    choices.push(Ending { previous: head, queue: copy ending.queue[1..], added: ending.added })
+  }
+
+  for i, song in ending.added {
+    added = ending.added[..i] + ending.added[i + 1..]
+    choices.push_unique(Ending { previous: song, queue: ending.queue, added })
+  }
+
+  var totals = List<Int>()
+  for next in choices {
+    totals.push(Int(common_keys(ending.previous, next.previous) > 0) + fewest_in(next, edit known))
+  }
+
+  fewest = totals.min() else 0
+  known[ending] = fewest
+  fewest
+}
+
+// Returns every list of `size` songs of these kinds, with repeats.
+pub fn sequences(kinds: [Text], size: Int) -> List<List<Text>> {
+  if size == 0 { return [[]] }
+  sequences(kinds, size - 1).flat_map(rest => kinds.map(kind => rest + [kind]))
+}
+
+expect fewest_in_any_weave(["a", "a", "b"], 0, ["a"]) == 1
+expect fewest_in_any_weave(["a", "a", "b", "b"], 0, ["a", "c"]) == 0
+expect fewest_in_any_weave(["a", "a", "b", "b"], 2, ["c", "c"]) == 1
+expect sequences(["a", "b", "c"], 2).size == 9

@@ -1,7 +1,8 @@
 // Weaves into queues that a listener has edited, so that they have collisions which a shuffle
 // wouldn't. An added song has a digit, to tell it from the queued ones.
 
-import ./helpers { songs, woven }
+import ./best { collections, collisions_by_level, fewest_in_any_weave, sequences }
+import ./helpers { Keys, song_with, songs, woven }
 
 test "a new song doesn't make a third in a row" (seed: Int) {
   expect woven(songs("a a b"), 0, songs("a1"), seed).items == songs("a a b a1")
@@ -25,4 +26,37 @@ test "a pair that has been played stays" (seed: Int) {
   order = woven(songs("a a b c d d"), 2, songs("e1"), seed)
   expect order.items == songs("a a b c d e1 d")
   expect order.collisions.map(pair => pair.position) == [0]
+}
+
+test "in every short queue, no weave has fewer neighbors by one artist" {
+  kinds = songs("a b c 1")
+  size = each(0..=4)
+  for added in collections(kinds, each(0..=3)) {
+    for seed, items in sequences(kinds, size) {
+      for played in 0..=size {
+        order = woven(items, played, added, seed).items
+        expect collisions_by_level(order)[0] == fewest_in_any_weave(items, played, added)
+      }
+    }
+  }
+}
+
+type Few = Int where 0 <= it <= 5
+type Blocks = List<(Keys, Few)> where it.size <= 8
+type Additions = List<(Keys, Few)> where it.size <= 3
+
+fn in_blocks(blocks: [(Keys, Few)]) -> List<Text> {
+  blocks.flat_map(((keys, count)) => List.filled(count, song_with(keys)))
+}
+
+test "in a longer queue with albums, none has either" (
+  history: Additions,
+  queue: Blocks,
+  new: Additions,
+  seed: Int,
+) {
+  items = in_blocks(history + queue)
+  played = in_blocks(history).size
+  order = woven(items, played, in_blocks(new), seed).items
+  expect collisions_by_level(order)[0] == fewest_in_any_weave(items, played, in_blocks(new))
 }
