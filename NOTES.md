@@ -1,14 +1,7 @@
 # Notes
 
 ## Open questions about the spec
-1. How hard should a weave try when the queue already has alike neighbors that could have been
-   avoided, because I edited it or went back in it? SPEC.md promises the fewest only in a fresh
-   shuffle.
-   - As built, it keeps the queue's order and promises nothing about collisions. Adding a song by A
-     to A A B can give A A A B, though A A B A was possible. Adding one by B can leave the two As
-     together.
-   - The alternative is the fewest that the queue's order allows. That needs a new repair pass and
-     its proof, and a rule for which pair to separate when there are too few new songs for all.
+None.
 
 ## Rules that must always hold
 1. Every item that I put in comes out exactly once.
@@ -20,8 +13,9 @@
 5. The report names every pair of alike neighbors and no other pair, and its figures describe the
    order that I was given.
 6. The same items and the same random numbers give me the same order.
-7. Adding songs leaves no more alike neighbors after the played part than any other order would,
-   unless I've edited the queue or gone back in it.
+7. Whatever I did to the queue, adding songs leaves as few neighbors by one artist as any order
+   could that keeps the played part and the queue's order. If I haven't edited the queue or gone
+   back in it, the same goes for albums, and for subgroups at every depth.
 8. I always get an order, unless I say that I've played more songs than there are, or fewer than
    none.
 9. I can add a clean copy of the package to a new program as README.md says. It ends with exit

@@ -8,13 +8,12 @@ part report, core/proofs/report
 
 import random { Rng }
 import ./core/best_weave { is_best_weave }
-import ./core/draft { draft_times }
 import ./core/fewest
 import ./core/grouping { Grouping, group_by_keys }
 import ./core/lemmas
 import ./core/names { group_names }
 import ./core/parts { Parts }
-import ./core/repair { repair }
+import ./core/plan { plan }
 import ./core/subsequence { is_subsequence }
 
 // `weave` was told that `played` of an order's `size` items had been played.
@@ -48,7 +47,7 @@ pub fn shuffle<T: Copy + Owned, K: Key + Copy + Owned>(
 
 // Adds items to an order whose first `played` items have been played, or are playing now. Those
 // stay where they are, and the rest keep their order. The new ones go between them, away from their
-// like. If the order has a collision that it could have avoided, the result may have more.
+// like, and leave as few neighbors that share their widest key as they can.
 pub fn weave<T: Copy + Owned, K: Key + Copy + Owned>(
   items: [T],
   played: Int,
@@ -98,7 +97,7 @@ pub fn weave<T: Copy + Owned, K: Key + Copy + Owned>(
   order
 }
 
-// Drafts and repairs an order for items that are numbered as `parts` says.
+// Orders and measures items that are numbered as `parts` says.
 fn arrange<T: Copy + Owned, K: Key + Copy + Owned>(
   items: [T],
   parts: Parts,
@@ -122,7 +121,7 @@ fn arrange<T: Copy + Owned, K: Key + Copy + Owned>(
 
   keys = items.map(item => keys_of(item))
   (grouping, names) = group_by_keys(keys)
-  order = repair(grouping, parts, draft_times(grouping, parts, edit rng))
+  order = plan(grouping, parts, edit rng)
   picked = pick(items, order)
   proof lemmas.picks_in_order(order, items, parts.first_new)
   prove keys[..parts.first_new] == items[..parts.first_new].map(item => keys_of(item))

@@ -1,5 +1,5 @@
-// Defines the best that a weave can do with any queue, for the proofs. An order is given by the keys
-// of each of its items.
+// Defines the best that a weave can do with any queue, for the proofs. An order is given by the
+// keys of each of its items.
 
 import ./subsequence { is_subsequence }
 

@@ -80,6 +80,11 @@ pub fn Grouping.is_in(self, item: Size, group: Group) -> Bool {
   @paths[item].get(@levels[group]) == group
 }
 
+// Returns the same groups, with each item known by its position in `order`.
+pub fn Grouping.renumbered(self, order: [Size]) -> Grouping {
+  Grouping { paths: order.map(item => @paths[item]), levels: @levels }
+}
+
 // Lists each group's items, in rising order.
 pub fn Grouping.members(self) -> List<List<Size>> {
   claim result.size == @levels.size

@@ -179,6 +179,20 @@ fn new_item_before(
   if can_separate { item } else { none }
 }
 
+// Whether the queue has no collision that it could have avoided. Only then does `repair` leave the
+// fewest.
+pub fn is_well_spread(grouping: Grouping, parts: Parts) -> Bool {
+  if parts.played == parts.first_new { return true }
+
+  var queue = Pool(grouping, parts.played, parts.first_new)
+  for item in parts.played..parts.first_new {
+    if not queue.rule_after(grouping, Size.of(item - 1)).allows(grouping, item) { return false }
+    queue.remove(grouping, item)
+  }
+
+  true
+}
+
 // Whether the old items had the fewest collisions after the played ones. In a fresh shuffle there
 // are none, so they did.
 spec fn was_spread(grouping: Grouping, parts: Parts) -> Bool {
