@@ -60,3 +60,7 @@ test "in a longer queue with albums, none has either" (
   order = woven(items, played, in_blocks(new), seed).items
   expect collisions_by_level(order)[0] == fewest_in_any_weave(items, played, in_blocks(new))
 }
+
+test "one song separates a pair that shares an album before one that doesn't" (seed: Int) {
+  expect woven(songs("ax ay bx bx"), 0, songs("cx1"), seed).items == songs("ax ay bx cx1 bx")
+}
