@@ -64,3 +64,34 @@ test "in a longer queue with albums, none has either" (
 test "one song separates a pair that shares an album before one that doesn't" (seed: Int) {
   expect woven(songs("ax ay bx bx"), 0, songs("cx1"), seed).items == songs("ax ay bx cx1 bx")
 }
+
+// Lists compare from the front, so this puts artists first, then albums, and then third keys.
+fn fewest_in_any_place(items: [Text], played: Int, song: Text) -> List<Int> {
+  var totals = List<List<Int>>()
+  for at in played..=items.size {
+    totals.push(collisions_by_level(items[..at] + [song] + items[at..]))
+  }
+
+  totals.sorted()[0]
+}
+
+test "in every short queue, one song takes a best place, from the widest key to the narrowest" {
+  kinds = songs("axp axq ay a bx")
+  song = each("axp", "ax", "az", "a", "bx", "1")
+  for seed, items in sequences(kinds, each(0..=4)) {
+    for played in 0..=items.size {
+      order = woven(items, played, [song], seed).items
+      expect collisions_by_level(order) == fewest_in_any_place(items, played, song)
+    }
+  }
+}
+
+test "in a longer queue, it does too" (history: Additions, queue: Blocks, new: Keys, seed: Int) {
+  // With a parent, the choice is all among subgroups.
+  parent = each("", "p")
+  items = in_blocks(history + queue).map(song => parent + song)
+  played = in_blocks(history).size
+  song = parent + song_with(new)
+  order = woven(items, played, [song], seed).items
+  expect collisions_by_level(order) == fewest_in_any_place(items, played, song)
+}
