@@ -16,10 +16,12 @@ None.
 7. Whatever I did to the queue, adding songs leaves as few neighbors by one artist as any order
    could that keeps the played part and the queue's order. If I haven't edited the queue or gone
    back in it, the same goes for albums, and for subgroups at every depth.
-8. I always get an order, unless I say that I've played more songs than there are, or fewer than
+8. When I add one song, and several places tie on that count, it takes one with the fewest neighbors
+   that share two keys, then three, and so on.
+9. I always get an order, unless I say that I've played more songs than there are, or fewer than
    none.
-9. I can add a clean copy of the package to a new program as README.md says. It ends with exit
-   status 0 and reports nothing as not proved, even on a machine that has never proved anything.
+10. I can add a clean copy of the package to a new program as README.md says. It ends with exit
+    status 0 and reports nothing as not proved, even on a machine that has never proved anything.
 
 ## Other rules that a user would notice
 - Items that are equal are still separate items, so weaving in a song that's there already adds a

@@ -121,14 +121,15 @@ fn arrange<T: Copy + Owned, K: Key + Copy + Owned>(
 
   keys = items.map(item => keys_of(item))
   (grouping, names) = group_by_keys(keys)
+  spec numbered = grouping
   order = plan(grouping, parts, edit rng)
   picked = pick(items, order)
   proof lemmas.picks_in_order(order, items, parts.first_new)
   prove keys[..parts.first_new] == items[..parts.first_new].map(item => keys_of(item))
   prove if parts.first_new == 0 { fewest.holds_after(keys[..parts.first_new], parts.played) }
   proof if fewest.holds_after(keys[..parts.first_new], parts.played) {
-    lemmas.names_to_numbers(grouping, names, keys, parts.first_new, parts.played)
-    lemmas.numbers_to_names(grouping, names, keys, order, parts.played)
+    lemmas.names_to_numbers(numbered, names, keys, parts.first_new, parts.played)
+    lemmas.numbers_to_names(numbered, names, keys, order, parts.played)
     fewest.holds_from_the_start(order.map(item => keys[item]))
   }
 

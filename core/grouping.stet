@@ -80,6 +80,13 @@ pub fn Grouping.is_in(self, item: Size, group: Group) -> Bool {
   @paths[item].get(@levels[group]) == group
 }
 
+// Returns the most keys that any item has.
+pub fn Grouping.depth(self) -> Size { @paths.map(path => path.size).max() else 0 }
+
+pub fn Grouping.keys_shared(self, a: Size, b: Size) -> Size {
+  @paths[a].common_prefix(@paths[b]).size
+}
+
 // Returns the same groups, with each item known by its position in `order`.
 pub fn Grouping.renumbered(self, order: [Size]) -> Grouping {
   Grouping { paths: order.map(item => @paths[item]), levels: @levels }

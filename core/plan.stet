@@ -11,13 +11,23 @@ import ./repair { is_well_spread, repair }
 import ./separate { separate }
 
 // Returns the items in their final order.
-pub fn plan(grouping: Grouping, parts: Parts, edit rng: Rng) -> List<Size> {
-  times = draft_times(grouping, parts, edit rng)
-  if is_well_spread(grouping, parts) { return repair(grouping, parts, times) }
+pub fn plan(take grouping: Grouping, parts: Parts, edit rng: Rng) -> List<Size> {
+  // `numbered` and `now` know each item by its position in `order`.
+  var order = List<Size>.filled_by(parts.count, item => item)
+  var numbered = grouping, now = parts
 
-  (longer, left_over) = separate(Queue(grouping, 0, parts), times)
-  order = longer + left_over
-  renumbered = grouping.renumbered(order)
-  now = Parts { ..parts, first_new: longer.size }
-  repair(renumbered, now, draft_times(renumbered, now, edit rng)).map(item => order[item])
+  // Items only get past a level with pairs left if they all have to be next to their own group.
+  // They can still separate its subgroups.
+  for level in 0..numbered.depth() {
+    if now.first_new == now.count or is_well_spread(numbered, now) { break }
+
+    times = draft_times(numbered, now, edit rng)
+    (longer, left_over) = separate(numbered, Queue(numbered, level, now), times)
+    step = longer + left_over
+    order = step.map(item => order[item])
+    numbered = numbered.renumbered(step)
+    now = Parts { ..now, first_new: longer.size }
+  }
+
+  repair(numbered, now, draft_times(numbered, now, edit rng)).map(item => order[item])
 }

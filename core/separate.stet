@@ -3,13 +3,14 @@
 // Each item can separate one pair, unless it's in that pair's group. So either the items or the
 // pairs run out, or else all that are left of both are in one group, which is called crowded here.
 
-import ./grouping { Group }
+import ./grouping { Group, Grouping }
 import ./queue { Queue, are_alike }
 
 // Separates as many pairs as can be. Returns the longer queue, and the items that aren't in it yet.
-pub fn separate(queue: Queue, times: [F64]) -> (List<Size>, List<Size>) {
+pub fn separate(grouping: Grouping, queue: Queue, times: [F64]) -> (List<Size>, List<Size>) {
   var gaps = queue.gaps().filter(gap => queue.is_in_pair(gap))
   var items = queue.new_items().sorted_by(item => times[item])
+  if items.size == 1 { gaps.sort_by(gap => -grouping.keys_shared(gap - 1, gap)) }
 
   // A pair's gap has the number of its second item, so that gives its group too.
   crowded = if gaps.size <= items.size {
