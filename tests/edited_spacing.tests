@@ -1,6 +1,6 @@
 // Where new songs go in an edited queue, among the orders that have the fewest collisions.
 
-import ./helpers { library, songs, woven }
+import ./helpers { gap_range, library, loners, shuffled, songs, woven }
 
 fn ten_blocks() -> List<Text> {
   library(songs("a b c d e f g h i j").map(artist => (artist, 10)))
@@ -15,4 +15,84 @@ test "a new artist is spread over a queue that's all in blocks" (seed: Int) {
 test "neither of two pairs has first claim on a song" {
   orders = List.filled_by(100, seed => woven(songs("a a b b"), 0, songs("c"), seed).items)
   expect Set.of(orders) == Set.of([songs("a c a b b"), songs("a a b c b")])
+}
+
+// Whether a group has a song in each third of a run of places.
+fn is_in_each_third(run: [Text], group: Str) -> Bool {
+  run.chunks(run.size.ceil_div(3)).all(third => third.any(song => song.starts_with(group)))
+}
+
+type BlockSize = Int where 2 <= it <= 10
+type Percent = Int where 0 <= it <= 50
+type Others = Int where 0 <= it <= 150
+
+test "with pairs all through the queue, a new group is in every third, whatever else is added" (
+  block_size: BlockSize,
+  percent_played: Percent,
+  others: (Others, Others),
+  seed: Int,
+) {
+  // With a parent, the artists are subgroups.
+  parent = each("", "p")
+  artists = songs("a b c d e")
+  items = List.filled_by(200, i => "{parent}{artists[i / block_size % 5]}{i}")
+  added = library([("n", 8), ("a", others.0 / 3)]) + loners(others.1)
+  played = items.size * percent_played / 100
+  order = woven(items, played, added.map(song => parent + song), seed)
+  expect is_in_each_third(order.items[played..], "{parent}n")
+}
+
+type Place = Int where 0 <= it <= 200
+
+// Queues 31 songs by one artist, somewhere among 200 others.
+fn with_album_at(place: Place) -> List<Text> {
+  loners(200)[..place] + library([("a", 31)]) + loners(200)[place..]
+}
+
+test "songs that are all needed in one album are spread over it" (place: Place, seed: Int) {
+  order = woven(with_album_at(place), 0, library([("n", 5), ("a", each(0, 3, 60))]), seed)
+
+  // Even gaps would be 7.
+  expect order.collisions.size == 25 and gap_range(order, "n").0 >= 3
+}
+
+test "songs that the album doesn't need are spread over the rest" (place: Place, seed: Int) {
+  order = woven(with_album_at(place), 0, library([("n", 40)]), seed)
+
+  // Even gaps would be 21 outside of the album.
+  expect order.collisions.is_empty() and gap_range(order, "n").1 <= 42
+}
+
+test "an artist isn't used up on an album that single songs could separate" (
+  place: Place,
+  seed: Int,
+) {
+  order = woven(with_album_at(place), 0, library([("n", 5)]) + loners(30), seed)
+  expect order.collisions.is_empty()
+  expect order.items[place..place + 61].count(song => song.starts_with("n")) <= 3
+}
+
+test "an artist's new songs are spread over the pairs that they can separate" (seed: Int) {
+  order = woven(library([("ax", 50), ("b", 50)]), 0, library([("ay", 6)]), seed)
+  expect order.collisions.size == 92 and is_in_each_third(order.items[50..], "ay")
+}
+
+test "new songs still go in the spaces between their artist's queued ones" (place: Place) {
+  items = shuffled(library([("ax", 5)]) + loners(195), 1).items
+  edited = items[..place] + songs("b b") + items[place..]
+  order = woven(edited, 0, library([("ay", 5), ("n", 20)]), place)
+
+  // Even gaps would be 22.
+  expect order.collisions.is_empty() and gap_range(order, "a").0 >= 8
+}
+
+test "a song separates a pair that's far from the one by its artist that was just played" {
+  items = songs("a b b") + loners(40) + songs("c c") + loners(60)
+  expect gap_range(woven(items, 1, songs("a"), each(0..50)), "a").0 == 44
+}
+
+test "any pair may be the one that a song separates, even if they're all at the start" {
+  items = library([("a", 6)]) + loners(200)
+  orders = List.filled_by(100, seed => woven(items, 0, songs("n"), seed).items)
+  expect Set.of(orders).size == 5
 }
