@@ -10,7 +10,15 @@ import ./parts { Parts }
 const max_jitter = 0.2
 
 // Returns a time for each item. Queued items are evenly spaced, and played ones are before 0.
-pub fn draft_times(grouping: Grouping, parts: Parts, edit rng: Rng) -> List<F64> {
+//
+// Where a group has more spaces than new members, they take random ones, or evenly spaced ones if
+// `evenly` is set.
+pub fn draft_times(
+  grouping: Grouping,
+  parts: Parts,
+  edit rng: Rng,
+  evenly: Bool = false,
+) -> List<F64> {
   require parts.count == grouping.paths.size
   claim result.size == parts.count
 
@@ -21,9 +29,11 @@ pub fn draft_times(grouping: Grouping, parts: Parts, edit rng: Rng) -> List<F64>
     times[item] = if item < parts.first_new { fixed_time(item, parts) } else { rng.float() }
   }
 
+  members = grouping.members()
+  if evenly { spread_new_members(members, parts, edit times, edit rng) }
+
   // Subgroups go first. Their parent then gives its members new times but keeps them in the same
   // order, so an artist's albums take turns.
-  members = grouping.members()
   for group in reverse 0..members.size {
     level = grouping.levels[group]
     path = grouping.paths[members[group][0]]
@@ -38,6 +48,26 @@ pub fn draft_times(grouping: Grouping, parts: Parts, edit rng: Rng) -> List<F64>
   }
 
   times
+}
+
+// Spreads each group's new members as if it had no others.
+fn spread_new_members(members: [List<Size>], parts: Parts, edit times: [F64], edit rng: Rng) {
+  proved require every items in members {
+    every j in 0..items.size {
+      items[j] < times.size and every i in 0..j { items[i] < items[j] }
+    }
+  }
+
+  proved require times.size == parts.count and has_fixed_times(times, parts)
+  claim has_fixed_times(times, parts)
+
+  for group in reverse 0..members.size {
+    invariant has_fixed_times(times, parts)
+
+    items = members[group]
+    new = items[items.partition_point(item => item < parts.first_new)..]
+    spread_group(new, max_jitter, parts, edit times, edit rng)
+  }
 }
 
 fn fixed_time(item: Size, parts: Parts) -> F64 {

@@ -83,8 +83,9 @@ pub fn Grouping.is_in(self, item: Size, group: Group) -> Bool {
 // Returns the most keys that any item has.
 pub fn Grouping.depth(self) -> Size { @paths.map(path => path.size).max() else 0 }
 
-pub fn Grouping.keys_shared(self, a: Size, b: Size) -> Size {
-  @paths[a].common_prefix(@paths[b]).size
+// Counts the keys that an item shares with the one before it.
+pub fn Grouping.keys_shared_before(self, item: Size) -> Size {
+  if 0 < item < @paths.size { @paths[item - 1].common_prefix(@paths[item]).size } else { 0 }
 }
 
 // Returns the same groups, with each item known by its position in `order`.

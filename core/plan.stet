@@ -21,13 +21,15 @@ pub fn plan(take grouping: Grouping, parts: Parts, edit rng: Rng) -> List<Size> 
   for level in 0..numbered.depth() {
     if now.first_new == now.count or is_well_spread(numbered, now) { break }
 
-    times = draft_times(numbered, now, edit rng)
-    (longer, left_over) = separate(numbered, Queue(numbered, level, now), times)
+    times = draft_times(numbered, now, edit rng, evenly: level > 0)
+    (longer, left_over) = separate(numbered, Queue(numbered, level, now), times, edit rng)
     step = longer + left_over
     order = step.map(item => order[item])
     numbered = numbered.renumbered(step)
     now = Parts { ..now, first_new: longer.size }
   }
 
-  repair(numbered, now, draft_times(numbered, now, edit rng)).map(item => order[item])
+  // Separators that are bunched in one part of the queue leave their group many spaces elsewhere.
+  times = draft_times(numbered, now, edit rng, evenly: now != parts)
+  repair(numbered, now, times).map(item => order[item])
 }

@@ -17,6 +17,19 @@ pub fn Queue.new(grouping: Grouping, level: Size, parts: Parts) -> Queue {
 
 pub fn are_alike(a: Group?, b: Group?) -> Bool { a is not none and a == b }
 
+pub fn Queue.group_of(self, item: Size) -> Group? {
+  if item < @groups.size { @groups[item] } else { none }
+}
+
+pub fn Queue.has_old_member(self, group: Group?) -> Bool {
+  @groups[..@parts.first_new].any(other => are_alike(other, group))
+}
+
+// Returns a gap's time in the draft, from 0 to 1.
+pub fn Queue.time_of(self, gap: Size) -> F64 {
+  F64(gap - @parts.played) / F64(@parts.first_new - @parts.played)
+}
+
 // Returns the groups of the old items on each side of a gap.
 pub fn Queue.around(self, gap: Size) -> (Group?, Group?) {
   (

@@ -3,14 +3,21 @@
 // Each item can separate one pair, unless it's in that pair's group. So either the items or the
 // pairs run out, or else all that are left of both are in one group, which is called crowded here.
 
+import random { Rng }
 import ./grouping { Group, Grouping }
+import ./pairing { pair_up, propose_separators }
 import ./queue { Queue, are_alike }
 
 // Separates as many pairs as can be. Returns the longer queue, and the items that aren't in it yet.
-pub fn separate(grouping: Grouping, queue: Queue, times: [F64]) -> (List<Size>, List<Size>) {
+pub fn separate(
+  grouping: Grouping,
+  queue: Queue,
+  times: [F64],
+  edit rng: Rng,
+) -> (List<Size>, List<Size>) {
   var gaps = queue.gaps().filter(gap => queue.is_in_pair(gap))
-  var items = queue.new_items().sorted_by(item => times[item])
-  if items.size == 1 { gaps.sort_by(gap => -grouping.keys_shared(gap - 1, gap)) }
+  var items = queue.new_items()
+  propose_separators(grouping, queue, times, edit gaps, edit items, edit rng)
 
   // A pair's gap has the number of its second item, so that gives its group too.
   crowded = if gaps.size <= items.size {
@@ -24,7 +31,8 @@ pub fn separate(grouping: Grouping, queue: Queue, times: [F64]) -> (List<Size>, 
 
   // The crowded group's other items can at least go where they add no collision.
   if crowded is some(group) {
-    free = queue.gaps().filter(gap => queue.has_room(gap, group) and not queue.is_in_pair(gap))
+    var free = queue.gaps().filter(gap => queue.has_room(gap, group) and not queue.is_in_pair(gap))
+    _ = pair_up(queue, times, edit free, edit left_over)
     left_over = queue.fill(edit in_gap, free, left_over)
   }
 

@@ -1,0 +1,219 @@
+// Proposes which new items should go in which of a queue's gaps, so that they stay spread out and
+// near their drafted times. It only reorders the two lists, to put an item and its gap at the same
+// position. The number of collisions doesn't depend on how well it does.
+
+import random { Rng }
+import ./grouping { Group, Grouping }
+import ./queue { Queue, are_alike }
+
+// Proposes separators for the pairs that have these gaps. Some may be in their pair's own group.
+pub fn propose_separators(
+  grouping: Grouping,
+  queue: Queue,
+  times: [F64],
+  edit gaps: [Size],
+  edit items: [Size],
+  edit rng: Rng,
+) {
+  proved require times.size == queue.groups.size and times.size == grouping.paths.size
+  proved require are_below(items, times.size) and are_below(gaps, times.size)
+  claim is_permutation(gaps, old gaps) and is_permutation(items, old items)
+
+  if items.size == 1 {
+    return propose_for_one(grouping, queue, times, edit gaps, edit items)
+  }
+
+  // If the largest group would compete for other groups' pairs, then it chooses among those first.
+  (largest, size) = largest_group(queue.groups, gaps, items)
+  goes_first = if size > items.size or gaps.size >= items.size { largest } else { none }
+  usable = move_to_front(edit gaps, gap => not are_alike(queue.group_of(gap), goes_first))
+  members = move_to_front(edit items, item => are_alike(queue.group_of(item), goes_first))
+  first = pair_up(queue, times, edit gaps[..usable], edit items[..members])
+
+  others =
+    move_to_front(edit items[first..], item => not are_alike(queue.group_of(item), goes_first))
+  willing = most_willing(queue, times, gaps[first..], edit items[first..][..others])
+  paired = first + pair_up(queue, times, edit gaps[first..], edit items[first..][..willing])
+
+  // These stand in for any that clash, so they mustn't all come from the start of the queue.
+  rng.shuffle(edit gaps[paired..])
+  rng.shuffle(edit items[paired..])
+}
+
+// A single item separates one of the pairs that share the most keys, among those that it can.
+fn propose_for_one(
+  grouping: Grouping,
+  queue: Queue,
+  times: [F64],
+  edit gaps: [Size],
+  edit items: [Size],
+) {
+  proved require items.size == 1 and are_below(items, times.size)
+  claim is_permutation(gaps, old gaps) and is_permutation(items, old items)
+
+  group = queue.group_of(items[0])
+  usable = move_to_front(edit gaps, gap => queue.has_room(gap, group))
+  most = gaps[..usable].map(gap => grouping.keys_shared_before(gap)).max()
+  best = move_to_front(edit gaps[..usable], gap => grouping.keys_shared_before(gap) == most)
+  _ = pair_up(queue, times, edit gaps[..best], edit items)
+}
+
+// Returns the group of new items that has the most items and pairs together, and that number.
+fn largest_group(groups: [Group?], gaps: [Size], items: [Size]) -> (Group?, Int) {
+  proved require are_below(items, groups.size) and are_below(gaps, groups.size)
+
+  pairs = gaps.filter_map(gap => groups[gap]).sorted()
+  var largest: Group? = none, most = 0
+  new = items.filter_map(item => groups[item]).sorted()
+  for group in new {
+    size = copies_in(new, group) + copies_in(pairs, group)
+    if size > most {
+      largest = group
+      most = size
+    }
+  }
+
+  (largest, most)
+}
+
+fn copies_in(sorted: [Group], group: Group) -> Int {
+  sorted.partition_point(other => other <= group) - sorted.partition_point(other => other < group)
+}
+
+// Brings forward the items that could move to a gap without passing the next one of their group,
+// and enough others to fill the gaps. Returns how many that is.
+fn most_willing(queue: Queue, times: [F64], gaps: [Size], edit items: [Size]) -> Size {
+  proved require are_below(items, times.size)
+  claim is_permutation(items, old items) and result <= items.size
+
+  if items.size <= gaps.size { return items.size }
+
+  places = gaps.sorted().map(gap => queue.time_of(gap))
+  groups = queue.groups[queue.parts.played..].filter_map(group => group).sorted()
+  steps = List.filled_by(times.size, item => {
+    size = if queue.group_of(item) is some(group) { copies_in(groups, group) } else { 1 }
+    distance_to(places, times[item]) * F64(size)
+  })
+
+  items.sort_by(item => steps[item])
+  max(gaps.size, items.count(item => steps[item] <= 1.0))
+}
+
+fn distance_to(places: [F64], time: F64) -> F64 {
+  next = places.partition_point(place => place < time)
+  before = if next > 0 { time - places[next - 1] } else { F64.infinity() }
+  if next < places.size { min(before, places[next] - time) } else { before }
+}
+
+// Gives each entry of the shorter list a partner in the longer one. Returns how many pairs that is.
+pub fn pair_up(queue: Queue, times: [F64], edit gaps: [Size], edit items: [Size]) -> Size {
+  proved require are_below(items, times.size)
+  claim is_permutation(gaps, old gaps) and is_permutation(items, old items)
+  claim result == min(gaps.size, items.size)
+
+  gaps.sort()
+  items.sort_by(item => times[item])
+  places = gaps.map(gap => queue.time_of(gap))
+  drafted = items.map(item => times[item])
+  if items.size == 1 and not gaps.is_empty() and queue.has_old_member(queue.group_of(items[0])) {
+    // Squeezing could only bring it nearer to its like.
+    choose(edit gaps, places, drafted)
+  } else if items.size <= gaps.size {
+    choose(edit gaps, places, squeezed(drafted, places))
+  } else {
+    choose(edit items, drafted, places)
+  }
+
+  min(gaps.size, items.size)
+}
+
+// Scales drafted times to fit from the first place to the last, so they don't pile up at the ends.
+fn squeezed(drafted: [F64], places: [F64]) -> List<F64> {
+  claim result.size == drafted.size
+
+  if drafted.is_empty() or places.size < 2 { return drafted.list() }
+
+  first = places[0]
+  last = places[places.size - 1]
+
+  // The draft may have left out a part of the queue, where the items' own group is.
+  step = 1.0 / F64(drafted.size)
+  from = min(first, max(drafted[0] - step, 0.0))
+  to = max(last, min(drafted[drafted.size - 1] + step, 1.0))
+  drafted.map(time => first + (time - from) / (to - from) * (last - first))
+}
+
+// Brings forward an entry of `offers` for each wanted time, the nearest that leaves room for the
+// later ones. `offered` has their times, and both lists of times rise.
+fn choose(edit offers: [Size], offered: [F64], wanted: [F64]) {
+  proved require wanted.size <= offered.size and offered.size == offers.size
+  claim is_permutation(offers, old offers)
+
+  // Choices stay at least this part of their wanted distance apart. It starts at a half, and
+  // shrinks until they fit. After 50 tries it's under a millionth.
+  var share = 0.5
+  for _ in 0..50 {
+    if last_choices(offered, wanted, share).1 { break }
+    share *= 0.75
+  }
+
+  last = last_choices(offered, wanted, share).0
+  var at: Size = 0, earliest = -F64.infinity()
+  for rank, time in wanted {
+    invariant rank <= at <= offered.size - (wanted.size - rank)
+    invariant is_permutation(offers, old offers)
+
+    while at < last[rank]
+        and (offered[at] < earliest or offered[at] + offered[at + 1] < 2.0 * time) {
+      decreases last[rank] - at
+
+      at += 1
+    }
+
+    if rank + 1 < wanted.size { earliest = offered[at] + share * (wanted[rank + 1] - time) }
+    offers.swap(rank, at)
+    at += 1
+  }
+}
+
+// Returns the last offer that each wanted time could take, and whether those are far enough apart.
+fn last_choices(offered: [F64], wanted: [F64], share: F64) -> (List<Size>, Bool) {
+  proved require wanted.size <= offered.size
+  claim result.0.size == wanted.size
+  claim every rank, at in result.0 { at <= offered.size - (wanted.size - rank) }
+
+  var last = List<Size>.filled(wanted.size, 0), fits = true
+  var at = offered.size, latest = F64.infinity()
+  for rank in reverse 0..wanted.size {
+    invariant rank <= at <= offered.size - (wanted.size - rank) and last.size == wanted.size
+    invariant every i, choice in last { choice <= offered.size - (wanted.size - i) }
+
+    at -= 1
+    while at > rank and offered[at] > latest {
+      decreases at
+
+      at -= 1
+    }
+
+    if offered[at] > latest { fits = false }
+    if rank > 0 {
+      latest = offered[at] - share * (wanted[rank] - wanted[rank - 1])
+    }
+
+    last[rank] = at
+  }
+
+  (last, fits)
+}
+
+// Puts the entries that pass a test first, and returns how many there are.
+fn move_to_front(edit entries: [Size], passes: pure fn(Size) -> Bool) -> Size {
+  claim is_permutation(entries, old entries) and result <= entries.size
+
+  entries.sort_by(entry => not passes(entry))
+  entries.count(entry => passes(entry))
+}
+
+pub spec fn are_below(numbers: [Size], limit: Int) -> Bool {
+  every number in numbers { number < limit }
+}
