@@ -33,4 +33,8 @@ None.
 - When a group is too large to separate, a fresh shuffle begins and ends with it.
 - A new song is drafted away from one by its artist that was just played.
 - New songs on a queued album take random ones of its free spaces, with a slight lean toward the
-  end. So they needn't be evenly spaced among themselves.
+  end. So they needn't be evenly spaced among themselves, unless the queue needed separators first.
+- When there are too few new songs to separate every pair, no pair has first claim. Among the orders
+  with the fewest, the songs are spread over the pairs, and placed by the random numbers.
+- New songs that have to be next to their own artist in an edited queue still separate that artist's
+  albums where they can, before they're spread out.

@@ -42,7 +42,7 @@ demo/main.stet is a longer program, which prints the spacing figures of a unifor
 | Call | What it does |
 |-|-|
 | `shuffle(items, keys_of, edit rng)` | Makes a fresh order. |
-| `weave(items, played, added, keys_of, edit rng)` | Adds items to an order, after its first `played`. Count the one that's playing now as played. The queued items keep their order, and the new ones go between them. It fails with `PlayedOutOfRange` unless `played` is from 0 to `items.size`. |
+| `weave(items, played, added, keys_of, edit rng)` | Adds items to an order, after its first `played`. Count the one that's playing now as played. The queued items keep their order, and the new ones go between them, where they leave the fewest neighbors that share their widest key. That holds for a queue that you edited too. It fails with `PlayedOutOfRange` unless `played` is from 0 to `items.size`. |
 | `measure(items, keys_of)` | Reports on an order without changing it. |
 
 Each returns an `Order`, which is plain data. The package keeps no state, so you can save or edit the list between calls.
@@ -60,6 +60,8 @@ A call takes about linear time in all of the items, played ones too, so add many
 ## How it works
 First each subgroup, and then each group, is spaced evenly from a random offset, with a little jitter (core/draft.stet). In a weave, new members go in the holes between their group's queued ones. Then one pass follows that draft, and departs from it only where it would cost a collision, then or later (core/repair.stet).
 
+If the queue has a collision that it could have avoided, because you edited it or lowered `played`, a weave first uses new items to separate as many of its pairs as it can (core/separate.stet). It picks pairs near the items' drafted times (core/pairing.stet). Those items then count as queued, and the others are woven in as usual (core/plan.stet).
+
 ## What's proved
 - `shuffle`, `weave` and `measure` never panic, and always finish. The only failure is `weave`'s, exactly when `played` is out of range.
 - Every item comes out of `shuffle` and `weave` exactly once.
@@ -73,12 +75,15 @@ First each subgroup, and then each group, is spaced evenly from a random offset,
 The compiler also checks that the calls use no port, so they can't read a clock, or any random numbers but yours.
 
 ## Where the proofs stop
-- A queue may have an avoidable collision if you made or edited it yourself, or lowered `played` from one weave to the next. A weave may then leave it there, and may even add another: weaving a song by A into A A B can give A A A B. They're still reported, and everything else above still holds.
+- When several items are added to an edited queue, the fewest collisions for subgroups isn't promised. A weave may separate two songs by one artist, and leave together two from one album.
 - The claims are proved for records with Text keys and with Int keys, and for the `keys_of` functions in this project. If yours panics or never returns, so does the call.
 - They assume that memory doesn't run out, and that Stet's own libraries do as their claims say.
 - A build keeps some checks of indexes and counts even though they're proved to pass, so your release's report may still count places where this package can panic. A program that says `must not panic` can still use it.
 
 ## What's only tested
+- That in any queue, however it was edited, a weave has as few neighbors that share their widest key as any order that keeps the played part and the queue's order.
+- That when one item is added and several places tie on that count, it takes one with the fewest neighbors that share two keys, then three, and so on.
+- That in an edited queue, new items are spread over the pairs that they separate, and the others over the unplayed part. Having the fewest comes first, so if all of the pairs are in one album, the items that they need go there.
 - That groups are spread evenly from a random offset, that albums take turns, and that a weave puts new items in the spaces that their group has. The proofs count only neighbors, so an order that wasn't random at all could meet them.
 - That a weave spreads a new group over the whole of the unplayed part, whatever else is added. If one group fills half of the queue or more, keeping it apart comes first, and the new items can be uneven.
 - That the same random numbers repeat an order.

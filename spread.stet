@@ -76,7 +76,7 @@ pub fn weave<T: Copy + Owned, K: Key + Copy + Owned>(
   }
 
   // Whatever order the old items were in, no other way to add these has fewer alike neighbors.
-  claim if succeeds {
+  tested claim if succeeds {
     is_best_weave(items.map(item => keys_of(item)), played, result.items.map(item => keys_of(item)))
   }
 

@@ -90,7 +90,12 @@ pub fn Grouping.keys_shared_before(self, item: Size) -> Size {
 
 // Returns the same groups, with each item known by its position in `order`.
 pub fn Grouping.renumbered(self, order: [Size]) -> Grouping {
-  Grouping { paths: order.map(item => @paths[item]), levels: @levels }
+  proved require order.size == @paths.size and every item in order { item < @paths.size }
+  proved require every item in 0..@paths.size { order.has(item) }
+  claim result.paths.size == @paths.size
+
+  proof reordered_paths(@paths, @levels, order)
+  Grouping { paths: order.map(item => @paths[item]), levels: copy @levels }
 }
 
 // Lists each group's items, in rising order.
@@ -214,5 +219,19 @@ proof fn spelled_paths_nest<K: Key>(
     every item in 0..keys.size {
       (paths[item].get(levels[group]) == group) == name.is_prefix_of(keys[item])
     }
+  }
+}
+
+proof fn reordered_paths(paths: [List<Group>], levels: [Size], order: [Size]) {
+  require every item in order { 0 <= item < paths.size }
+  require every item in 0..paths.size { order.has(item) }
+  require has_levels(paths, levels), is_nested(paths), has_no_empty_group(paths, levels.size)
+  claim has_levels(order.map(item => paths[item]), levels)
+  claim is_nested(order.map(item => paths[item]))
+  claim has_no_empty_group(order.map(item => paths[item]), levels.size)
+
+  moved = order.map(item => paths[item])
+  prove every item in 0..paths.size { moved.has(paths[item]) } by {
+    if order.find(item) is some(at) { prove moved[at] == paths[item] }
   }
 }

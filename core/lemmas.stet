@@ -2,6 +2,7 @@
 
 import ./fewest { flags_named, has_fewest_after, holds_after, is_spread_after }
 import ./grouping { Grouping }
+import ./parts { Parts }
 import ./subsequence { is_subsequence }
 
 pub proof fn range_has_each_once(count: Int, item: Int) {
@@ -135,5 +136,80 @@ pub proof fn names_to_numbers<K: Exact + Equal>(
     } else {
       fewest.holds_with_no_members(flags, played)
     }
+  }
+}
+
+pub proof fn has_each_once(items: [Int], from: Int, to: Int) {
+  require 0 <= from <= to, is_permutation(items, range_list(from, to))
+  claim every item in 0..to { items.count_of(item) == Int(item >= from) }
+
+  prove range_list(0, to) == range_list(0, from) + range_list(from, to)
+  prove every item in 0..to { items.count_of(item) == Int(item >= from) } by {
+    range_has_each_once(to, item)
+    range_has_each_once(from, item)
+    permutation_count_of(items, range_list(from, to), item)
+    count_of_concat(range_list(0, from), range_list(from, to), item)
+  }
+}
+
+// Whether an order has each item once, and keeps the played part and the queue's order, with all of
+// the old items among its first `queued`.
+pub spec fn is_merge(order: [Int], parts: Parts, queued: Int) -> Bool {
+  order.size == parts.count
+    and parts.played <= queued <= order.size
+    and is_permutation(order, range_list(0, parts.count))
+    and (every item in order { 0 <= item < parts.count })
+    and (every i in 0..parts.played { order[i] == i })
+    and order.filter(item => item < parts.first_new) == range_list(0, parts.first_new)
+    and every i in queued..order.size { order[i] >= parts.first_new }
+}
+
+pub proof fn starts_as_a_merge(order: [Int], parts: Parts) {
+  require order == range_list(0, parts.count)
+  claim is_merge(order, parts, parts.first_new)
+
+  prove order == range_list(0, parts.first_new) + range_list(parts.first_new, parts.count)
+
+  filter_all(range_list(0, parts.first_new), item => item < parts.first_new)
+  filter_none(range_list(parts.first_new, parts.count), item => item < parts.first_new)
+}
+
+pub proof fn joins_to_a_merge(longer: [Int], rest: [Int], parts: Parts) {
+  require longer.size >= parts.played
+  require every i in 0..parts.played { longer[i] == i }
+  require every item in longer { 0 <= item < parts.count }
+  require every item in rest { parts.first_new <= item < parts.count }
+  require longer.filter(item => item < parts.first_new) == range_list(0, parts.first_new)
+  require every item in 0..parts.count { longer.count_of(item) + rest.count_of(item) == 1 }
+  claim is_merge(longer + rest, parts, longer.size)
+
+  each_once_is_permutation(longer + rest, parts.count)
+  filter_none(rest, item => item < parts.first_new)
+}
+
+// `step` reorders the positions of `order`, and treats its first `now.first_new` as the old items.
+pub proof fn merges_compose(order: [Int], parts: Parts, step: [Int], now: Parts, queued: Int) {
+  require now.played == parts.played, now.count == parts.count
+  require is_merge(order, parts, now.first_new), is_merge(step, now, queued)
+  claim is_merge(step.map(item => order[item]), parts, queued)
+
+  picks_a_permutation(step, order)
+  permutation_transitive(step.map(item => order[item]), order, range_list(0, parts.count))
+  only_old_positions_matter(order, step, now.first_new, parts.first_new)
+  prove step.filter(item => item < now.first_new).map(item => order[item]) == order[..now.first_new]
+  prove order == order[..now.first_new] + order[now.first_new..]
+  filter_none(order[now.first_new..], item => item < parts.first_new)
+  filter_join(order[..now.first_new], order[now.first_new..], item => item < parts.first_new)
+}
+
+proof fn only_old_positions_matter(order: [Int], step: [Int], queued: Int, limit: Int) {
+  require 0 <= queued, every item in step { 0 <= item < order.size }
+  require every i in queued..order.size { order[i] >= limit }
+  decreases step.size
+  claim step.map(item => order[item]).filter(item => item < limit)
+    == step.filter(item => item < queued).map(item => order[item]).filter(item => item < limit)
+
+  if step.size > 0 {
+    only_old_positions_matter(order, step[..step.size - 1], queued, limit)
   }
 }

@@ -26,14 +26,55 @@ pub fn propose_separators(
   // If the largest group would compete for other groups' pairs, then it chooses among those first.
   (largest, size) = largest_group(queue.groups, gaps, items)
   goes_first = if size > items.size or gaps.size >= items.size { largest } else { none }
-  usable = move_to_front(edit gaps, gap => not are_alike(queue.group_of(gap), goes_first))
-  members = move_to_front(edit items, item => are_alike(queue.group_of(item), goes_first))
-  first = pair_up(queue, times, edit gaps[..usable], edit items[..members])
+  paired = pair_up_group(queue, goes_first, times, edit gaps, edit items)
+  pair_up_others(queue, goes_first, times, edit gaps[paired..], edit items[paired..], edit rng)
+}
 
-  others =
-    move_to_front(edit items[first..], item => not are_alike(queue.group_of(item), goes_first))
-  willing = most_willing(queue, times, gaps[first..], edit items[first..][..others])
-  paired = first + pair_up(queue, times, edit gaps[first..], edit items[first..][..willing])
+// Pairs a group's items with gaps that aren't its own. Returns how many pairs that is.
+fn pair_up_group(
+  queue: Queue,
+  group: Group?,
+  times: [F64],
+  edit gaps: [Size],
+  edit items: [Size],
+) -> Size {
+  proved require are_below(items, times.size)
+  claim is_permutation(gaps, old gaps) and is_permutation(items, old items)
+  claim result <= min(gaps.size, items.size)
+
+  usable = move_to_front(edit gaps, gap => not are_alike(queue.group_of(gap), group))
+  members = move_to_front(edit items, item => are_alike(queue.group_of(item), group))
+  pair_up(queue, times, edit gaps[..usable], edit items[..members])
+}
+
+// Pairs the items that aren't in a group with any of the gaps.
+fn pair_up_others(
+  queue: Queue,
+  group: Group?,
+  times: [F64],
+  edit gaps: [Size],
+  edit items: [Size],
+  edit rng: Rng,
+) {
+  proved require are_below(items, times.size)
+  claim is_permutation(gaps, old gaps) and is_permutation(items, old items)
+
+  others = move_to_front(edit items, item => not are_alike(queue.group_of(item), group))
+  pair_up_willing(queue, times, edit gaps, edit items[..others], edit rng)
+}
+
+fn pair_up_willing(
+  queue: Queue,
+  times: [F64],
+  edit gaps: [Size],
+  edit items: [Size],
+  edit rng: Rng,
+) {
+  proved require are_below(items, times.size)
+  claim is_permutation(gaps, old gaps) and is_permutation(items, old items)
+
+  willing = most_willing(queue, times, gaps, edit items)
+  paired = pair_up(queue, times, edit gaps, edit items[..willing])
 
   // These stand in for any that clash, so they mustn't all come from the start of the queue.
   rng.shuffle(edit gaps[paired..])

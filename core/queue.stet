@@ -11,6 +11,7 @@ pub type Queue {
 
 pub fn Queue.new(grouping: Grouping, level: Size, parts: Parts) -> Queue {
   require parts.count == grouping.paths.size
+  claim result.parts == parts
 
   Queue { parts, groups: grouping.paths.map(path => copy path.get(level)) }
 }
@@ -47,19 +48,37 @@ pub fn Queue.has_room(self, gap: Size, group: Group?) -> Bool {
 }
 
 pub fn Queue.gaps(self) -> List<Size> {
+  claim every gap in result { @parts.played <= gap <= @parts.first_new }
+
   List.filled_by(@parts.first_new - @parts.played + 1, i => @parts.played + i)
 }
 
 pub fn Queue.new_items(self) -> List<Size> {
+  claim result == range_list(@parts.first_new, @parts.count)
+
   List.filled_by(@parts.count - @parts.first_new, i => @parts.first_new + i)
 }
 
 // Puts each item in the gap that's listed at the same position, if that has room for it. Returns
 // the items that are left over.
 pub fn Queue.fill(self, edit in_gap: [Size?], gaps: [Size], items: [Size]) -> List<Size> {
+  proved require @is_filling(in_gap) and @are_new(items)
+  proved require every gap in gaps { @parts.played <= gap <= @parts.first_new }
+  claim @is_filling(in_gap) and @are_new(result)
+  claim every item in 0..@parts.count {
+    in_gap.count_of(item) + result.count_of(item)
+      == (old in_gap).count_of(item) + items.count_of(item)
+  }
+
   var left_over = List<Size>()
   for i, item in items {
-    if gaps.get(i) is some(gap) and @has_room(gap, @groups[item]) {
+    invariant @is_filling(in_gap) and @are_new(left_over)
+    invariant every other in 0..@parts.count {
+      in_gap.count_of(other) + left_over.count_of(other)
+        == (old in_gap).count_of(other) + items[..i].count_of(other)
+    }
+
+    if gaps.get(i) is some(gap) and in_gap[gap] is none and @has_room(gap, @groups[item]) {
       in_gap[gap] = item
     } else {
       left_over.push(item)
@@ -71,11 +90,43 @@ pub fn Queue.fill(self, edit in_gap: [Size?], gaps: [Size], items: [Size]) -> Li
 
 // Lists the old items with the new ones that are in their gaps.
 pub fn Queue.merged_with(self, in_gap: [Size?]) -> List<Size> {
+  proved require @is_filling(in_gap)
+  claim result.size >= @parts.played and every i in 0..@parts.played { result[i] == i }
+  claim every item in result { item < @parts.count }
+  claim result.filter(item => item < @parts.first_new) == range_list(0, @parts.first_new)
+  claim every item in 0..@parts.count {
+    result.count_of(item) == in_gap.count_of(item) + Int(item < @parts.first_new)
+  }
+
   var order = List<Size>()
   for gap, filling in in_gap {
+    invariant if gap <= @parts.played { order.size == gap } else { order.size >= @parts.played }
+    invariant every i in 0..min(gap, @parts.played) { order[i] == i }
+    invariant every item in order { item < @parts.count }
+    invariant order.filter(item => item < @parts.first_new)
+      == range_list(0, min(gap, @parts.first_new))
+    invariant every item in 0..@parts.count {
+      order.count_of(item) == in_gap[..gap].count_of(item) + Int(item < min(gap, @parts.first_new))
+    }
+
     if filling is some(item) { order.push(item) }
     if gap < @parts.first_new { order.push(gap) }
   }
 
   order
+}
+
+// The rest of this file is only for proofs.
+
+pub spec fn Queue.are_new(self, items: [Size]) -> Bool {
+  every item in items { @parts.first_new <= item < @parts.count }
+}
+
+// Whether only new items are in the gaps, and none is in the played part.
+pub spec fn Queue.is_filling(self, in_gap: [Size?]) -> Bool {
+  in_gap.size == @parts.first_new + 1 and every gap, filling in in_gap {
+    if filling is some(item) {
+      gap >= @parts.played and @parts.first_new <= item < @parts.count
+    }
+  }
 }

@@ -182,11 +182,19 @@ fn new_item_before(
 // Whether the queue has no collision that it could have avoided. Only then does `repair` leave the
 // fewest.
 pub fn is_well_spread(grouping: Grouping, parts: Parts) -> Bool {
+  proved require parts.count == grouping.paths.size
+  claim never panics
+  claim if was_spread(grouping, parts) { result }
+
   if parts.played == parts.first_new { return true }
 
   var queue = Pool(grouping, parts.played, parts.first_new)
   for item in parts.played..parts.first_new {
-    if not queue.rule_after(grouping, Size.of(item - 1)).allows(grouping, item) { return false }
+    invariant queue.has_right_counts(grouping) and is_queue_from(queue, parts, item)
+
+    previous = Size.of(item - 1)
+    proof if was_spread(grouping, parts) { head_is_safe(grouping, parts, queue, previous, item) }
+    if not queue.rule_after(grouping, previous).allows(grouping, item) { return false }
     queue.remove(grouping, item)
   }
 
@@ -195,6 +203,6 @@ pub fn is_well_spread(grouping: Grouping, parts: Parts) -> Bool {
 
 // Whether the old items had the fewest collisions after the played ones. In a fresh shuffle there
 // are none, so they did.
-spec fn was_spread(grouping: Grouping, parts: Parts) -> Bool {
+pub spec fn was_spread(grouping: Grouping, parts: Parts) -> Bool {
   is_spread_after(grouping, range_list(0, parts.first_new), parts.played)
 }

@@ -47,6 +47,35 @@ fn check_has_each_song_once(songs: [Song], size: Int) {
   if songs.map(song => song.id).sorted() != List.filled_by(size, id => id) { panic("a lost song") }
 }
 
+fn timed_weave(items: [Song], added: [Song], edit rng: random.Rng) -> (Order<Song, Int>, Duration) {
+  started = Clock.monotonic()
+  order = spread.weave(items, 0, added, keys, edit rng)
+  took = Clock.monotonic() - started
+  check_has_each_song_once(order.items, items.size + added.size)
+  if order.items.filter(song => song.id < items.size) != items { panic("the queue changed") }
+  (order, took)
+}
+
+// Sorts the queue into blocks, and adds fewer songs than it has pairs, and then more.
+fn check_edited(shape: Shape, size: Int, limit: Duration, edit rng: random.Rng) {
+  items = List.filled_by(size, id => song_of(shape, id, size)).sorted_by(song => keys(song))
+  for count in [size / 3, size] {
+    added = List.filled_by(count, i => song_of(shape, size + i, size))
+    took = timed_weave(items, added, edit rng).1
+    Console.print("{shape.name}: weave {count} into blocks {took}")
+    if took > limit { panic("far too slow") }
+  }
+}
+
+// Adds 10,000 artists to 20,000 that are queued in blocks. Each has 10 songs.
+fn check_blocks_of_ten(edit rng: random.Rng) {
+  all = List.filled_by(300_000, id => Song { id, artist: id / 10, album: 0 })
+  (order, took) = timed_weave(all[..200_000], all[200_000..], edit rng)
+  Console.print("blocks of ten: weave {took}")
+  if order.collisions.size != 80_000 { panic("a needless collision") }
+  if took > 10s { panic("far too slow") }
+}
+
 fn main() {
   size = Env.args().first()?.to_int() else 200_000
   var rng = random.new(1)
@@ -72,5 +101,8 @@ fn main() {
     check_has_each_song_once(longer.items, size + added_size)
     if not longer.items.starts_with(order.items[..size / 10]) { panic("the played part changed") }
     if longer.items.filter(song => song.id < size) != order.items { panic("the queue changed") }
+    if usual is some(time) { check_edited(shape, size, time * max_slowdown, edit rng) }
   }
+
+  check_blocks_of_ten(edit rng)
 }

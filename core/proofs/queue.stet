@@ -82,6 +82,15 @@ proof fn follows_its_neighbor(
   require if last is some(item) { item == head - 1 } else { head == 0 }
   claim avoids_dead_ends(grouping, pool, queue, last, head)
 
+  head_is_safe(grouping, parts, queue, last, head)
+}
+
+proof fn head_is_safe(grouping: Grouping, parts: Parts, queue: Pool, last: Size?, head: Int) {
+  require was_spread(grouping, parts), parts.played <= head < parts.first_new
+  require queue.has_right_counts(grouping), is_queue_from(queue, parts, head)
+  require if last is some(item) { item == head - 1 } else { head == 0 }
+  claim every group in 0..grouping.levels.size { queue.is_safe(grouping, group, last, head) }
+
   prove every group in 0..grouping.levels.size { queue.is_safe(grouping, group, last, head) } by {
     flags = grouping.flags(group, range_list(0, parts.first_new))
     fewest.each_step_is_safe(flags, parts.played, head)
