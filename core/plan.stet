@@ -17,6 +17,7 @@ pub fn plan(take grouping: Grouping, parts: Parts, edit rng: Rng) -> List<Size> 
   proved require parts.count == grouping.paths.size
   claim never panics
   claim terminates
+  claim every item in result { item < parts.count }
   claim is_merge(result, parts, parts.count)
   claim if was_spread(old grouping, parts) { is_spread_after(old grouping, result, parts.played) }
 
