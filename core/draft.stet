@@ -11,8 +11,8 @@ const max_jitter = 0.2
 
 // Returns a time for each item. Queued items are evenly spaced, and played ones are before 0.
 //
-// Where a group has more spaces than new members, they take random ones, or evenly spaced ones if
-// `evenly` is set.
+// Where a group has more spaces than new members, they take random ones, or the widest if `evenly`
+// is set.
 pub fn draft_times(
   grouping: Grouping,
   parts: Parts,
@@ -30,7 +30,7 @@ pub fn draft_times(
   }
 
   members = grouping.members()
-  if evenly { spread_new_members(members, parts, edit times, edit rng) }
+  if evenly { spread_new_members(members, parts, edit times) }
 
   // Subgroups go first. Their parent then gives its members new times but keeps them in the same
   // order, so an artist's albums take turns.
@@ -50,12 +50,10 @@ pub fn draft_times(
   times
 }
 
-// Spreads each group's new members as if it had no others.
-fn spread_new_members(members: [List<Size>], parts: Parts, edit times: [F64], edit rng: Rng) {
+// Starts each group's new members off in the widest holes between its queued ones.
+fn spread_new_members(members: [List<Size>], parts: Parts, edit times: [F64]) {
   proved require every items in members {
-    every j in 0..items.size {
-      items[j] < times.size and every i in 0..j { items[i] < items[j] }
-    }
+    every item in items { item < times.size }
   }
 
   proved require times.size == parts.count and has_fixed_times(times, parts)
@@ -65,9 +63,40 @@ fn spread_new_members(members: [List<Size>], parts: Parts, edit times: [F64], ed
     invariant has_fixed_times(times, parts)
 
     items = members[group]
-    new = items[items.partition_point(item => item < parts.first_new)..]
-    spread_group(new, max_jitter, parts, edit times, edit rng)
+    new = items.filter(item => item >= parts.first_new)
+    queued = items.filter(item => parts.played <= item < parts.first_new)
+    if new.is_empty() or queued.is_empty() { continue }
+
+    prove every item in new { parts.first_new <= item < times.size }
+    prove every item in queued { item < times.size }
+    edge = 0.5 / F64(queued.size + new.size)
+    var slots = widest_slots([-edge] + queued.map(item => times[item]) + [1.0 + edge], new.size)
+    slots.grow_to(new.size, 1.0)
+    move_to_slots(new.sorted_by(item => times[item]), slots, edit times)
   }
+}
+
+// Returns about `count` slots between the fences, with the longest step that leaves room for them.
+fn widest_slots(fences: [F64], count: Size) -> List<F64> {
+  var step = 0.0, too_long = 4.0
+  for _ in 0..40 {
+    middle = (step + too_long) / 2.0
+    var room = 0.0
+    for i in 1..fences.size { room += ((fences[i] - fences[i - 1]) / middle).floor() }
+    if room >= F64(count) { step = middle } else { too_long = middle }
+  }
+
+  var slots = List<F64>()
+  for i in 1..fences.size {
+    width = fences[i] - fences[i - 1]
+    here = (width / step).floor()
+    for n in 0..count {
+      if F64(n) >= here { break }
+      slots.push(fences[i - 1] + width * F64(n + 1) / (here + 1.0))
+    }
+  }
+
+  slots
 }
 
 fn fixed_time(item: Size, parts: Parts) -> F64 {

@@ -121,8 +121,8 @@ fn copies_in(sorted: [Group], group: Group) -> Int {
   sorted.partition_point(other => other <= group) - sorted.partition_point(other => other < group)
 }
 
-// Brings forward the items that could move to a gap without passing the next one of their group,
-// and enough others to fill the gaps. Returns how many that is.
+// Brings forward the items that are within about half of their group's step of a gap, or are its
+// only member, and enough others to fill the gaps. Returns how many that is.
 fn most_willing(queue: Queue, times: [F64], gaps: [Size], edit items: [Size]) -> Size {
   proved require are_below(items, times.size)
   claim is_permutation(items, old items) and result <= items.size
@@ -133,11 +133,11 @@ fn most_willing(queue: Queue, times: [F64], gaps: [Size], edit items: [Size]) ->
   groups = queue.groups[queue.parts.played..].filter_map(group => group).sorted()
   steps = List.filled_by(times.size, item => {
     size = if queue.group_of(item) is some(group) { copies_in(groups, group) } else { 1 }
-    distance_to(places, times[item]) * F64(size)
+    distance_to(places, times[item]) * F64(size - 1)
   })
 
   items.sort_by(item => steps[item])
-  max(gaps.size, items.count(item => steps[item] <= 1.0))
+  max(gaps.size, items.count(item => steps[item] <= 0.5))
 }
 
 fn distance_to(places: [F64], time: F64) -> F64 {

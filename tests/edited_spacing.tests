@@ -96,3 +96,10 @@ test "any pair may be the one that a song separates, even if they're all at the 
   orders = List.filled_by(100, seed => woven(items, 0, songs("n"), seed).items)
   expect Set.of(orders).size == 5
 }
+
+test "songs that no pair needed go back to the part of the queue that their group lacks" {
+  artists = songs("a b c d e")
+  items = List.filled_by(200, i => "p{artists[i / 10 % 5]}{i}")
+  added = (library([("n", 8), ("a", 5)]) + loners(135)).map(song => "p{song}")
+  expect is_in_each_third(woven(items, 64, added, each(0..20)).items[64..], "pn")
+}
