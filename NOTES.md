@@ -1,37 +1,49 @@
 # Notes
 
 ## Open questions about the spec
-None.
+- Should a reshuffle know about the rest? It's given neither the rest nor the round before, so
+  pressing Shuffle within a new round's first R places can bring a resting song back early. For now
+  rule 11 is about the rounds that `next_round` returns, and README.md says how a player can keep it.
 
 ## Rules that must always hold
 1. Every item that I put in comes out exactly once.
 2. In a fresh shuffle, two songs by one artist are neighbors only if that artist has too many to
    keep apart, and then no other order would have fewer such neighbors. The same goes for an album,
    and for subgroups at every depth.
-3. Adding songs never changes what I've already played.
+3. Adding songs or reshuffling never changes what I've already played.
 4. A weave keeps the order of the queued items, so adding songs never reorders what's coming up.
 5. The report names every pair of alike neighbors and no other pair, and its figures describe the
-   order that I was given.
+   order that I was given. On repeat, I'm also told which keys the join's two songs share.
 6. The same items and the same random numbers give me the same order.
 7. Whatever I did to the queue, adding songs leaves as few neighbors by one artist as any order
    could that keeps the played part and the queue's order. If I haven't edited the queue or gone
-   back in it, the same goes for albums, and for subgroups at every depth.
+   back in it, the same goes for albums, and for subgroups at every depth. A reshuffled queue counts
+   as unedited.
 8. When I add one song, and several places tie on that count, it takes one with the fewest neighbors
    that share two keys, then three, and so on.
 9. I always get an order, unless I say that I've played more songs than there are, or fewer than
-   none.
+   none, or I ask for a negative rest.
 10. I can add a clean copy of the package to a new program as README.md says. It ends with exit
     status 0 and reports nothing as not proved, even on a machine that has never proved anything.
+11. On repeat, no song comes back before it has had its rest. With a rest of R, none of a round's
+    last R songs is among the next round's first R. A rest above half of the round, rounded down,
+    counts as that half.
+12. After a reshuffle, no other order that keeps the played part has fewer alike neighbors, in any
+    group or subgroup. The same goes for a new round and the orders that keep the rest, counting the
+    join: the finished round's last song and the new round's first.
 
 ## Other rules that a user would notice
 - Items that are equal are still separate items, so weaving in a song that's there already adds a
-  second copy.
+  second copy. They rest by their places too, so a copy from before the last R doesn't rest.
 - Keys are compared exactly, so "ABBA" and "Abba" are different artists, and an empty text is a key
   like any other.
-- After a weave, the figures and the collisions cover the whole order, including the played part.
+- After a weave or a reshuffle, the figures and the collisions cover the whole order, including the
+  played part. A new round's cover that round alone, without the join.
 - An order doesn't wrap around, so its last item and its first aren't neighbors.
 - When a group is too large to separate, a fresh shuffle begins and ends with it.
-- A new song is drafted away from one by its artist that was just played.
+- A new or reshuffled song is drafted away from one by its artist that was just played, and an
+  artist who closed a round is kept from the next one's opening where there's room.
+- Rested songs are spread over the places open to them, and don't all return as their rest ends.
 - New songs on a queued album take random ones of its free spaces, with a slight lean toward the
   end. So they needn't be evenly spaced among themselves, unless the queue needed separators first.
 - When there are too few new songs to separate every pair, no pair has first claim. Among the orders
