@@ -16,7 +16,7 @@ import ./core/parts { Parts }
 import ./core/plan { plan }
 import ./core/subsequence { is_subsequence }
 
-// `weave` was told that `played` of an order's `size` items had been played.
+// `weave` or `reshuffle` was told that `played` of an order's `size` items had been played.
 pub data PlayedOutOfRange { played: Int, size: Size }
 
 PlayedOutOfRange is Shown {
@@ -95,6 +95,35 @@ pub fn weave<T: Copy + Owned, K: Key + Copy + Owned>(
   // Without this step the search is too long for `stet add`.
   proof lemmas.leaving_out_added(items, added, order.items)
   order
+}
+
+// Gives a new order to all but the first `played` items, which have been played or are playing now.
+// The others are spread as in a fresh shuffle, and away from their like that were just played.
+pub fn reshuffle<T: Copy + Owned, K: Key + Copy + Owned>(
+  items: [T],
+  played: Int,
+  keys_of: pure fn(T) -> List<K>,
+  edit rng: Rng,
+) -> Order<T, K> fails PlayedOutOfRange uses nothing {
+  claim never panics
+  claim terminates
+  claim fails == (played < 0 or played > items.size)
+  claim if succeeds { is_permutation(result.items, items) }
+  claim if succeeds { identical(result.items[..played], items[..played]) }
+  claim if succeeds {
+    describes_groups(result.groups, result.items.map(item => keys_of(item)))
+  }
+
+  claim if succeeds {
+    lists_collisions(result.collisions, result.items.map(item => keys_of(item)))
+  }
+
+  // This holds whatever order the items were in, and it's what `weave` asks of an unedited queue.
+  claim if succeeds { fewest.holds_after(result.items.map(item => keys_of(item)), played) }
+
+  if not (0 <= played <= items.size) { fail PlayedOutOfRange { played, size: items.size } }
+
+  arrange(items, Parts { played, first_new: played, count: items.size }, keys_of, edit rng)
 }
 
 // Orders and measures items that are numbered as `parts` says.

@@ -1,3 +1,4 @@
 // Items are numbered in three runs: `0..played` have been played, `played..first_new` are queued in
-// that order, and `first_new..count` are new. In a fresh shuffle, they're all new.
+// that order, and `first_new..count` are new. In a fresh shuffle, they're all new, and in a
+// reshuffle none is queued.
 pub data Parts { played: Size, first_new: Size, count: Size } where played <= first_new <= count

@@ -61,6 +61,20 @@ pub fn woven(items: [Text], played: Int, added: [Text], seed: Int) -> Order<Text
   spread.weave(items, played, added, song => letters(song), edit rng)
 }
 
+pub fn reshuffled(items: [Text], played: Int, seed: Int) -> Order<Text, Char> {
+  var rng = random.new(seed)
+  spread.reshuffle(items, played, song => letters(song), edit rng)
+}
+
+// Whether an artist is both in the last two places of `before` and in the first two of `after`.
+pub fn comes_straight_back(before: [Text], after: [Text]) -> Bool {
+  after[..2].any(song => before.last_items(2).any(heard => heard[0] == song[0]))
+}
+
+pub fn ten_artists() -> List<Text> {
+  library("a b c d e f g h i j".words().map(artist => (artist, 10)))
+}
+
 // Returns the smallest and the largest distance between one member of a group and the next.
 pub fn gap_range(order: Order<Text, Char>, name: Str) -> (Int, Int) {
   group = order.groups.first_where(group => group.keys == name.char_list())
