@@ -119,7 +119,9 @@ pub fn reshuffle<T: Copy + Owned, K: Key + Copy + Owned>(
   }
 
   // This holds whatever order the items were in, and it's what `weave` asks of an unedited queue.
-  claim if succeeds { fewest.holds_after(result.items.map(item => keys_of(item)), played) }
+  claim if succeeds {
+    fewest.holds_after(result.items.map(item => keys_of(item)), played)
+  }
 
   if not (0 <= played <= items.size) { fail PlayedOutOfRange { played, size: items.size } }
 

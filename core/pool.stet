@@ -13,6 +13,45 @@ import ./grouping { Group, Grouping, lies_inside }
 // Which items may take the next place.
 pub type Rule = anything | inside(Group) | outside(Group)
 
+// Returns the rule for the place after `previous`, when the majorities are `deepest` and the groups
+// that it lies inside.
+pub fn rule_for(grouping: Grouping, previous: Size?, deepest: Group?) -> Rule {
+  proved require if previous is some(item) { item < grouping.paths.size }
+  proved require if deepest is some(group) { leads_to(grouping, group, deepest) }
+  claim result.is_about(grouping)
+  claim match result {
+    :inside(group) => deepest == group and not follows(grouping, group, previous)
+    :outside(group) => not leads_to(grouping, group, deepest) and follows(grouping, group, previous)
+    :anything => true
+  }
+
+  claim if result is not :inside(_) {
+    every group in 0..grouping.levels.size {
+      if leads_to(grouping, group, deepest) { follows(grouping, group, previous) }
+    }
+  }
+
+  claim every item in 0..grouping.paths.size {
+    every group in 0..grouping.levels.size {
+      if result.admits(grouping, item) { is_safe_for(grouping, group, previous, item, deepest) }
+    }
+  }
+
+  path = if previous is some(item) { grouping.paths[item] } else { [] }
+  var level: Size = 0
+  if deepest is some(majority) {
+    found = path.find(majority) else {
+      proof inside_is_safe(grouping, previous, majority)
+      return :inside(majority)
+    }
+
+    level = found + 1
+  }
+
+  proof leaving_is_safe(grouping, previous, deepest, path, level)
+  if path.get(level) is some(group) { :outside(group) } else { :anything }
+}
+
 pub fn Rule.allows(self, grouping: Grouping, item: Size) -> Bool {
   proved require item < grouping.paths.size and @is_about(grouping)
   claim result == @admits(grouping, item)
@@ -145,48 +184,9 @@ pub fn Pool.rule_after(self, grouping: Grouping, previous: Size?) -> Rule {
     }
   }
 
-  path = if previous is some(item) { grouping.paths[item] } else { [] }
-
-  // The path has just the groups that the previous item is in.
-  prove every group in 0..@counts.size { path.has(group) == follows(grouping, group, previous) }
-  deepest = @deepest_majority(grouping)
-  if deepest is some(majority) and not path.has(majority) {
-    prove every item in 0..grouping.paths.size {
-      every group in 0..@counts.size {
-        if grouping.contains(majority, item) { @is_safe(grouping, group, previous, item) }
-      }
-    } by {
-      inside_is_safe(self, grouping, majority, group, previous, item)
-    }
-
-    return :inside(majority)
-  }
-
-  prove every group in 0..@counts.size {
-    if @is_majority(group) { follows(grouping, group, previous) }
-  } by {
-    if deepest is some(majority) and previous is some(item) {
-      majorities_nest(self, grouping, majority, group, item)
-    }
-  }
-
-  if path.find_where(group => not @is_majority(group)) is some(level) {
-    prove every item in 0..grouping.paths.size {
-      every group in 0..@counts.size {
-        if not grouping.contains(path[level], item) { @is_safe(grouping, group, previous, item) }
-      }
-    } by {
-      if previous is some(last)
-          and grouping.contains(group, last)
-          and grouping.levels[group] >= level {
-        lies_inside(grouping, group, path[level], last, item)
-      }
-    }
-
-    return :outside(path[level])
-  }
-
-  :anything
+  deepest = @deepest_majority(grouping, _ => true)
+  proof majorities_lead_to(self, grouping, deepest)
+  rule_for(grouping, previous, deepest)
 }
 
 // Returns the widest of an item's groups that won't be a majority once the item has been placed.
@@ -214,13 +214,20 @@ fn Pool.is_majority(self, group: Group) -> Bool {
   2 * @counts[group] > @size
 }
 
-// A group is only looked at once the pool is down to twice its first count, so emptying the pool
-// takes linear time.
-fn Pool.deepest_majority(self, grouping: Grouping) -> Group? {
+// Returns the deepest of the majorities that `qualifies` accepts. A group is only looked at once
+// the pool is down to twice its first count, so emptying the pool takes linear time.
+pub fn Pool.deepest_majority(
+  self,
+  grouping: Grouping,
+  qualifies: pure fn(Group) -> Bool,
+) -> Group? {
   proved require @counts.size == grouping.levels.size
-  claim if result is some(found) { found < @counts.size and 2 * @counts[found] > @size }
+  claim if result is some(found) {
+    found < @counts.size and 2 * @counts[found] > @size and qualifies(found)
+  }
+
   claim every group, count in @counts {
-    if 2 * count > @size {
+    if 2 * count > @size and qualifies(group) {
       result is some(found) and grouping.levels[group] <= grouping.levels[found]
     }
   }
@@ -229,7 +236,7 @@ fn Pool.deepest_majority(self, grouping: Grouping) -> Group? {
   for group in @largest_first {
     if 2 * @first_counts[group] <= @size { break }
     if deepest is some(found) and grouping.levels[found] >= grouping.levels[group] { continue }
-    if @is_majority(group) { deepest = group }
+    if @is_majority(group) and qualifies(group) { deepest = group }
   }
 
   deepest
@@ -299,6 +306,28 @@ pub spec fn Pool.is_safe(self, grouping: Grouping, group: Int, previous: Size?, 
     grouping.contains(group, next),
     2 * @counts[group] > @size,
   )
+}
+
+// The same, when the majorities are the groups that lead to `deepest`.
+pub spec fn is_safe_for(
+  grouping: Grouping,
+  group: Int,
+  previous: Size?,
+  next: Int,
+  deepest: Group?,
+) -> Bool {
+  is_safe_step(
+    follows(grouping, group, previous),
+    grouping.contains(group, next),
+    leads_to(grouping, group, deepest),
+  )
+}
+
+// Whether `deepest` is this group or one of its subgroups.
+pub spec fn leads_to(grouping: Grouping, group: Int, deepest: Group?) -> Bool {
+  deepest is some(inner)
+    and overlap(grouping, group, inner)
+    and grouping.levels[group] <= grouping.levels[inner]
 }
 
 pub spec fn follows(grouping: Grouping, group: Int, previous: Size?) -> Bool {

@@ -50,42 +50,101 @@ proof fn separate_groups_fit(
   }
 }
 
-proof fn majorities_nest(pool: Pool, grouping: Grouping, inner: Int, outer: Int, item: Int) {
-  require pool.has_right_counts(grouping),
-    0 <= outer < pool.counts.size,
-    grouping.contains(inner, item)
-  require 2 * pool.counts[inner] > pool.size, 2 * pool.counts[outer] > pool.size
-  require grouping.levels[outer] <= grouping.levels[inner]
-  claim grouping.contains(outer, item)
+pub proof fn counted_group_has_a_member(grouping: Grouping, group: Int, is_waiting: [Bool]) {
+  decreases is_waiting.size
+  claim if members_waiting(grouping, group, is_waiting) > 0 { overlap(grouping, group, group) }
 
-  if not grouping.contains(outer, item) {
-    separate_groups_fit(grouping, inner, outer, item, pool.is_waiting)
+  if is_waiting.size > 0 {
+    counted_group_has_a_member(grouping, group, is_waiting[..is_waiting.size - 1])
+  }
+}
+
+// A group that's no deeper than `inner` has all of its members, or else none of them.
+pub proof fn has_all_or_none(pool: Pool, grouping: Grouping, outer: Int, inner: Int) {
+  require pool.has_right_counts(grouping), overlap(grouping, inner, inner)
+  require 0 <= outer < grouping.levels.size, grouping.levels[outer] <= grouping.levels[inner]
+  claim if overlap(grouping, outer, inner) {
+    pool.members(inner) <= pool.members(outer)
+  } else {
+    pool.members(inner) + pool.members(outer) <= pool.size
+  }
+
+  prove every item in 0..grouping.paths.size {
+    if grouping.contains(inner, item) {
+      if grouping.contains(outer, item) {
+        pool.members(inner) <= pool.members(outer)
+      } else {
+        pool.members(inner) + pool.members(outer) <= pool.size
+      }
+    }
+  } by {
+    if grouping.contains(outer, item) {
+      a_subgroup_is_no_larger(grouping, inner, outer, item, pool.is_waiting)
+    } else {
+      separate_groups_fit(grouping, inner, outer, item, pool.is_waiting)
+    }
+  }
+}
+
+proof fn majorities_lead_to(pool: Pool, grouping: Grouping, deepest: Group?) {
+  require pool.has_right_counts(grouping)
+  require if deepest is some(found) { pool.mostly_holds(found) }
+  require every group in 0..grouping.levels.size {
+    if pool.mostly_holds(group) {
+      deepest is some(found) and grouping.levels[group] <= grouping.levels[found]
+    }
+  }
+
+  claim every group in 0..grouping.levels.size {
+    pool.mostly_holds(group) == leads_to(grouping, group, deepest)
+  } by {
+    if deepest is some(found) and grouping.levels[group] <= grouping.levels[found] {
+      counted_group_has_a_member(grouping, found, pool.is_waiting)
+      has_all_or_none(pool, grouping, group, found)
+    }
   }
 }
 
 // Going into the deepest majority from outside it is safe for any group.
-proof fn inside_is_safe(
-  pool: Pool,
+proof fn inside_is_safe(grouping: Grouping, previous: Size?, deepest: Group) {
+  require not follows(grouping, deepest, previous)
+  claim every item in 0..grouping.paths.size {
+    every group in 0..grouping.levels.size {
+      if grouping.contains(deepest, item) { is_safe_for(grouping, group, previous, item, deepest) }
+    }
+  }
+}
+
+// From inside it, so is leaving the next group on the previous item's path, if there is one.
+proof fn leaving_is_safe(
   grouping: Grouping,
-  majority: Int,
-  group: Int,
   previous: Size?,
-  item: Int,
+  deepest: Group?,
+  path: [Group],
+  level: Int,
 ) {
-  require pool.has_right_counts(grouping),
-    0 <= group < pool.counts.size,
-    grouping.contains(majority, item)
-  require 2 * pool.counts[majority] > pool.size, not follows(grouping, majority, previous)
-  require if 2 * pool.counts[group] > pool.size {
-    grouping.levels[group] <= grouping.levels[majority]
+  require if previous is some(last) {
+    last < grouping.paths.size and path == grouping.paths[last]
+  } else {
+    path.size == 0
   }
 
-  claim pool.is_safe(grouping, group, previous, item)
+  require if deepest is some(found) {
+    0 < level <= path.size and path[level - 1] == found
+  } else {
+    level == 0
+  }
 
-  if 2 * pool.counts[group] > pool.size { majorities_nest(pool, grouping, majority, group, item) }
-  if previous is some(last) and grouping.contains(group, item) {
-    if grouping.levels[group] <= grouping.levels[majority] {
-      a_subgroup_is_no_larger(grouping, majority, group, item, pool.is_waiting)
+  claim every group in 0..grouping.levels.size {
+    leads_to(grouping, group, deepest)
+      == (follows(grouping, group, previous) and grouping.levels[group] < level)
+  }
+
+  claim every item in 0..grouping.paths.size {
+    every group in 0..grouping.levels.size {
+      if level == path.size or not grouping.contains(path[level], item) {
+        is_safe_for(grouping, group, previous, item, deepest)
+      }
     }
   }
 }
