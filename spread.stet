@@ -8,12 +8,14 @@ part report, core/proofs/report
 
 import random { Rng }
 import ./core/best_weave { is_best_weave }
+import ./core/draft { draft_times }
 import ./core/fewest
 import ./core/grouping { Grouping, group_by_keys }
 import ./core/lemmas
 import ./core/names { group_names }
 import ./core/parts { Parts }
 import ./core/plan { plan }
+import ./core/round { repair_round }
 import ./core/subsequence { is_subsequence }
 
 // `weave` or `reshuffle` was told that `played` of an order's `size` items had been played.
@@ -23,6 +25,19 @@ PlayedOutOfRange is Shown {
   fn text(self) -> Text {
     "can't have played {@played} items of an order that has {@size}"
   }
+}
+
+// `next_round` was asked for a rest of less than 0.
+pub data NegativeRest { rest: Int }
+
+NegativeRest is Shown {
+  fn text(self) -> Text { "can't have a rest of {@rest} items" }
+}
+
+// One round of a list on repeat.
+pub data Round<T: Owned, K: Owned> {
+  order: Order<T, K>,  // Its figures describe this round alone.
+  join: List<K>,       // The keys that its first item shares with the last one of the round before.
 }
 
 // Puts items in a random order that spreads each group and subgroup across the whole of it. Two
@@ -126,6 +141,35 @@ pub fn reshuffle<T: Copy + Owned, K: Key + Copy + Owned>(
   if not (0 <= played <= items.size) { fail PlayedOutOfRange { played, size: items.size } }
 
   arrange(items, Parts { played, first_new: played, count: items.size }, keys_of, edit rng)
+}
+
+// Makes the round that follows `finished`, for a list on repeat. None of that round's last `rest`
+// items is among this one's first `rest`. A rest above half of the items counts as that half.
+//
+// Among the orders that keep the rest, this has the fewest collisions for every group and subgroup,
+// counting the finished round's last item and the new round's first as neighbors.
+pub fn next_round<T: Copy + Owned, K: Key + Copy + Owned>(
+  finished: [T],
+  rest: Int,
+  keys_of: pure fn(T) -> List<K>,
+  edit rng: Rng,
+) -> Round<T, K> fails NegativeRest uses nothing {
+  claim fails == (rest < 0)
+
+  if rest < 0 { fail NegativeRest { rest } }
+
+  resting = min(rest, finished.size / 2)
+  keys = finished.map(item => keys_of(item))
+  (grouping, _) = group_by_keys(keys)
+  times = draft_times(grouping, Parts { played: 0, first_new: 0, count: keys.size }, edit rng)
+  order = measure(pick(finished, repair_round(grouping, resting, times)), keys_of)
+  join = if keys.last() is some(last) and order.items.first() is some(first) {
+    last.common_prefix(keys_of(first)).list()
+  } else {
+    List<K>()
+  }
+
+  Round { order, join }
 }
 
 // Orders and measures items that are numbered as `parts` says.

@@ -90,3 +90,35 @@ expect fewest_in_any_weave(["a", "a", "b"], 0, ["a"]) == 1
 expect fewest_in_any_weave(["a", "a", "b", "b"], 0, ["a", "c"]) == 0
 expect fewest_in_any_weave(["a", "a", "b", "b"], 2, ["c", "c"]) == 1
 expect sequences(["a", "b", "c"], 2).size == 9
+
+// Returns the fewest neighbors in one group, counting the join, over every round that keeps the
+// rest. It tries each way to give the places to members and outsiders.
+pub fn fewest_in_any_round(finished: [Text], rest: Int, group: Str) -> Int {
+  is_member = finished.map(song => song.starts_with(group))
+  var fewest = Map.of_pairs([(Beginning { members: 0, ends_inside: is_member.last() == true }, 0)])
+  for size in 1..=finished.size {
+    allowed = if size <= rest { is_member[..finished.size - rest] } else { is_member[..] }
+    most_members = allowed.count(flag => flag)
+    var longer = Map<Beginning, Int>()
+    for beginning, pairs in fewest {
+      for ends_inside in [false, true] {
+        members = beginning.members + Int(ends_inside)
+        if members > most_members or size - members > allowed.size - most_members { continue }
+        total = pairs + Int(beginning.ends_inside and ends_inside)
+        edit best = longer.get_or_insert(Beginning { members, ends_inside }, total)
+        best = min(best, total)
+      }
+    }
+
+    fewest = longer
+  }
+
+  fewest.values().min() else panic("some round keeps the rest")
+}
+
+// What matters about a round's first places, to one group.
+data Beginning { members: Int, ends_inside: Bool }
+
+expect fewest_in_any_round(["a", "a", "b", "b"], 1, "a") == 0
+expect fewest_in_any_round(["a", "a", "b", "b"], 2, "a") == 1
+expect fewest_in_any_round(["a", "b", "a"], 0, "a") == 1

@@ -2,7 +2,7 @@
 // its digits only tell it from other songs.
 
 import random
-import spread { Order }
+import spread { Order, Round }
 
 pub fn letters(song: Str) -> List<Char> { song.char_list().filter(c => not c.is_digit()) }
 
@@ -64,6 +64,11 @@ pub fn woven(items: [Text], played: Int, added: [Text], seed: Int) -> Order<Text
 pub fn reshuffled(items: [Text], played: Int, seed: Int) -> Order<Text, Char> {
   var rng = random.new(seed)
   spread.reshuffle(items, played, song => letters(song), edit rng)
+}
+
+pub fn round_after(finished: [Text], rest: Int, seed: Int) -> Round<Text, Char> {
+  var rng = random.new(seed)
+  spread.next_round(finished, rest, song => letters(song), edit rng)
 }
 
 // Whether an artist is both in the last two places of `before` and in the first two of `after`.
