@@ -8,7 +8,6 @@ part report, core/proofs/report
 
 import random { Rng }
 import ./core/best_weave { is_best_weave }
-import ./core/draft { draft_times }
 import ./core/fewest
 import ./core/grouping { Grouping, group_by_keys }
 import ./core/lemmas
@@ -16,6 +15,7 @@ import ./core/names { group_names }
 import ./core/parts { Parts }
 import ./core/plan { plan }
 import ./core/round { repair_round }
+import ./core/round_draft { draft_round }
 import ./core/subsequence { is_subsequence }
 
 // `weave` or `reshuffle` was told that `played` of an order's `size` items had been played.
@@ -161,7 +161,7 @@ pub fn next_round<T: Copy + Owned, K: Key + Copy + Owned>(
   resting = min(rest, finished.size / 2)
   keys = finished.map(item => keys_of(item))
   (grouping, _) = group_by_keys(keys)
-  times = draft_times(grouping, Parts { played: 0, first_new: 0, count: keys.size }, edit rng)
+  times = draft_round(grouping, edit rng)
   order = measure(pick(finished, repair_round(grouping, resting, times)), keys_of)
   join = if keys.last() is some(last) and order.items.first() is some(first) {
     last.common_prefix(keys_of(first)).list()

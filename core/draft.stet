@@ -116,7 +116,7 @@ fn fixed_time(item: Size, parts: Parts) -> F64 {
 
 // The more of its parent a group fills, the less it can stray without passing its siblings and
 // coming up twice in a row. One that fills half has no room at all.
-fn jitter_for(size: Size, parent_size: Size) -> F64 {
+pub fn jitter_for(size: Size, parent_size: Size) -> F64 {
   max_jitter * max(1.0 - 2.0 * F64(size) / F64(parent_size), 0.0)
 }
 
@@ -191,12 +191,12 @@ fn move_to_slots(items: [Size], slots: [F64], edit times: [F64]) {
 }
 
 // Returns rising times, one in each of `count` equal steps, at about the same random offset in
-// each.
-fn even_slots(count: Size, jitter: F64, edit rng: Rng) -> List<F64> {
+// each. `least` is the smallest offset, as a part of a step.
+pub fn even_slots(count: Size, jitter: F64, edit rng: Rng, least: F64 = 0.0) -> List<F64> {
   offset = rng.float()
   List.filled_by(count, step => {
     strayed = offset + jitter * (2.0 * rng.float() - 1.0)
-    (F64(step) + reflect(strayed)) / F64(count)
+    (F64(step) + least + (1.0 - least) * reflect(strayed)) / F64(count)
   })
 }
 
