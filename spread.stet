@@ -161,7 +161,7 @@ pub fn next_round<T: Copy + Owned, K: Key + Copy + Owned>(
   resting = min(rest, finished.size / 2)
   keys = finished.map(item => keys_of(item))
   (grouping, _) = group_by_keys(keys)
-  times = draft_round(grouping, edit rng)
+  times = draft_round(grouping, resting, edit rng)
   order = measure(pick(finished, repair_round(grouping, resting, times)), keys_of)
   join = if keys.last() is some(last) and order.items.first() is some(first) {
     last.common_prefix(keys_of(first)).list()
