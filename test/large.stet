@@ -1,7 +1,7 @@
-// Shuffles and weaves large libraries of awkward shapes, and fails if one takes far longer than a
+// Makes each call on large libraries of awkward shapes, and fails if one takes far longer than a
 // library with no alike songs does. A number on the command line sets their size.
 import random
-import spread { Order }
+import spread { Order, Round }
 
 type Shape =
   | loners
@@ -76,6 +76,49 @@ fn check_blocks_of_ten(edit rng: random.Rng) {
   if took > 10s { panic("far too slow") }
 }
 
+fn timed_round(items: [Song], rest: Int, edit rng: random.Rng) -> (Round<Song, Int>, Duration) {
+  started = Clock.monotonic()
+  round = spread.next_round(items, rest, keys, edit rng)
+  took = Clock.monotonic() - started
+  check_has_each_song_once(round.order.items, items.size)
+  resting = Set.of(items.last_items(rest).map(song => song.id))
+  if round.order.items[..rest].any(song => resting.has(song.id)) { panic("a song had no rest") }
+  (round, took)
+}
+
+// Reshuffles a library that's sorted into blocks, and makes the rounds that could follow it.
+fn check_again(shape: Shape, size: Int, limit: Duration, edit rng: random.Rng) {
+  items = List.filled_by(size, id => song_of(shape, id, size)).sorted_by(song => keys(song))
+  started = Clock.monotonic()
+  order = spread.reshuffle(items, size / 3, keys, edit rng)
+  var times: List<Duration> = [Clock.monotonic() - started]
+  check_has_each_song_once(order.items, size)
+  if not order.items.starts_with(items[..size / 3]) { panic("the played part changed") }
+
+  times.push(timed_round(items, size / 2, edit rng).1)
+  times.push(timed_round(items.reversed(), size / 3, edit rng).1)
+  Console.print("{shape.name}: reshuffle {times[0]}, next rounds {times[1]} and {times[2]}")
+  if times.any(took => took > limit) { panic("far too slow") }
+}
+
+// Makes the round after artists who each have one block of songs.
+fn check_round_after_blocks(
+  edit rng: random.Rng,
+  artists: Int,
+  block: Int,
+  rest: Int,
+  collisions: Int,
+) {
+  items = List.filled_by(artists * block, id => Song { id, artist: id / block, album: 0 })
+  (round, took) = timed_round(items, rest, edit rng)
+  Console.print("{artists} blocks: next round {took}")
+  if round.order.collisions.size != collisions or not round.join.is_empty() {
+    panic("a needless collision")
+  }
+
+  if took > 10s { panic("far too slow") }
+}
+
 fn main() {
   size = Env.args().first()?.to_int() else 200_000
   var rng = random.new(1)
@@ -101,8 +144,13 @@ fn main() {
     check_has_each_song_once(longer.items, size + added_size)
     if not longer.items.starts_with(order.items[..size / 10]) { panic("the played part changed") }
     if longer.items.filter(song => song.id < size) != order.items { panic("the queue changed") }
-    if usual is some(time) { check_edited(shape, size, time * max_slowdown, edit rng) }
+    if usual is some(time) {
+      check_edited(shape, size, time * max_slowdown, edit rng)
+      check_again(shape, size, time * max_slowdown, edit rng)
+    }
   }
 
   check_blocks_of_ten(edit rng)
+  check_round_after_blocks(edit rng, artists: 100_000, block: 10, rest: 500_000, collisions: 0)
+  check_round_after_blocks(edit rng, artists: 2, block: 200_000, rest: 150_000, collisions: 99_998)
 }
