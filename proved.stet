@@ -3,7 +3,7 @@
 // player would.
 import random { Rng }
 import ./core/fewest
-import ./spread { Order }
+import ./spread { Order, Round }
 
 pub data Song { title: Text, keys: List<Text> }
 
@@ -17,6 +17,14 @@ pub fn shuffle_songs(songs: [Song], edit rng: Rng) -> Order<Song, Text> {
 
 pub fn weave_songs(songs: [Song], played: Int, added: [Song], edit rng: Rng) -> Order<Song, Text> {
   spread.weave(songs, played, added, song => song.keys, edit rng)
+}
+
+pub fn reshuffle_songs(songs: [Song], played: Int, edit rng: Rng) -> Order<Song, Text> {
+  spread.reshuffle(songs, played, song => song.keys, edit rng)
+}
+
+pub fn repeat_songs(finished: [Song], rest: Int, edit rng: Rng) -> Round<Song, Text> {
+  spread.next_round(finished, rest, song => song.keys, edit rng)
 }
 
 // The listener plays some more songs, or as many as are left, and then adds some.

@@ -109,6 +109,19 @@ fn collisions_of<K: Key + Copy + Owned>(keys: [List<K>]) -> List<Collision<K>> {
   collisions
 }
 
+// Returns the keys that a finished round's last item shares with the next round's first.
+fn join_of<T: Copy + Owned, K: Key + Copy + Owned>(
+  finished: [T],
+  round: [T],
+  keys_of: pure fn(T) -> List<K>,
+) -> List<K> {
+  claim is_join(result, finished.map(item => keys_of(item)), round.map(item => keys_of(item)))
+
+  last = finished.last() else return []
+  first = round.first() else return []
+  keys_of(last).common_prefix(keys_of(first)).list()
+}
+
 // Whether these are the figures of each group and subgroup, given each item's keys.
 pub spec fn describes_groups<K: Key + Owned>(groups: [Spacing<K>], keys: [List<K>]) -> Bool {
   opaque
@@ -183,6 +196,17 @@ spec fn is_true_of<K: Key + Owned>(collision: Collision<K>, keys: [List<K>]) -> 
     and collision.keys.is_prefix_of(first)
     and collision.keys.is_prefix_of(second)
     and not are_alike(first[depth..], second[depth..])
+}
+
+// Whether these are all the keys that are shared across a join, given each item's keys.
+pub spec fn is_join<K: Key + Owned>(shared: [K], finished: [List<K>], round: [List<K>]) -> Bool {
+  opaque
+
+  last = finished.last() else return shared.size == 0
+  first = round.first() else return shared.size == 0
+  shared.is_prefix_of(last)
+    and shared.is_prefix_of(first)
+    and not are_alike(last[shared.size..], first[shared.size..])
 }
 
 spec fn are_alike<K: Key>(a: [K], b: [K]) -> Bool { a.size > 0 and b.size > 0 and a[0] == b[0] }

@@ -14,6 +14,7 @@ import ./core/lemmas
 import ./core/names { group_names }
 import ./core/parts { Parts }
 import ./core/plan { plan }
+import ./core/rest { keeps_rest, picks_keep_rest }
 import ./core/round { repair_round }
 import ./core/round_draft { draft_round }
 import ./core/subsequence { is_subsequence }
@@ -140,6 +141,7 @@ pub fn reshuffle<T: Copy + Owned, K: Key + Copy + Owned>(
 
   if not (0 <= played <= items.size) { fail PlayedOutOfRange { played, size: items.size } }
 
+  proof fewest.holds_with_all_played(items[..played].map(item => keys_of(item)))
   arrange(items, Parts { played, first_new: played, count: items.size }, keys_of, edit rng)
 }
 
@@ -154,21 +156,39 @@ pub fn next_round<T: Copy + Owned, K: Key + Copy + Owned>(
   keys_of: pure fn(T) -> List<K>,
   edit rng: Rng,
 ) -> Round<T, K> fails NegativeRest uses nothing {
+  claim never panics
+  claim terminates
   claim fails == (rest < 0)
+  claim if succeeds { is_permutation(result.order.items, finished) }
+  claim if succeeds {
+    keeps_rest(finished, min(rest, finished.size / 2), result.order.items)
+  }
+
+  claim if succeeds {
+    describes_groups(result.order.groups, result.order.items.map(item => keys_of(item)))
+  }
+
+  claim if succeeds {
+    lists_collisions(result.order.collisions, result.order.items.map(item => keys_of(item)))
+  }
+
+  claim if succeeds {
+    is_join(
+      result.join,
+      finished.map(item => keys_of(item)),
+      result.order.items.map(item => keys_of(item)),
+    )
+  }
 
   if rest < 0 { fail NegativeRest { rest } }
 
   resting = min(rest, finished.size / 2)
   keys = finished.map(item => keys_of(item))
   (grouping, _) = group_by_keys(keys)
-  times = draft_round(grouping, resting, edit rng)
-  order = measure(pick(finished, repair_round(grouping, resting, times)), keys_of)
-  join = if keys.last() is some(last) and order.items.first() is some(first) {
-    last.common_prefix(keys_of(first)).list()
-  } else {
-    List<K>()
-  }
-
+  places = repair_round(grouping, resting, draft_round(grouping, resting, edit rng))
+  proof picks_keep_rest(finished, resting, places)
+  order = measure(pick(finished, places), keys_of)
+  join = join_of(finished, order.items, keys_of)
   Round { order, join }
 }
 

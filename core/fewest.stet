@@ -160,6 +160,10 @@ pub proof fn holds_from_the_start<K: Exact + Equal>(keys: [List<K>]) {
   }
 }
 
+pub proof fn holds_with_all_played<K: Exact + Equal>(keys: [List<K>]) {
+  claim holds_after(keys, keys.size)
+}
+
 pub proof fn holds_as_play_goes_on<K: Exact + Equal>(keys: [List<K>], played: Int, later: Int) {
   require holds_after(keys, played), 0 <= played <= later <= keys.size
   claim holds_after(keys, later)

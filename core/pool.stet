@@ -184,7 +184,7 @@ pub fn Pool.rule_after(self, grouping: Grouping, previous: Size?) -> Rule {
     }
   }
 
-  deepest = @deepest_majority(grouping, _ => true)
+  deepest = @deepest_majority(grouping, self)
   proof majorities_lead_to(self, grouping, deepest)
   rule_for(grouping, previous, deepest)
 }
@@ -214,20 +214,16 @@ fn Pool.is_majority(self, group: Group) -> Bool {
   2 * @counts[group] > @size
 }
 
-// Returns the deepest of the majorities that `qualifies` accepts. A group is only looked at once
-// the pool is down to twice its first count, so emptying the pool takes linear time.
-pub fn Pool.deepest_majority(
-  self,
-  grouping: Grouping,
-  qualifies: pure fn(Group) -> Bool,
-) -> Group? {
-  proved require @counts.size == grouping.levels.size
+// Returns the deepest majority that has at least `least` members in the pool `among`. A group is
+// only looked at once this pool is down to twice its first count, so emptying it takes linear time.
+pub fn Pool.deepest_majority(self, grouping: Grouping, among: Pool, least: Int = 0) -> Group? {
+  proved require @counts.size == grouping.levels.size and among.counts.size == @counts.size
   claim if result is some(found) {
-    found < @counts.size and 2 * @counts[found] > @size and qualifies(found)
+    found < @counts.size and 2 * @counts[found] > @size and among.counts[found] >= least
   }
 
   claim every group, count in @counts {
-    if 2 * count > @size and qualifies(group) {
+    if 2 * count > @size and among.counts[group] >= least {
       result is some(found) and grouping.levels[group] <= grouping.levels[found]
     }
   }
@@ -236,7 +232,7 @@ pub fn Pool.deepest_majority(
   for group in @largest_first {
     if 2 * @first_counts[group] <= @size { break }
     if deepest is some(found) and grouping.levels[found] >= grouping.levels[group] { continue }
-    if @is_majority(group) and qualifies(group) { deepest = group }
+    if @is_majority(group) and among.counts[group] >= least { deepest = group }
   }
 
   deepest

@@ -184,6 +184,17 @@ spec fn admitted_among(grouping: Grouping, rule: Rule, is_waiting: [Bool]) -> In
   }
 }
 
+pub proof fn some_item_is_admitted(grouping: Grouping, rule: Rule, is_waiting: [Bool]) {
+  decreases is_waiting.size
+  claim if admitted_among(grouping, rule, is_waiting) > 0 {
+    any item in 0..is_waiting.size { is_waiting[item] and rule.admits(grouping, item) }
+  }
+
+  if is_waiting.size > 0 {
+    some_item_is_admitted(grouping, rule, is_waiting[..is_waiting.size - 1])
+  }
+}
+
 proof fn count_beyond_a_part(grouping: Grouping, rule: Rule, whole: [Bool], some_of: [Bool]) {
   require whole.size == some_of.size
   require every item, is_set in some_of {
