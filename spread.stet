@@ -7,6 +7,7 @@ must not panic
 part report, core/proofs/report
 
 import random { Rng }
+import ./core/best_round { is_best_round }
 import ./core/best_weave { is_best_weave }
 import ./core/fewest
 import ./core/grouping { Grouping, group_by_keys }
@@ -15,7 +16,7 @@ import ./core/names { group_names }
 import ./core/parts { Parts }
 import ./core/plan { plan }
 import ./core/rest { keeps_rest, picks_keep_rest }
-import ./core/round { repair_round }
+import ./core/round { is_best_by_name, repair_round }
 import ./core/round_draft { draft_round }
 import ./core/subsequence { is_subsequence }
 
@@ -180,14 +181,23 @@ pub fn next_round<T: Copy + Owned, K: Key + Copy + Owned>(
     )
   }
 
+  claim if succeeds {
+    is_best_round(
+      finished.map(item => keys_of(item)),
+      min(rest, finished.size / 2),
+      result.order.items.map(item => keys_of(item)),
+    )
+  }
+
   if rest < 0 { fail NegativeRest { rest } }
 
   resting = min(rest, finished.size / 2)
   keys = finished.map(item => keys_of(item))
-  (grouping, _) = group_by_keys(keys)
+  (grouping, names) = group_by_keys(keys)
   places = repair_round(grouping, resting, draft_round(grouping, resting, edit rng))
   proof picks_keep_rest(finished, resting, places)
   order = measure(pick(finished, places), keys_of)
+  proof is_best_by_name(grouping, names, keys, resting, places, places.map(item => keys[item]))
   join = join_of(finished, order.items, keys_of)
   Round { order, join }
 }

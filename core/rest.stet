@@ -44,6 +44,20 @@ pub proof fn picks_keep_rest<T: Exact>(finished: [T], rest: Int, order: [Int]) {
   }
 }
 
+pub proof fn maps_keep_rest<T: Exact + Equal, U: Exact>(
+  finished: [T],
+  rest: Int,
+  round: [T],
+  f: fn(T) -> U,
+) {
+  require keeps_rest(finished, rest, round)
+  claim keeps_rest(finished.map(f), rest, round.map(f))
+
+  maps_are_among(round[..rest], finished[..finished.size - rest], f)
+  prove identical(round[..rest].map(f), round.map(f)[..rest])
+  prove identical(finished[..finished.size - rest].map(f), finished.map(f)[..finished.size - rest])
+}
+
 proof fn maps_are_among<T: Exact + Equal, U: Exact>(few: [T], all: [T], f: fn(T) -> U) {
   require are_among(few, all)
   claim are_among(few.map(f), all.map(f))

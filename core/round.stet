@@ -7,13 +7,17 @@
 
 part proofs/round
 
-import ./fewest { is_safe_step }
+import ./best_round {
+  Left, fewest_is_best, has_fewest, is_best_round, left_at_first, safe_step_costs_nothing,
+  with_join,
+}
+import ./fewest { flags_named, is_safe_step }
 import ./grouping { Group, Grouping }
 import ./lemmas
 import ./lineup { Lineup }
 import ./pool {
-  Pool, Rule, counted_group_has_a_member, follows, has_all_or_none, leads_to, rule_for,
-  some_item_is_admitted,
+  Pool, Rule, counted_group_has_a_member, follows, has_all_or_none, leads_to, members_waiting,
+  rule_for, some_item_is_admitted,
 }
 
 // Returns the items in the order of the new round.
@@ -24,11 +28,13 @@ pub fn repair_round(grouping: Grouping, rest: Size, times: [F64]) -> List<Size> 
   claim is_permutation(result, range_list(0, times.size))
   claim every item in result { item < times.size }
   claim result.size == times.size and every i in 0..rest { result[i] < times.size - rest }
+  claim is_spread_round(grouping, rest, result)
 
   count = times.size
   var order = List<Size>(), previous = Size.of(count - 1)
   var pool = Pool(grouping, 0, count), lineup = Lineup(times, 0, count)
   var free = Pool(grouping, 0, count - rest), free_lineup = copy lineup
+  proof starts_on_course(grouping, rest, pool, free)
   while pool.size > 0 {
     invariant pool.has_right_counts(grouping) and free.has_right_counts(grouping)
     invariant order.size + pool.size == count and free.size == count - rest - min(order.size, rest)
@@ -45,6 +51,10 @@ pub fn repair_round(grouping: Grouping, rest: Size, times: [F64]) -> List<Size> 
     invariant can_search(lineup, grouping, pool) and can_search(free_lineup, grouping, free)
     decreases pool.size
 
+    // No step gives up the chance of ending with the fewest collisions.
+    invariant count == 0 or (previous is some(last) and last == (order.last() else (count - 1)))
+    invariant are_on_course(grouping, rest, order, pool, free)
+
     places = rest - order.size
     item = if places > 0 {
       earliest(
@@ -57,8 +67,14 @@ pub fn repair_round(grouping: Grouping, rest: Size, times: [F64]) -> List<Size> 
       earliest(edit lineup, grouping, pool, pool.rule_after(grouping, previous))
     }
 
+    prove is_safe(grouping, pool, free, places, previous, item)
+    spec pool_before = pool
+    spec free_before = free
     if places > 0 { free.remove(grouping, item) }
     pool.remove(grouping, item)
+    proof stays_on_course(
+      grouping, rest, order, previous, item, pool_before, free_before, pool, free,
+    )
     order.push(item)
     previous = item
   }
@@ -67,6 +83,7 @@ pub fn repair_round(grouping: Grouping, rest: Size, times: [F64]) -> List<Size> 
     count_range(pool.is_waiting, is_waiting => is_waiting)
   }
 
+  proof ends_with_fewest(grouping, rest, order, pool, free)
   proof lemmas.each_once_is_permutation(order, count)
   order
 }
@@ -90,15 +107,7 @@ fn opening_rule(grouping: Grouping, pool: Pool, free: Pool, places: Size, previo
   proved require if previous is some(item) { item < grouping.paths.size }
   claim result.is_about(grouping) and free.admitted(result) > 0
   claim every item in 0..grouping.paths.size {
-    every group in 0..grouping.levels.size {
-      if result.admits(grouping, item) {
-        is_safe_step(
-          follows(grouping, group, previous),
-          grouping.contains(group, item),
-          is_majority(pool, free, places, group),
-        )
-      }
-    }
+    if result.admits(grouping, item) { is_safe(grouping, pool, free, places, previous, item) }
   }
 
   // A majority of the whole pool only counts if its free members could fill half of those places.

@@ -77,12 +77,16 @@ fn main() {
   var rng = random.new(1)
   order = spread.shuffle(songs, keys, edit rng)
   longer = spread.weave(order.items, 1, [Song { genre: :rock, rating: 1.0 }], keys, edit rng)
-  Console.print("{spread.measure(songs, keys).collisions.size} {longer.collisions.size}")
+  again = spread.reshuffle(longer.items, 1, keys, edit rng)
+  round = spread.next_round(again.items, 1, keys, edit rng)
+  before = spread.measure(songs, keys)
+  Console.print("{before.collisions.size} {longer.collisions.size}")
+  Console.print("{again.collisions.size} {round.order.collisions.size + round.join.size}")
 }
 STET
   add "$package"
   stet release || fail "a program that says \`must not panic\` can't be released"
-  [ "$(out/main ska ska)" = "1 0" ] || fail "the songs gave $(out/main ska ska)"
+  [ "$(out/main ska ska | tr '\n' ,)" = "1 0,0 1," ] || fail "the songs gave $(out/main ska ska)"
 }
 
 export STET_CACHE="$work/cache"
