@@ -1,5 +1,5 @@
 # spread
-A Stet package that shuffles the way that listeners expect. It spreads each artist's songs across the whole order, lets their albums take turns, and reports the neighbors that it couldn't keep apart. It can also weave new songs into the part that hasn't been played. The items and their keys can be of your own types.
+A Stet package that shuffles the way that listeners expect. It spreads each artist's songs across the whole order, lets their albums take turns, and reports the neighbors that it couldn't keep apart. It can also weave new songs into the part that hasn't been played, shuffle that part again, and make the next round of a list on repeat. The items and their keys can be of your own types.
 
 Add it to your program with `stet add DIR music/spread`, where DIR is this folder. That redoes many of the package's proofs on your machine, which takes about a minute the first time.
 
@@ -33,8 +33,28 @@ fn main() {
   added = [Song { artist: "Cy", album: "Hits", title: "Radio" }]
   longer = spread.weave(order.items, 1, added, keys, edit rng)
   Console.print(longer.items.map(song => song.title).join(", "))
+
+  // The listener presses Shuffle during the second song.
+  var playing = spread.reshuffle(longer.items, 2, keys, edit rng).items
+  Console.print(playing.map(song => song.title).join(", "))
+
+  // On repeat, each round is made from the one before.
+  rest = 1  // At least this many other songs play before a song comes back.
+  for number in 2..=4 {
+    round = spread.next_round(playing, rest, keys, edit rng)
+    if not round.join.is_empty() {
+      Console.print("{round.join.join(" / ")} plays twice across the join")
+    }
+
+    playing = round.order.items
+    Console.print("Round {number}: {playing.map(song => song.title).join(", ")}")
+  }
 }
 ```
+
+A rest of half the list keeps the same songs in each half for ever, so a smaller one gives more variety. (If the list's size is odd, one song a round can cross through the middle place.)
+
+`reshuffle` and `weave` don't know about the round before, so a reshuffle within a round's first `rest` places can bring a resting song forward. To keep the rest there, reshuffle just those first `rest` songs, and then reshuffle the whole round with `rest` as `played`. That may leave a collision that one call could have avoided.
 
 demo/main.stet is a longer program, which prints the spacing figures of a uniform shuffle beside this one's. Build it with `stet build demo/main.stet -o tmp/demo`, and run `tmp/demo`, with a seed if you like.
 
@@ -43,9 +63,11 @@ demo/main.stet is a longer program, which prints the spacing figures of a unifor
 |-|-|
 | `shuffle(items, keys_of, edit rng)` | Makes a fresh order. |
 | `weave(items, played, added, keys_of, edit rng)` | Adds items to an order, after its first `played`. Count the one that's playing now as played. The queued items keep their order, and the new ones go between them, where they leave the fewest neighbors that share their widest key. That holds for a queue that you edited too. It fails with `PlayedOutOfRange` unless `played` is from 0 to `items.size`. |
+| `reshuffle(items, played, keys_of, edit rng)` | Gives a new order to all but the first `played` items, away from their like that were just played. It fails as `weave` does, and a later weave counts its result as unedited. |
+| `next_round(finished, rest, keys_of, edit rng)` | Makes a new round of the same items, in which none of the last `rest` of `finished` is among the first `rest`. A rest above half of the items, rounded down, counts as that half. The rest comes before keeping groups apart. It fails with `NegativeRest` if `rest` is below 0. |
 | `measure(items, keys_of)` | Reports on an order without changing it. |
 
-Each returns an `Order`, which is plain data. The package keeps no state, so you can save or edit the list between calls.
+`next_round` returns a `Round`. Its `order` is an `Order` for the new round alone, and its `join` is the keys that the finished round's last item shares with the new round's first. The other calls return an `Order`. Both are plain data. The package keeps no state, so you can save or edit the list between calls.
 
 | Field | What it holds |
 |-|-|
@@ -55,20 +77,26 @@ Each returns an `Order`, which is plain data. The package keeps no state, so you
 
 Keys can nest to any depth. An item may have fewer than others do, and one with none is in no group. Two artists' "Live" albums are different subgroups.
 
-A call takes about linear time in all of the items, played ones too, so add many in one call. With two keys each, a million items take one or two seconds. An item's cost grows with the square of its number of keys, which matters only if it has hundreds.
+A call takes about linear time in all of the items, played ones too, so add many in one call. With two keys each, a million items take one to three seconds. An item's cost grows with the square of its number of keys, which matters only if it has hundreds.
 
 ## How it works
 First each subgroup, and then each group, is spaced evenly from a random offset, with a little jitter (core/draft.stet). In a weave, new members go in the holes between their group's queued ones. Then one pass follows that draft, and departs from it only where it would cost a collision, then or later (core/repair.stet).
 
 If the queue has a collision that it could have avoided, because you edited it or lowered `played`, a weave first uses new items to separate as many of its pairs as it can (core/separate.stet). It picks pairs near the items' drafted times (core/pairing.stet). Those items then count as queued, and the others are woven in as usual (core/plan.stet).
 
+A reshuffle treats all of the unplayed items as new. A new round has its own draft, which gives each group a fair share of the first `rest` places, and spreads it evenly over those and over the others (core/round_draft.stet). Its repair also looks ahead to where the rest ends (core/round.stet).
+
 ## What's proved
-- `shuffle`, `weave` and `measure` never panic, and always finish. The only failure is `weave`'s, exactly when `played` is out of range.
-- Every item comes out of `shuffle` and `weave` exactly once.
+- No call panics, and each one finishes. `weave` and `reshuffle` fail exactly when `played` is out of range, and `next_round` exactly when `rest` is negative. Nothing else fails.
+- Every item comes out of each call exactly once.
 - In a fresh shuffle, a group of `m` items among `k` others has exactly `max(m - 1 - k, 0)` collisions, and no order has fewer. That holds for every group and subgroup at once.
-- `weave` leaves the played part as it was.
+- `weave` and `reshuffle` leave the played part as it was.
 - Leaving the added items out of a woven order gives back the order that you passed in. If an added item equals an old one, there's a choice of which copy to leave out that does.
-- A weave has the fewest collisions possible after the played part, for every group and subgroup, as if the queue could have been reordered. This needs an order that had the fewest after its played part already. Any that `shuffle` returned does, and so does one that was then woven any number of times, as long as `played` never goes down.
+- A weave has the fewest collisions possible after the played part, for every group and subgroup, as if the queue could have been reordered. This needs an order that had the fewest after its played part already. Any that `shuffle` or `reshuffle` returned does, and so does one that was then woven any number of times, as long as `played` never goes down.
+- A reshuffle has the fewest collisions possible after the played part, for every group and subgroup at once, whatever the old order was.
+- A new round keeps the rest: its first `rest` items all come from before the finished round's last `rest`. Equal items are counted, so it has no more copies of one there than were free.
+- No order that keeps the rest has fewer collisions than a new round, in any group or subgroup, counting the join. So every round has an order that's best for all of its groups at once.
+- `join` is all of the keys that the join's two items share, and is empty for an empty round.
 - `collisions` lists every pair of alike neighbors and no other, in order, with all of the keys that they share.
 - `groups` lists each group and subgroup once, in the order that they first appear, and each one's size, collisions and gaps are those of the order in `items`.
 
@@ -86,6 +114,7 @@ The compiler also checks that the calls use no port, so they can't read a clock,
 - That in an edited queue, new items are spread over the pairs that they separate, and the others over the unplayed part. Having the fewest comes first, so if all of the pairs are in one album, the items that they need go there.
 - That groups are spread evenly from a random offset, that albums take turns, and that a weave puts new items in the spaces that their group has. The proofs count only neighbors, so an order that wasn't random at all could meet them.
 - That a weave spreads a new group over the whole of the unplayed part, whatever else is added. If one group fills half of the queue or more, keeping it apart comes first, and the new items can be uneven.
+- That a reshuffle and a new round spread their groups, and keep away from those that were just played, and that rested items are spread over the places open to them.
 - That the same random numbers repeat an order.
 - That no call takes quadratic time on a large library.
 - That the package can be added to a new program (test/add.sh), even one that says `must not panic` (slow/add.sh, which is run by hand). `stet add` doesn't use saved proofs, so test/no_long_proofs.sh checks that none is needed.

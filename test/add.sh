@@ -26,7 +26,9 @@ readme_example() {
   stet build
   tmp/main >"$work/output"
   cat "$work/output"
-  [ "$(wc -l <"$work/output")" -eq 3 ] || fail "the example didn't print three lines"
+  [ "$(grep -cvx 'Ada plays twice across the join' "$work/output")" -eq 7 ] ||
+    fail "the example didn't print seven lines, apart from its joins"
+  [ "$(grep -c '^Round [234]: ' "$work/output")" -eq 3 ] || fail "the example didn't repeat"
   sed -n 2p "$work/output" | grep -qx 'Ada plays twice from position [02]' ||
     fail "the example didn't report Ada's collision"
 }
