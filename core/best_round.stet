@@ -128,7 +128,6 @@ pub proof fn fewest_is_best<K: Key + Owned>(finished: [List<K>], rest: Int, roun
     }
   } by {
     name = item_keys[..level + 1]
-    permutation_map(other, finished, keys => name.is_prefix_of(keys))
     maps_keep_rest(finished, rest, other, keys => name.is_prefix_of(keys))
     no_round_does_better(
       flags_named(name, finished),

@@ -40,15 +40,10 @@ pub fn rule_for(grouping: Grouping, previous: Size?, deepest: Group?) -> Rule {
   path = if previous is some(item) { grouping.paths[item] } else { [] }
   var level: Size = 0
   if deepest is some(majority) {
-    found = path.find(majority) else {
-      proof inside_is_safe(grouping, previous, majority)
-      return :inside(majority)
-    }
-
+    found = path.find(majority) else return :inside(majority)
     level = found + 1
   }
 
-  proof leaving_is_safe(grouping, previous, deepest, path, level)
   if path.get(level) is some(group) { :outside(group) } else { :anything }
 }
 

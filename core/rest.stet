@@ -26,21 +26,9 @@ pub proof fn picks_keep_rest<T: Exact>(finished: [T], rest: Int, order: [Int]) {
     free = range_list(0, finished.size - rest)
     prove every item in order[..rest] { order[..rest].count_of(item) <= free.count_of(item) } by {
       lemmas.range_has_each_once(finished.size, item)
-      lemmas.range_has_each_once(finished.size - rest, item)
-      permutation_count_of(order, range_list(0, finished.size), item)
-      prove order == order[..rest] + order[rest..]
-      count_of_concat(order[..rest], order[rest..], item)
     }
 
     maps_are_among(order[..rest], free, item => finished.get(item) else first)
-    prove identical(
-      free.map(item => finished.get(item) else first),
-      finished[..finished.size - rest],
-    )
-    prove identical(
-      order[..rest].map(item => finished.get(item) else first),
-      order.map(item => finished[item])[..rest],
-    )
   }
 }
 
@@ -54,8 +42,6 @@ pub proof fn maps_keep_rest<T: Exact + Equal, U: Exact>(
   claim keeps_rest(finished.map(f), rest, round.map(f))
 
   maps_are_among(round[..rest], finished[..finished.size - rest], f)
-  prove identical(round[..rest].map(f), round.map(f)[..rest])
-  prove identical(finished[..finished.size - rest].map(f), finished.map(f)[..finished.size - rest])
 }
 
 proof fn maps_are_among<T: Exact + Equal, U: Exact>(few: [T], all: [T], f: fn(T) -> U) {

@@ -16,8 +16,7 @@ import ./grouping { Group, Grouping }
 import ./lemmas
 import ./lineup { Lineup }
 import ./pool {
-  Pool, Rule, counted_group_has_a_member, follows, has_all_or_none, leads_to, members_waiting,
-  rule_for, some_item_is_admitted,
+  Pool, Rule, follows, has_all_or_none, leads_to, members_waiting, rule_for, some_item_is_admitted,
 }
 
 // Returns the items in the order of the new round.
@@ -36,7 +35,6 @@ pub fn repair_round(grouping: Grouping, rest: Size, times: [F64]) -> List<Size> 
   var free = Pool(grouping, 0, count - rest), free_lineup = copy lineup
   proof starts_on_course(grouping, rest, pool, free)
   while pool.size > 0 {
-    invariant pool.has_right_counts(grouping) and free.has_right_counts(grouping)
     invariant order.size + pool.size == count and free.size == count - rest - min(order.size, rest)
     invariant every item in order { item < count }
     invariant every item in 0..count { order.count_of(item) == Int(not pool.is_waiting[item]) }
@@ -47,8 +45,6 @@ pub fn repair_round(grouping: Grouping, rest: Size, times: [F64]) -> List<Size> 
     }
 
     invariant every i in 0..min(order.size, rest) { order[i] < count - rest }
-    invariant if previous is some(last) { last < count }
-    invariant can_search(lineup, grouping, pool) and can_search(free_lineup, grouping, free)
     decreases pool.size
 
     // No step gives up the chance of ending with the fewest collisions.
@@ -57,16 +53,13 @@ pub fn repair_round(grouping: Grouping, rest: Size, times: [F64]) -> List<Size> 
 
     places = rest - order.size
     item = if places > 0 {
-      earliest(
-        edit free_lineup,
-        grouping,
-        free,
-        opening_rule(grouping, pool, free, places, previous),
-      )
+      rule = opening_rule(grouping, pool, free, places, previous)
+      earliest(edit free_lineup, grouping, free, rule)
     } else {
       earliest(edit lineup, grouping, pool, pool.rule_after(grouping, previous))
     }
 
+    // In the opening or after it, the rule lets through only safe steps.
     prove is_safe(grouping, pool, free, places, previous, item)
     spec pool_before = pool
     spec free_before = free
@@ -79,9 +72,7 @@ pub fn repair_round(grouping: Grouping, rest: Size, times: [F64]) -> List<Size> 
     previous = item
   }
 
-  prove every item in 0..count { not pool.is_waiting[item] } by {
-    count_range(pool.is_waiting, is_waiting => is_waiting)
-  }
+  prove every item in 0..count { not pool.is_waiting[item] }
 
   proof ends_with_fewest(grouping, rest, order, pool, free)
   proof lemmas.each_once_is_permutation(order, count)

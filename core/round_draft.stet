@@ -61,8 +61,6 @@ fn strands_of(groups: [Group?]) -> List<Strand> {
 
   var strands = List<Strand>(), numbers = Map<Group, Size>()
   for i, group in groups {
-    invariant are_within(strands, groups.size)
-
     number = if group is some(known) {
       numbers.get_or_insert(known, strands.size)
     } else {

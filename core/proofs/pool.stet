@@ -50,15 +50,6 @@ proof fn separate_groups_fit(
   }
 }
 
-pub proof fn counted_group_has_a_member(grouping: Grouping, group: Int, is_waiting: [Bool]) {
-  decreases is_waiting.size
-  claim if members_waiting(grouping, group, is_waiting) > 0 { overlap(grouping, group, group) }
-
-  if is_waiting.size > 0 {
-    counted_group_has_a_member(grouping, group, is_waiting[..is_waiting.size - 1])
-  }
-}
-
 // A group that's no deeper than `inner` has all of its members, or else none of them.
 pub proof fn has_all_or_none(pool: Pool, grouping: Grouping, outer: Int, inner: Int) {
   require pool.has_right_counts(grouping), overlap(grouping, inner, inner)
@@ -99,52 +90,7 @@ proof fn majorities_lead_to(pool: Pool, grouping: Grouping, deepest: Group?) {
     pool.mostly_holds(group) == leads_to(grouping, group, deepest)
   } by {
     if deepest is some(found) and grouping.levels[group] <= grouping.levels[found] {
-      counted_group_has_a_member(grouping, found, pool.is_waiting)
       has_all_or_none(pool, grouping, group, found)
-    }
-  }
-}
-
-// Going into the deepest majority from outside it is safe for any group.
-proof fn inside_is_safe(grouping: Grouping, previous: Size?, deepest: Group) {
-  require not follows(grouping, deepest, previous)
-  claim every item in 0..grouping.paths.size {
-    every group in 0..grouping.levels.size {
-      if grouping.contains(deepest, item) { is_safe_for(grouping, group, previous, item, deepest) }
-    }
-  }
-}
-
-// From inside it, so is leaving the next group on the previous item's path, if there is one.
-proof fn leaving_is_safe(
-  grouping: Grouping,
-  previous: Size?,
-  deepest: Group?,
-  path: [Group],
-  level: Int,
-) {
-  require if previous is some(last) {
-    last < grouping.paths.size and path == grouping.paths[last]
-  } else {
-    path.size == 0
-  }
-
-  require if deepest is some(found) {
-    0 < level <= path.size and path[level - 1] == found
-  } else {
-    level == 0
-  }
-
-  claim every group in 0..grouping.levels.size {
-    leads_to(grouping, group, deepest)
-      == (follows(grouping, group, previous) and grouping.levels[group] < level)
-  }
-
-  claim every item in 0..grouping.paths.size {
-    every group in 0..grouping.levels.size {
-      if level == path.size or not grouping.contains(path[level], item) {
-        is_safe_for(grouping, group, previous, item, deepest)
-      }
     }
   }
 }

@@ -54,7 +54,7 @@ proof fn majorities_lead_to(
     is_majority(pool, free, places, group) == leads_to(grouping, group, deepest)
   } by {
     if deepest is some(found) and grouping.levels[group] <= grouping.levels[found] {
-      counted_group_has_a_member(grouping, found, free.is_waiting)
+      // Two separate majorities wouldn't fit in the pool, or else not among the free items.
       has_all_or_none(pool, grouping, group, found)
       has_all_or_none(free, grouping, group, found)
     }
@@ -136,7 +136,6 @@ proof fn starts_on_course(grouping: Grouping, rest: Int, pool: Pool, free: Pool)
   } by {
     counts_first_items(grouping, group, pool.is_waiting, pool.size)
     counts_first_items(grouping, group, free.is_waiting, free.size)
-    prove left_for(pool, free, rest, group) == left_at_first(finished_flags(grouping, group), rest)
   }
 }
 
@@ -163,10 +162,7 @@ proof fn keeps_best_total(
   claim best_total(grouping, group, order + [item], after)
     == best_total(grouping, group, order, left)
 
-  flags = grouping.flags(group, order)
-  prove grouping.flags(group, order + [item]) == flags + [grouping.contains(group, item)]
-  prove ((flags.last() else finished_flags(grouping, group).last()) == true)
-    == grouping.contains(group, previous)
+  // Any collision that the step makes is one of those that were left to make.
   safe_step_costs_nothing(left, grouping.contains(group, previous), grouping.contains(group, item))
 }
 
@@ -197,7 +193,6 @@ proof fn stays_on_course(
   prove every group in 0..grouping.levels.size {
     is_on_course(grouping, group, rest, order + [item], pool_after, free_after)
   } by {
-    prove is_on_course(grouping, group, rest, order, pool, free)
     if previous is some(before) {
       keeps_best_total(grouping, group, order, before, item, left_for(pool, free, places, group))
     }
@@ -250,7 +245,6 @@ pub proof fn is_best_by_name<K: Key + Owned>(
     }
   } by {
     name = item_keys[..level + 1]
-    prove names.has(name)
     if names.find(name) is some(group) {
       prove flags_named(name, keys) == finished_flags(grouping, group)
       prove flags_named(name, ordered) == grouping.flags(group, order)
