@@ -1,7 +1,7 @@
 # spread
 A Stet package that shuffles the way that listeners expect. It spreads each artist's songs across the whole order, lets their albums take turns, and reports the neighbors that it couldn't keep apart. It can also weave new songs into the part that hasn't been played, shuffle that part again, and make the next round of a list on repeat. The items and their keys can be of your own types.
 
-Add it to your program with `stet add DIR music/spread`, where DIR is this folder. That redoes many of the package's proofs on your machine, which takes about a minute the first time.
+Add it to your program with `stet add DIR music/spread`, where DIR is this folder. That redoes many of the package's proofs on your machine, which takes a minute or two the first time.
 
 ```stet
 import music/spread
@@ -117,4 +117,4 @@ The compiler also checks that the calls use no port, so they can't read a clock,
 - That a reshuffle and a new round spread their groups, and keep away from those that were just played, and that rested items are spread over the places open to them.
 - That the same random numbers repeat an order.
 - That no call takes quadratic time on a large library.
-- That the package can be added to a new program (test/add.sh), even one that says `must not panic` (slow/add.sh, which is run by hand). `stet add` doesn't use saved proofs, so test/no_long_proofs.sh checks that none is needed.
+- That the package can be added to a new program (test/add.sh), even with an empty cache, or if it says `must not panic` (slow/add.sh, which is run by hand). `stet add` doesn't use saved proofs, so test/no_long_proofs.sh checks that none is needed.

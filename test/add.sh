@@ -1,6 +1,7 @@
 #!/bin/sh
-# Adds the package to a new program as README.md says, with an empty cache. The argument names one of
-# the programs below. The gate runs the first, and slow/add.sh runs the others.
+# Adds the package to a new program as README.md says. slow/add.sh names each of the programs below,
+# which then gets an empty cache. That takes over a minute, so the gate names none, and runs the first
+# with the machine's own cache.
 set -eu
 
 package=$(pwd)
@@ -91,7 +92,7 @@ STET
   [ "$(out/main ska ska | tr '\n' ,)" = "1 0,0 1," ] || fail "the songs gave $(out/main ska ska)"
 }
 
-export STET_CACHE="$work/cache"
+if [ $# -gt 0 ]; then export STET_CACHE="$work/cache"; fi
 stet new "$work/program" tool empty >/dev/null
 cd "$work/program"
 "${1:-readme_example}"
