@@ -1,9 +1,8 @@
 # Notes
 
 ## Open questions about the spec
-- Should a reshuffle know about the rest? It's given neither the rest nor the round before, so
-  pressing Shuffle within a new round's first R places can bring a resting song back early. For now
-  rule 11 is about the rounds that `next_round` returns, and README.md says how a player can keep it.
+- Should Shuffle change the next song even if that costs a collision? It only arises with two songs
+  unplayed, as in `A1 B1 A2` with one played. For now rule 12 comes first, so `B1` stays next.
 
 ## Rules that must always hold
 1. Every item that I put in comes out exactly once.
@@ -25,16 +24,22 @@
    none, or I ask for a negative rest.
 10. I can add a clean copy of the package to a new program as README.md says. It ends with exit
     status 0 and reports nothing as not proved, even on a machine that has never proved anything.
-11. On repeat, no song comes back before it has had its rest. With a rest of R, none of a round's
-    last R songs is among the next round's first R. A rest above half of the round, rounded down,
-    counts as that half.
+11. On repeat, each round keeps the rest as it's made. With a rest of R, none of the finished
+    round's last R songs is among the new round's first R. A rest above half of the round, rounded
+    down, counts as that half. Pressing Shuffle afterward is my own choice, and may bring a resting
+    song back early.
 12. After a reshuffle, no other order that keeps the played part has fewer alike neighbors, in any
     group or subgroup. The same goes for a new round and the orders that keep the rest, counting the
     join: the finished round's last song and the new round's first.
+13. When I press Shuffle, a different song is up next, if there's another that can go there without
+    breaking rule 12. The next song is the first unplayed one.
 
 ## Other rules that a user would notice
 - Items that are equal are still separate items, so weaving in a song that's there already adds a
-  second copy. They rest by their places too, so a copy from before the last R doesn't rest.
+  second copy. They rest by their places too, so a copy from before the last R doesn't rest. And a
+  reshuffle may put a copy from further down the queue next, in place of its equal.
+- After a reshuffle, the next song is a random one, which may be by the old one's artist. The old one
+  is spread like any other.
 - Keys are compared exactly, so "ABBA" and "Abba" are different artists, and an empty text is a key
   like any other.
 - After a weave or a reshuffle, the figures and the collisions cover the whole order, including the

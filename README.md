@@ -54,7 +54,7 @@ fn main() {
 
 A rest of half the list keeps the same songs in each half for ever, so a smaller one gives more variety. (If the list's size is odd, one song a round can cross through the middle place.)
 
-`reshuffle` and `weave` don't know about the round before, so a reshuffle within a round's first `rest` places can bring a resting song forward. To keep the rest there, reshuffle just those first `rest` songs, and then reshuffle the whole round with `rest` as `played`. That may leave a collision that one call could have avoided.
+The rest is promised for each round as `next_round` makes it. Pressing Shuffle is the listener's own choice: `reshuffle` and `weave` don't know about the round before, so a reshuffle within a round's first `rest` places can bring a resting song forward. To keep the rest there, reshuffle just those first `rest` songs, and then reshuffle the whole round with `rest` as `played`. That may leave a collision that one call could have avoided.
 
 demo/main.stet is a longer program, which prints the spacing figures of a uniform shuffle beside this one's. Build it with `stet build demo/main.stet -o tmp/demo`, and run `tmp/demo`, with a seed if you like.
 
