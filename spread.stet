@@ -19,6 +19,7 @@ import ./core/rest { keeps_rest, picks_keep_rest }
 import ./core/round { is_best_by_name, repair_round }
 import ./core/round_draft { draft_round }
 import ./core/subsequence { is_subsequence }
+import ./core/up_next { plan_reshuffle }
 
 // `weave` or `reshuffle` was told that `played` of an order's `size` items had been played.
 pub data PlayedOutOfRange { played: Int, size: Size }
@@ -116,6 +117,9 @@ pub fn weave<T: Copy + Owned, K: Key + Copy + Owned>(
 
 // Gives a new order to all but the first `played` items, which have been played or are playing now.
 // The others are spread as in a fresh shuffle, and away from their like that were just played.
+//
+// A different item comes next, unless that would cost a collision, which it only can if there are
+// just two to order. Items count by their places, so an equal copy is a different item.
 pub fn reshuffle<T: Copy + Owned, K: Key + Copy + Owned>(
   items: [T],
   played: Int,
@@ -143,7 +147,8 @@ pub fn reshuffle<T: Copy + Owned, K: Key + Copy + Owned>(
   if not (0 <= played <= items.size) { fail PlayedOutOfRange { played, size: items.size } }
 
   proof fewest.holds_with_all_played(items[..played].map(item => keys_of(item)))
-  arrange(items, Parts { played, first_new: played, count: items.size }, keys_of, edit rng)
+  parts = Parts { played, first_new: played, count: items.size }
+  arrange(items, parts, keys_of, edit rng, is_reshuffle: true)
 }
 
 // Makes the round that follows `finished`, for a list on repeat. None of that round's last `rest`
@@ -208,8 +213,10 @@ fn arrange<T: Copy + Owned, K: Key + Copy + Owned>(
   parts: Parts,
   keys_of: pure fn(T) -> List<K>,
   edit rng: Rng,
+  is_reshuffle: Bool = false,
 ) -> Order<T, K> {
   require parts.count == items.size
+  proved require if is_reshuffle { parts.first_new == parts.played }
   claim is_permutation(result.items, items)
   claim identical(result.items[..parts.played], items[..parts.played])
   claim describes_groups(result.groups, result.items.map(item => keys_of(item)))
@@ -227,7 +234,12 @@ fn arrange<T: Copy + Owned, K: Key + Copy + Owned>(
   keys = items.map(item => keys_of(item))
   (grouping, names) = group_by_keys(keys)
   spec numbered = grouping
-  order = plan(grouping, parts, edit rng)
+  order = if is_reshuffle {
+    plan_reshuffle(grouping, parts, edit rng)
+  } else {
+    plan(grouping, parts, edit rng)
+  }
+
   picked = pick(items, order)
   proof lemmas.picks_in_order(order, items, parts.first_new)
   prove keys[..parts.first_new] == items[..parts.first_new].map(item => keys_of(item))

@@ -10,8 +10,9 @@ import ./lineup { Lineup }
 import ./parts { Parts }
 import ./pool { Pool, Rule, beyond_a_part, compare_groups, follows, members_waiting }
 
-// Returns the items in their final order. Only the new ones are free to move.
-pub fn repair(grouping: Grouping, parts: Parts, times: [F64]) -> List<Size> {
+// Returns the items in their final order. Only the new ones are free to move. If `first` is given,
+// that new item goes straight after the played part.
+pub fn repair(grouping: Grouping, parts: Parts, times: [F64], first: Size? = none) -> List<Size> {
   require parts.count == grouping.paths.size, parts.count == times.size
   claim never panics
   claim terminates
@@ -64,7 +65,9 @@ pub fn repair(grouping: Grouping, parts: Parts, times: [F64]) -> List<Size> {
 
     rule = pool.rule_after(grouping, order.last())
     proof beyond_a_part(pool, queue, grouping, rule)
-    item = if queue.size == 0 {
+    item = if order.size == parts.played and first is some(chosen) {
+      chosen
+    } else if queue.size == 0 {
       lineup.first_allowed(grouping, pool, rule) else panic("some item meets the pool's rule")
     } else {
       head = parts.first_new - queue.size
