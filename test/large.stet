@@ -94,11 +94,24 @@ fn check_again(shape: Shape, size: Int, limit: Duration, edit rng: random.Rng) {
   var times: List<Duration> = [Clock.monotonic() - started]
   check_has_each_song_once(order.items, size)
   if not order.items.starts_with(items[..size / 3]) { panic("the played part changed") }
+  if order.items[size / 3] == items[size / 3] { panic("the same song is next") }
 
   times.push(timed_round(items, size / 2, edit rng).1)
   times.push(timed_round(items.reversed(), size / 3, edit rng).1)
   Console.print("{shape.name}: reshuffle {times[0]}, next rounds {times[1]} and {times[2]}")
   if times.any(took => took > limit) { panic("far too slow") }
+}
+
+// Reshuffles 100,000 artists who each have a block of 10 songs.
+fn check_reshuffle_of_blocks(edit rng: random.Rng, played: Int) {
+  items = List.filled_by(1_000_000, id => Song { id, artist: id / 10, album: 0 })
+  started = Clock.monotonic()
+  order = spread.reshuffle(items, played, keys, edit rng)
+  took = Clock.monotonic() - started
+  Console.print("blocks of ten: reshuffle after {played} {took}")
+  check_has_each_song_once(order.items, items.size)
+  if order.items[played] == items[played] { panic("the same song is next") }
+  if took > 10s { panic("far too slow") }
 }
 
 // Makes the round after artists who each have one block of songs.
@@ -151,6 +164,8 @@ fn main() {
   }
 
   check_blocks_of_ten(edit rng)
+  check_reshuffle_of_blocks(edit rng, played: 10)
+  check_reshuffle_of_blocks(edit rng, played: 999_998)  // This is likeliest to be drafted again.
   check_round_after_blocks(edit rng, artists: 100_000, block: 10, rest: 500_000, collisions: 0)
   check_round_after_blocks(edit rng, artists: 2, block: 200_000, rest: 150_000, collisions: 99_998)
 }
