@@ -19,7 +19,7 @@ import ./core/rest { keeps_rest, picks_keep_rest }
 import ./core/round { is_best_by_name, repair_round }
 import ./core/round_draft { draft_round }
 import ./core/subsequence { is_subsequence }
-import ./core/up_next { plan_reshuffle }
+import ./core/up_next { can_change_next, has_choice_by_name, has_new_next, plan_reshuffle }
 
 // `weave` or `reshuffle` was told that `played` of an order's `size` items had been played.
 pub data PlayedOutOfRange { played: Int, size: Size }
@@ -139,6 +139,13 @@ pub fn reshuffle<T: Copy + Owned, K: Key + Copy + Owned>(
     lists_collisions(result.collisions, result.items.map(item => keys_of(item)))
   }
 
+  // With three or more unplayed items, the next one can always change.
+  claim if succeeds and can_change_next(items.map(item => keys_of(item)), played) {
+    has_new_next(items, played, result.items)
+  }
+
+  claim if succeeds and items.size - played <= 1 { identical(result.items, items) }
+
   // This holds whatever order the items were in, and it's what `weave` asks of an unedited queue.
   claim if succeeds {
     fewest.holds_after(result.items.map(item => keys_of(item)), played)
@@ -231,9 +238,14 @@ fn arrange<T: Copy + Owned, K: Key + Copy + Owned>(
     fewest.holds_for_every_group(result.items.map(item => keys_of(item)))
   }
 
+  claim if is_reshuffle and can_change_next(items.map(item => keys_of(item)), parts.played) {
+    has_new_next(items, parts.played, result.items)
+  }
+
   keys = items.map(item => keys_of(item))
   (grouping, names) = group_by_keys(keys)
   spec numbered = grouping
+  proof has_choice_by_name(grouping, names, keys, parts.played)
   order = if is_reshuffle {
     plan_reshuffle(grouping, parts, edit rng)
   } else {

@@ -10,10 +10,14 @@ import ./lineup { Lineup }
 import ./parts { Parts }
 import ./pool { Pool, Rule, beyond_a_part, compare_groups, follows, members_waiting }
 
-// Returns the items in their final order. Only the new ones are free to move. If `first` is given,
-// that new item goes straight after the played part.
+// Returns the items in their final order. Only the new ones are free to move. If none is queued,
+// `first` may name the one that goes straight after the played part.
 pub fn repair(grouping: Grouping, parts: Parts, times: [F64], first: Size? = none) -> List<Size> {
   require parts.count == grouping.paths.size, parts.count == times.size
+  proved require if first is some(item) {
+    parts.first_new == parts.played and can_go_next(grouping, parts.played, item)
+  }
+
   claim never panics
   claim terminates
   claim is_permutation(result, range_list(0, parts.count))
@@ -21,6 +25,7 @@ pub fn repair(grouping: Grouping, parts: Parts, times: [F64], first: Size? = non
   claim result.size == parts.count and every i in 0..parts.played { result[i] == i }
   claim result.filter(item => item < parts.first_new) == range_list(0, parts.first_new)
   claim if was_spread(grouping, parts) { is_spread_after(grouping, result, parts.played) }
+  claim if first is some(item) { result[parts.played] == item }
 
   var order = List<Size>.filled_by(parts.played, item => item)
   var pool = Pool(grouping, parts.played, parts.count)
@@ -36,6 +41,8 @@ pub fn repair(grouping: Grouping, parts: Parts, times: [F64], first: Size? = non
   while pool.size > 0 {
     // The played part stays. The prover can find this by itself, but only by a long search.
     invariant order.size >= parts.played and every i in 0..parts.played { order[i] == i }
+    invariant if first is some(item) and order.size > parts.played { order[parts.played] == item }
+    invariant if order.size == parts.played { pool.is_waiting == unplayed(grouping, parts.played) }
     invariant every item in order { item < parts.count }
     invariant every item in 0..parts.count {
       order.count_of(item) == Int(not pool.is_waiting[item])
@@ -208,4 +215,21 @@ pub fn is_well_spread(grouping: Grouping, parts: Parts) -> Bool {
 // are none, so they did.
 pub spec fn was_spread(grouping: Grouping, parts: Parts) -> Bool {
   is_spread_after(grouping, range_list(0, parts.first_new), parts.played)
+}
+
+// Whether an unplayed item can go straight after the played part, and cost no group a collision.
+pub spec fn can_go_next(grouping: Grouping, played: Size, item: Int) -> Bool {
+  played <= item < grouping.paths.size and every group in 0..grouping.levels.size {
+    fewest.is_safe_step(
+      grouping.contains(group, played - 1),
+      grouping.contains(group, item),
+      2 * members_waiting(grouping, group, unplayed(grouping, played))
+        > grouping.paths.size - played,
+    )
+  }
+}
+
+// Says for each item whether it comes after the played part.
+pub spec fn unplayed(grouping: Grouping, played: Int) -> [Bool] {
+  range_list(0, grouping.paths.size).map(item => item >= played)
 }

@@ -141,6 +141,19 @@ pub proof fn some_item_is_admitted(grouping: Grouping, rule: Rule, is_waiting: [
   }
 }
 
+// If a rule admits two waiting items, then it admits one that isn't `item`.
+pub proof fn another_is_admitted(pool: Pool, grouping: Grouping, rule: Rule, item: Int) {
+  require pool.has_right_counts(grouping), rule.is_about(grouping), pool.admitted(rule) >= 2
+  require 0 <= item < pool.is_waiting.size, pool.is_waiting[item]
+  claim any other in 0..pool.is_waiting.size {
+    other != item and pool.is_waiting[other] and rule.admits(grouping, other)
+  }
+
+  if rule is :inside(group) { removing_one(grouping, group, pool.is_waiting, item) }
+  if rule is :outside(group) { removing_one(grouping, group, pool.is_waiting, item) }
+  some_item_is_admitted(grouping, rule, pool.is_waiting.with_item_at(item, false))
+}
+
 proof fn count_beyond_a_part(grouping: Grouping, rule: Rule, whole: [Bool], some_of: [Bool]) {
   require whole.size == some_of.size
   require every item, is_set in some_of {
