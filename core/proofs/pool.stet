@@ -150,7 +150,6 @@ pub proof fn another_is_admitted(pool: Pool, grouping: Grouping, rule: Rule, ite
   }
 
   if rule is :inside(group) { removing_one(grouping, group, pool.is_waiting, item) }
-  if rule is :outside(group) { removing_one(grouping, group, pool.is_waiting, item) }
   some_item_is_admitted(grouping, rule, pool.is_waiting.with_item_at(item, false))
 }
 
