@@ -52,6 +52,13 @@ fn main() {
 }
 ```
 
+A reshuffle changes the next song, which is the first unplayed one, whenever another can go there without costing a collision:
+- With three or more unplayed, it always changes.
+- With two, they swap, unless the later one shares more keys with the last played song than the next one does. So if Ada is playing, with Bo and then Ada to come, Bo stays next.
+- With one or none, the order stays as it is.
+
+The random numbers choose the new next song, which may be by the same artist, and the old one is spread like any other. Items count by their places, so an equal copy from further down the queue counts as a different song.
+
 A rest of half the list keeps the same songs in each half for ever, so a smaller one gives more variety. (If the list's size is odd, one song a round can cross through the middle place.)
 
 The rest is promised for each round as `next_round` makes it. Pressing Shuffle is the listener's own choice: `reshuffle` and `weave` don't know about the round before, so a reshuffle within a round's first `rest` places can bring a resting song forward. To keep the rest there, reshuffle just those first `rest` songs, and then reshuffle the whole round with `rest` as `played`. That may leave a collision that one call could have avoided.
@@ -63,7 +70,7 @@ demo/main.stet is a longer program, which prints the spacing figures of a unifor
 |-|-|
 | `shuffle(items, keys_of, edit rng)` | Makes a fresh order. |
 | `weave(items, played, added, keys_of, edit rng)` | Adds items to an order, after its first `played`. Count the one that's playing now as played. The queued items keep their order, and the new ones go between them, where they leave the fewest neighbors that share their widest key. That holds for a queue that you edited too. It fails with `PlayedOutOfRange` unless `played` is from 0 to `items.size`. |
-| `reshuffle(items, played, keys_of, edit rng)` | Gives a new order to all but the first `played` items, away from their like that were just played. It fails as `weave` does, and a later weave counts its result as unedited. |
+| `reshuffle(items, played, keys_of, edit rng)` | Gives a new order to all but the first `played` items, away from their like that were just played, and with a different item next if another can go there. It fails as `weave` does, and a later weave counts its result as unedited. |
 | `next_round(finished, rest, keys_of, edit rng)` | Makes a new round of the same items, in which none of the last `rest` of `finished` is among the first `rest`. A rest above half of the items, rounded down, counts as that half. The rest comes before keeping groups apart. It fails with `NegativeRest` if `rest` is below 0. |
 | `measure(items, keys_of)` | Reports on an order without changing it. |
 
@@ -84,7 +91,9 @@ First each subgroup, and then each group, is spaced evenly from a random offset,
 
 If the queue has a collision that it could have avoided, because you edited it or lowered `played`, a weave first uses new items to separate as many of its pairs as it can (core/separate.stet). It picks pairs near the items' drafted times (core/pairing.stet). Those items then count as queued, and the others are woven in as usual (core/plan.stet).
 
-A reshuffle treats all of the unplayed items as new. A new round has its own draft, which gives each group a fair share of the first `rest` places, and spreads it evenly over those and over the others (core/round_draft.stet). Its repair also looks ahead to where the rest ends (core/round.stet).
+A reshuffle treats all of the unplayed items as new. If its draft would leave the same one next, it drafts again, and after ten drafts it puts another item ahead of that one (core/up_next.stet).
+
+A new round has its own draft, which gives each group a fair share of the first `rest` places, and spreads it evenly over those and over the others (core/round_draft.stet). Its repair also looks ahead to where the rest ends (core/round.stet).
 
 ## What's proved
 - No call panics, and each one finishes. `weave` and `reshuffle` fail exactly when `played` is out of range, and `next_round` exactly when `rest` is negative. Nothing else fails.
@@ -94,6 +103,7 @@ A reshuffle treats all of the unplayed items as new. A new round has its own dra
 - Leaving the added items out of a woven order gives back the order that you passed in. If an added item equals an old one, there's a choice of which copy to leave out that does.
 - A weave has the fewest collisions possible after the played part, for every group and subgroup, as if the queue could have been reordered. This needs an order that had the fewest after its played part already. Any that `shuffle` or `reshuffle` returned does, and so does one that was then woven any number of times, as long as `played` never goes down.
 - A reshuffle has the fewest collisions possible after the played part, for every group and subgroup at once, whatever the old order was.
+- After a reshuffle, the next item is one from further down the old queue, if three or more were unplayed, or if two were and swapping them costs no collision. With one or none unplayed, the order is unchanged.
 - A new round keeps the rest: its first `rest` items all come from before the finished round's last `rest`. Equal items are counted, so it has no more copies of one there than were free.
 - No order that keeps the rest has fewer collisions than a new round, in any group or subgroup, counting the join. So every round has an order that's best for all of its groups at once.
 - `join` is all of the keys that the join's two items share, and is empty for an empty round.
@@ -115,6 +125,7 @@ The compiler also checks that the calls use no port, so they can't read a clock,
 - That groups are spread evenly from a random offset, that albums take turns, and that a weave puts new items in the spaces that their group has. The proofs count only neighbors, so an order that wasn't random at all could meet them.
 - That a weave spreads a new group over the whole of the unplayed part, whatever else is added. If one group fills half of the queue or more, keeping it apart comes first, and the new items can be uneven.
 - That a reshuffle and a new round spread their groups, and keep away from those that were just played, and that rested items are spread over the places open to them.
+- That the random numbers choose a reshuffle's next item, and that the old one is spread like any other.
 - That the same random numbers repeat an order.
 - That no call takes quadratic time on a large library.
 - That the package can be added to a new program (test/add.sh), even with an empty cache, or if it says `must not panic` (slow/add.sh, which is run by hand). `stet add` doesn't use saved proofs, so test/no_long_proofs.sh checks that none is needed.

@@ -1,7 +1,7 @@
 import random
 import spread { PlayedOutOfRange }
 import ./best { collisions_by_level, fewest_by_level, sequences }
-import ./helpers { Keys, gap_range, library, reshuffled, shuffled, songs, songs_with }
+import ./helpers { Keys, gap_range, library, reshuffled, songs, songs_with }
 
 test "of two unplayed songs, the other comes next" (seed: Int) {
   expect reshuffled(songs("a1 b1 c1"), 1, seed).items == songs("a1 c1 b1")
