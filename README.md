@@ -103,7 +103,7 @@ A new round has its own draft, which gives each group a fair share of the first 
 - Leaving the added items out of a woven order gives back the order that you passed in. If an added item equals an old one, there's a choice of which copy to leave out that does.
 - A weave has the fewest collisions possible after the played part, for every group and subgroup, as if the queue could have been reordered. This needs an order that had the fewest after its played part already. Any that `shuffle` or `reshuffle` returned does, and so does one that was then woven any number of times, as long as `played` never goes down.
 - A reshuffle has the fewest collisions possible after the played part, for every group and subgroup at once, whatever the old order was.
-- After a reshuffle, the next item is one from further down the old queue, if three or more were unplayed, or if two were and swapping them costs no collision. With one or none unplayed, the order is unchanged.
+- After a reshuffle, the next item is one from further down the old queue, if three or more were unplayed, or if two were and the later one shares no more keys with the last played item than the earlier does. With one or none unplayed, the order is unchanged.
 - A new round keeps the rest: its first `rest` items all come from before the finished round's last `rest`. Equal items are counted, so it has no more copies of one there than were free.
 - No order that keeps the rest has fewer collisions than a new round, in any group or subgroup, counting the join. So every round has an order that's best for all of its groups at once.
 - `join` is all of the keys that the join's two items share, and is empty for an empty round.
