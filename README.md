@@ -96,24 +96,34 @@ A reshuffle treats all of the unplayed items as new. If its draft would leave th
 A new round has its own draft, which gives each group a fair share of the first `rest` places, and spreads it evenly over those and over the others (core/round_draft.stet). Its repair also looks ahead to where the rest ends (core/round.stet).
 
 ## What's proved
-- No call panics, and each one finishes. `weave` and `reshuffle` fail exactly when `played` is out of range, and `next_round` exactly when `rest` is negative. Nothing else fails.
-- Every item comes out of each call exactly once.
-- In a fresh shuffle, a group of `m` items among `k` others has exactly `max(m - 1 - k, 0)` collisions, and no order has fewer. That holds for every group and subgroup at once.
-- `weave` and `reshuffle` leave the played part as it was.
-- Leaving the added items out of a woven order gives back the order that you passed in. If an added item equals an old one, there's a choice of which copy to leave out that does.
-- A weave has the fewest collisions possible after the played part, for every group and subgroup, as if the queue could have been reordered. This needs an order that had the fewest after its played part already. Any that `shuffle` or `reshuffle` returned does, and so does one that was then woven any number of times, as long as `played` never goes down.
-- A reshuffle has the fewest collisions possible after the played part, for every group and subgroup at once, whatever the old order was.
-- After a reshuffle, the next item is one from further down the old queue, if three or more were unplayed, or if two were and the later one shares no more keys with the last played item than the earlier does. With one or none unplayed, the order is unchanged.
-- A new round keeps the rest: its first `rest` items all come from before the finished round's last `rest`. Equal items are counted, so it has no more copies of one there than were free.
-- No order that keeps the rest has fewer collisions than a new round, in any group or subgroup, counting the join. So every round has an order that's best for all of its groups at once.
-- `join` is all of the keys that the join's two items share, and is empty for an empty round.
+A group's collisions are the times that one of its members comes straight after another. Below, "the fewest collisions" means the fewest possible for every group and subgroup at once.
+
+Every call:
+- It finishes, and doesn't panic. `weave` and `reshuffle` fail exactly when `played` is out of range, and `next_round` exactly when `rest` is negative. Nothing else fails.
+- Every item comes out exactly once.
 - `collisions` lists every pair of alike neighbors and no other, in order, with all of the keys that they share.
 - `groups` lists each group and subgroup once, in the order that they first appear, and each one's size, collisions and gaps are those of the order in `items`.
 
-The compiler also checks that the calls use no port, so they can't read a clock, or any random numbers but yours.
+`shuffle`:
+- It has the fewest collisions. For a group of `m` items among `k` others, that's `max(m - 1 - k, 0)`.
+
+`weave`:
+- The played part stays as it was, and the queued items keep their order.
+- If the queue had the fewest collisions after the played part, it still does with the new items in it. That covers any order from `shuffle` or `reshuffle`, woven any number of times, as long as `played` never goes down.
+
+`reshuffle`:
+- The played part stays as it was, and what follows has the fewest collisions, whatever the old order was.
+- With three or more unplayed, the next item is one from further down the old queue. With two, they swap, unless the later one shares more keys with the last played item than the earlier does. With one or none, the order is unchanged.
+
+`next_round`:
+- It keeps the rest: none of the finished round's last `rest` items is among the new round's first `rest`. A rest above half of the items, rounded down, counts as that half. An equal copy from earlier in the finished round doesn't rest.
+- Of the orders that keep the rest, it has the fewest collisions, counting the join.
+- `join` is all of the keys that the join's two items share, and is empty for an empty round.
+
+The compiler also checks that the calls can't read a clock, or any random numbers but yours.
 
 ## Where the proofs stop
-- When several items are added to an edited queue, the fewest collisions for subgroups isn't promised. A weave may separate two songs by one artist, and leave together two from one album.
+- A weave's fewest collisions aren't proved for a queue that you edited or went back in, or for one from `next_round`, where the rest or the join may have forced a collision. If you add several items to such a queue, the weave may separate two songs by one artist, and leave together two from one album.
 - The claims are proved for records with Text keys and with Int keys, and for the `keys_of` functions in this project. If yours panics or never returns, so does the call.
 - They assume that memory doesn't run out, and that Stet's own libraries do as their claims say.
 - A build keeps some checks of indexes and counts even though they're proved to pass, so your release's report may still count places where this package can panic. A program that says `must not panic` can still use it.
