@@ -91,6 +91,20 @@ expect fewest_in_any_weave(["a", "a", "b", "b"], 0, ["a", "c"]) == 0
 expect fewest_in_any_weave(["a", "a", "b", "b"], 2, ["c", "c"]) == 1
 expect sequences(["a", "b", "c"], 2).size == 9
 
+// Returns every order of the numbers below `count` that begins with those below `played`, and keeps
+// those below `first_new` in order.
+pub fn merges(played: Size, first_new: Size, count: Size) -> List<List<Size>> {
+  if count <= first_new { return [List<Size>.filled_by(count, item => item)] }
+
+  last: Size = count - 1
+  merges(played, first_new, last).flat_map(order => {
+    List.filled_by(count - played, i => order[..played + i] + [last] + order[played + i..])
+  })
+}
+
+expect merges(1, 2, 3) == [[0, 2, 1], [0, 1, 2]]
+expect merges(0, 1, 3).size == 6
+
 // Returns the fewest neighbors in one group, counting the join, over every round that keeps the
 // rest. It tries each way to give the places to members and outsiders.
 pub fn fewest_in_any_round(finished: [Text], rest: Int, group: Str) -> Int {

@@ -1,6 +1,10 @@
 // Where queued songs end up, among the many new ones that a weave adds.
 
-import ./helpers { gap_range, library, loners, shuffled, songs, woven }
+import ../core/grouping { group_by_keys }
+import ../core/parts { Parts }
+import ../core/repair { repair }
+import ./best { collections, collisions_by_level, fewest_by_level, merges }
+import ./helpers { Keys, gap_range, letters, library, loners, shuffled, songs, songs_with, woven }
 
 test "a library parts an artist's four queued songs, though three are from one album" {
   items = songs("ax1 ay1 ax2 ax3")
@@ -23,4 +27,51 @@ test "a library parts the songs of two shuffled albums of different sizes" {
 
   // Even gaps would be 20.
   expect bunched <= 50
+}
+
+type Few = Int where 0 <= it <= 6
+type Blocks = List<(Keys, Few)> where it.size <= 4
+
+fn in_blocks(blocks: Blocks, first_number: Int = 0) -> List<Text> {
+  songs_with(blocks.flat_map(((keys, count)) => List.filled(count, keys)), first_number)
+}
+
+test "whatever their albums, queued songs share the room that new ones make" (
+  albums: (Few, Few),
+  queue: Blocks,
+  alike: Blocks,
+  played: Few,
+  seed: Int,
+) {
+  blocks = library([("aa", albums.0), ("ab", albums.1)]) + in_blocks(queue, first_number: 10)
+  items = if each(false, true) { blocks } else { shuffled(blocks, seed).items }
+  others = library(songs("n o p q").map(artist => (artist, 10 * items.size)))
+  start = min(played, items.size)
+  order = woven(items, start, in_blocks(alike, first_number: 100) + others, seed).items
+
+  // Even gaps would be at least 41, or half of that where the queue had a pair to separate.
+  places = items[start..].filter_map(song => order.find(song))
+  for i in 1..places.size { expect places[i] - places[i - 1] >= 12 }
+}
+
+// The draft does the spreading, so any needless departure from it can bunch some songs.
+test "the repair follows every short draft that has the fewest collisions" {
+  kinds = songs("axp axq ay b 1")
+  size = each(2..=6)
+  first_new = each(max(size - 3, 1)..size)
+  for seed, start in collections(kinds, first_new) {
+    for added in collections(kinds, size - first_new) {
+      items = shuffled(start, seed).items + added
+      grouping = group_by_keys(items.map(song => letters(song))).0
+      parts = Parts { played: seed % 2, first_new, count: size }
+      fewest = fewest_by_level(items[..parts.played], items[parts.played..])
+      for draft in merges(parts.played, first_new, size) {
+        if collisions_by_level(draft.map(item => items[item])) != fewest { continue }
+
+        var times = List.filled(size, 0.0)
+        for place, item in draft { times[item] = F64(place) }
+        expect repair(grouping, parts, times) == draft
+      }
+    }
+  }
 }
