@@ -184,15 +184,6 @@ pub fn Pool.rule_after(self, grouping: Grouping, previous: Size?) -> Rule {
   rule_for(grouping, previous, deepest)
 }
 
-// Returns the widest of an item's groups that won't be a majority once the item has been placed.
-// The next place then has to go to an outsider.
-pub fn Pool.group_to_leave(self, grouping: Grouping, item: Size) -> Group? {
-  proved require @has_right_counts(grouping) and item < grouping.paths.size
-  claim if result is some(group) { group < grouping.levels.size }
-
-  grouping.paths[item].first_where(group => 2 * (@counts[group] - 1) <= @size - 1)
-}
-
 // Returns the drafted time from one member to the next, in the widest group that has `item` and not
 // `other`. If there's none, the item has the whole order to itself.
 pub fn Pool.step_of(self, grouping: Grouping, item: Size, other: Size) -> F64 {
@@ -203,7 +194,7 @@ pub fn Pool.step_of(self, grouping: Grouping, item: Size, other: Size) -> F64 {
   1.0 / F64(@first_counts[group])
 }
 
-fn Pool.is_majority(self, group: Group) -> Bool {
+pub fn Pool.is_majority(self, group: Group) -> Bool {
   require group < @counts.size
 
   2 * @counts[group] > @size
@@ -231,6 +222,18 @@ pub fn Pool.deepest_majority(self, grouping: Grouping, among: Pool, least: Int =
   }
 
   deepest
+}
+
+// Lists every group that has at least half of the items that will be waiting after the next one is
+// placed, and perhaps some others. As above, calling it for each place takes linear time.
+pub fn Pool.large_groups(self) -> [Group] {
+  claim every group in result { group < @counts.size }
+  claim every group, count in @counts {
+    if 2 * count >= @size - 1 { result.has(group) }
+  }
+
+  end = @largest_first.find_where(group => 2 * @first_counts[group] < @size - 1)
+  @largest_first[..end else @largest_first.size]
 }
 
 // The claims above are written in terms of these definitions.

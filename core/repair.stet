@@ -4,7 +4,7 @@
 part proofs/repair, proofs/queue
 
 import ./fewest { is_spread_after }
-import ./grouping { Grouping }
+import ./grouping { Group, Grouping }
 import ./lemmas
 import ./lineup { Lineup }
 import ./parts { Parts }
@@ -162,31 +162,81 @@ fn new_item_before(
   if not rule.allows(grouping, head) { return item }
   if times[head] <= times[item] { return none }
 
-  // Before a head that's like it, the item needs another new one as a separator. That may come half
-  // of its group's step early. With no such limit, a group could be used up long before its time.
-  if pool.group_to_leave(grouping, item) is some(group) and grouping.is_in(head, group) {
-    separator = try lineup.first_allowed(grouping, pool, :outside(group))
-    if times[separator] - times[head] >= pool.step_of(grouping, separator, item) / 2.0 {
-      return none
-    }
-  }
-
   // The pool's rule supposes that any waiting item could come next, but the queue's order is fixed.
-  // So the head has to be able to follow this item, at once or after another new one separates
-  // them.
-  queue_rule = queue.rule_after(grouping, item)
-  if queue_rule.allows(grouping, head) { return item }
-  can_separate =
-    queue_rule is :outside(_) and lineup.first_allowed(grouping, pool, queue_rule) is not none
-  prove every group in 0..grouping.levels.size {
-    if can_separate and grouping.contains(group, item) and not queue.mostly_holds(group) {
-      has_new_outsider(pool, queue, group)
-    }
-  } by {
-    beyond_a_part(pool, queue, grouping, :outside(group))
+  // So the head has to be able to follow this item, at once or after other new ones.
+  between = rule_between(grouping, pool, item, head) else return item
+  if not can_all_wait(grouping, pool, queue, item, head) { return none }
+
+  // The one between them may come half of its group's step early. With no such limit, a group could
+  // be used up long before its time. But one whose new members make it a majority needs every
+  // outsider anyway, so an outsider isn't kept waiting for them.
+  if between is :inside(group) and not queue.is_majority(group) { return item }
+  separator = try lineup.first_allowed(grouping, pool, between)
+  if times[separator] - times[head] >= pool.step_of(grouping, separator, item) / 2.0 { return none }
+  item
+}
+
+// Returns a rule for an item to put between these two, or none if they can be neighbors at no cost.
+fn rule_between(grouping: Grouping, pool: Pool, item: Size, head: Size) -> Rule? {
+  proved require pool.has_right_counts(grouping) and max(item, head) < grouping.paths.size
+  claim if result is some(rule) {
+    rule.is_about(grouping)
+  } else {
+    every group in 0..grouping.levels.size { spare(grouping, pool, group, item, head) >= 0 }
   }
 
-  if can_separate { item } else { none }
+  for group in grouping.paths[item] {
+    if spare(grouping, pool, group, item, head) < 0 { return :outside(group) }
+  }
+
+  for group in reverse pool.large_groups() {
+    if spare(grouping, pool, group, item, head) < 0 { return :inside(group) }
+  }
+
+  none
+}
+
+// Whether every group can afford to have the head wait for another new item after this one.
+fn can_all_wait(grouping: Grouping, pool: Pool, queue: Pool, item: Size, head: Size) -> Bool {
+  proved require pool.has_right_counts(grouping) and queue.has_right_counts(grouping)
+  proved require max(item, head) < grouping.paths.size
+  claim if result {
+    every group in 0..grouping.levels.size { can_wait(grouping, pool, queue, group, item, head) }
+  }
+
+  grouping.paths[item].all(group => can_wait(grouping, pool, queue, group, item, head))
+    and pool.large_groups().all(group => can_wait(grouping, pool, queue, group, item, head))
+}
+
+// If an item and the head are both inside a group or both outside it, returns how many more from
+// that side could come between them. Below 0, even the two cost a collision as neighbors.
+fn spare(grouping: Grouping, pool: Pool, group: Group, item: Size, head: Size) -> Int {
+  proved require group < pool.counts.size and group < grouping.levels.size
+  proved require item < grouping.paths.size and head < grouping.paths.size
+
+  is_inside = grouping.is_in(item, group)
+  if is_inside != grouping.is_in(head, group) { return pool.size + 1 }
+
+  lead = 2 * pool.counts[group] - pool.size
+  if is_inside { lead - 2 } else { -lead - 1 }
+}
+
+fn can_wait(
+  grouping: Grouping,
+  pool: Pool,
+  queue: Pool,
+  group: Group,
+  item: Size,
+  head: Size,
+) -> Bool {
+  proved require group < pool.counts.size and group < queue.counts.size
+  proved require group < grouping.levels.size
+  proved require item < grouping.paths.size and head < grouping.paths.size
+
+  // If there's none to spare, a new item from the other side can come between the two.
+  members = pool.counts[group] - queue.counts[group]
+  across = if grouping.is_in(item, group) { pool.size - queue.size - members } else { members }
+  across > 0 or spare(grouping, pool, group, item, head) > 0
 }
 
 // Whether the queue has no collision that it could have avoided. Only then does `repair` leave the
