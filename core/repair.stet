@@ -8,7 +8,9 @@ import ./grouping { Group, Grouping }
 import ./lemmas
 import ./lineup { Lineup }
 import ./parts { Parts }
-import ./pool { Pool, Rule, beyond_a_part, compare_groups, follows, members_waiting }
+import ./pool {
+  Pool, Rule, beyond_a_part, compare_groups, count_apart, follows, members_waiting, overlap,
+}
 
 // Returns the items in their final order. Only the new ones are free to move. If none is queued,
 // `first` may name the one that goes straight after the played part.

@@ -205,3 +205,19 @@ proof fn count_inside(grouping: Grouping, a: Int, b: Int, item: Int, is_waiting:
     count_inside(grouping, a, b, item, is_waiting[..is_waiting.size - 1])
   }
 }
+
+// Two groups that share no member fit in the pool along with an item that's in neither.
+pub proof fn count_apart(grouping: Grouping, a: Int, b: Int, item: Int, is_waiting: [Bool]) {
+  require not overlap(grouping, a, b),
+    not grouping.contains(a, item),
+    not grouping.contains(b, item)
+  decreases is_waiting.size
+  claim members_waiting(grouping, a, is_waiting)
+      + members_waiting(grouping, b, is_waiting)
+      + Int(is_waiting.get(item) == true)
+    <= is_waiting.count(is_set => is_set)
+
+  if is_waiting.size > 0 {
+    count_apart(grouping, a, b, item, is_waiting[..is_waiting.size - 1])
+  }
+}

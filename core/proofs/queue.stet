@@ -4,10 +4,11 @@
 // Any item that meets the pool's rule is safe. So the only danger is a dead end, where the queue's
 // head breaks the rule and no new item meets it. `avoids_dead_ends` rules that out, and each of the
 // three ways to fill a place keeps it true: the head goes, a new item goes because the head can
-// still follow it, or a new item goes because the head breaks the rule.
+// still follow it, or a new item goes because the head breaks the rule. Only the last is hard.
 
 part of repair
 
+// Whether the head could follow `last` at once, or else every group could wait for a new item.
 spec fn avoids_dead_ends(
   grouping: Grouping,
   pool: Pool,
@@ -17,46 +18,49 @@ spec fn avoids_dead_ends(
 ) -> Bool {
   opaque
 
-  groups = grouping.levels.size
-  (every group in 0..groups {
-    if is_stranded(grouping, queue, last, head, group) { not pool.mostly_holds(group) }
-  })
-    and ((every group in 0..groups {
-      if is_shared(grouping, last, head, group) { pool.mostly_holds(group) }
-    })
-      or every group in 0..groups {
-        if is_shared(grouping, last, head, group) and not queue.mostly_holds(group) {
-          has_new_outsider(pool, queue, group) and has_none_stranded(grouping, queue, last, head)
-        }
-      })
-}
-
-// Whether the head could follow `last` at no cost, at once or after a new item separates them.
-spec fn can_follow(grouping: Grouping, pool: Pool, queue: Pool, last: Size?, head: Int) -> Bool {
-  has_none_stranded(grouping, queue, last, head) and every group in 0..grouping.levels.size {
-    if is_shared(grouping, last, head, group) and not queue.mostly_holds(group) {
-      has_new_outsider(pool, queue, group)
+  (every group in 0..grouping.levels.size { has_spare(grouping, pool, last, head, group, 0) })
+    or every group in 0..grouping.levels.size {
+      has_spare(grouping, pool, last, head, group, 1)
+        or has_new_across(grouping, pool, queue, head, group)
     }
+}
+
+// The same for an item that's still in the pool, as it will be once that has been placed.
+spec fn can_follow(grouping: Grouping, pool: Pool, queue: Pool, item: Size, head: Int) -> Bool {
+  opaque
+
+  (every group in 0..grouping.levels.size { has_spare(grouping, pool, item, head, group, 1) })
+    or every group in 0..grouping.levels.size {
+      has_spare(grouping, pool, item, head, group, 2)
+        or has_new_across(grouping, pool, queue, head, group)
+    }
+}
+
+// If `last` and the head are on one side of a group, whether `count` more from that side could come
+// between them at no cost.
+spec fn has_spare(
+  grouping: Grouping,
+  pool: Pool,
+  last: Size?,
+  head: Int,
+  group: Int,
+  count: Int,
+) -> Bool {
+  lead = 2 * pool.members(group) - pool.size
+  follows(grouping, group, last) != grouping.contains(group, head)
+    or if grouping.contains(group, head) { lead > count } else { -lead >= count }
+}
+
+// Whether a new item is waiting on the other side of a group from the head.
+spec fn has_new_across(grouping: Grouping, pool: Pool, queue: Pool, head: Int, group: Int) -> Bool {
+  members = pool.members(group) - queue.members(group)
+  if grouping.contains(group, head) { pool.size - queue.size > members } else { members > 0 }
+}
+
+spec fn is_part_of(queue: Pool, pool: Pool) -> Bool {
+  every item, is_queued in queue.is_waiting {
+    if is_queued { pool.is_waiting.get(item) == true }
   }
-}
-
-spec fn is_shared(grouping: Grouping, last: Size?, head: Int, group: Int) -> Bool {
-  follows(grouping, group, last) and grouping.contains(group, head)
-}
-
-// Whether a group fills most of the queue, so that putting the head next would waste a separator.
-spec fn is_stranded(grouping: Grouping, queue: Pool, last: Size?, head: Int, group: Int) -> Bool {
-  queue.mostly_holds(group)
-    and not follows(grouping, group, last)
-    and not grouping.contains(group, head)
-}
-
-spec fn has_none_stranded(grouping: Grouping, queue: Pool, last: Size?, head: Int) -> Bool {
-  every group in 0..grouping.levels.size { not is_stranded(grouping, queue, last, head, group) }
-}
-
-spec fn has_new_outsider(pool: Pool, queue: Pool, group: Int) -> Bool {
-  pool.size - pool.members(group) > queue.size - queue.members(group)
 }
 
 // Whether the queue holds just the old items from `head` on.
@@ -79,10 +83,18 @@ proof fn follows_its_neighbor(
 ) {
   require was_spread(grouping, parts), parts.played <= head < parts.first_new
   require queue.has_right_counts(grouping), is_queue_from(queue, parts, head)
+  require pool.has_right_counts(grouping), is_part_of(queue, pool)
   require if last is some(item) { item == head - 1 } else { head == 0 }
   claim avoids_dead_ends(grouping, pool, queue, last, head)
 
+  // A new item is either across from the head, or adds one to spare.
   head_is_safe(grouping, parts, queue, last, head)
+  prove every group in 0..grouping.levels.size {
+    0 <= pool.members(group) - queue.members(group) <= pool.size - queue.size
+  } by {
+    beyond_a_part(pool, queue, grouping, :inside(group))
+    beyond_a_part(pool, queue, grouping, :outside(group))
+  }
 }
 
 proof fn head_is_safe(grouping: Grouping, parts: Parts, queue: Pool, last: Size?, head: Int) {
@@ -149,89 +161,111 @@ proof fn after_a_new_item(
   rule: Rule,
 ) {
   require avoids_dead_ends(grouping, before, queue, last, head)
-  require before.has_right_counts(grouping), queue.has_right_counts(grouping)
-  require before.is_waiting.get(head) == true, is_without(grouping, after, before, item)
-  require before.calls_for(grouping, last, rule), rule.admits(grouping, item)
+  require before.has_right_counts(grouping), after.has_right_counts(grouping)
+  require queue.has_right_counts(grouping), is_without(grouping, after, before, item)
+  require after.is_waiting.get(head) == true, is_part_of(queue, after)
+  require if last is some(previous) { previous < grouping.paths.size }
+  require before.calls_for(grouping, last, rule),
+    rule.admits(grouping, item),
+    rule.is_about(grouping)
+  require every group in 0..grouping.levels.size { before.is_safe(grouping, group, last, item) }
   require not rule.admits(grouping, head) or can_follow(grouping, before, queue, item, head)
   claim avoids_dead_ends(grouping, after, queue, item, head)
 
   // If the head met the rule, then the item went first only because the head can follow it.
-  if rule.admits(grouping, head) {
-    prove can_follow(grouping, after, queue, item, head)
-  } else if rule is :inside(group) {
-    after_going_inside(grouping, before, after, queue, last, item, head, group)
-  } else if rule is :outside(group) {
-    after_going_outside(grouping, before, after, queue, last, item, head, group)
+  if not rule.admits(grouping, head) and rule is :inside(ruled) | :outside(ruled) {
+    prove every group in 0..grouping.levels.size {
+      has_spare(grouping, after, item, head, group, 1)
+        or (has_spare(grouping, after, item, head, group, 0)
+          and not has_new_across(grouping, after, queue, head, group))
+        or (has_spare(grouping, after, item, head, group, -1)
+          and has_new_across(grouping, after, queue, head, group))
+    } by {
+      prove has_spare(grouping, before, last, head, group, 1)
+        or has_new_across(grouping, before, queue, head, group)
+      prove before.is_safe(grouping, group, last, item)
+      if follows(grouping, group, last) != grouping.contains(group, head) {
+        crossing_leaves_spare(grouping, before, after, last, item, head, ruled, group)
+      }
+    }
+
+    prove every tight in 0..grouping.levels.size {
+      every short in 0..grouping.levels.size {
+        has_spare(grouping, after, item, head, tight, 1)
+          or has_new_across(grouping, after, queue, head, tight)
+          or has_spare(grouping, after, item, head, short, 0)
+      }
+    } by {
+      if not has_spare(grouping, after, item, head, tight, 1)
+          and not has_new_across(grouping, after, queue, head, tight) {
+        none_is_short_while_one_is_tight(grouping, after, queue, item, head, tight, short)
+      }
+    }
   }
 }
 
-// The rule was to go into a majority of the pool, which the head isn't in.
-proof fn after_going_inside(
+// The head broke the rule about one group. If the item that went instead crossed to the head's side
+// of another, then that has one to spare.
+proof fn crossing_leaves_spare(
   grouping: Grouping,
   before: Pool,
   after: Pool,
-  queue: Pool,
   last: Size?,
   item: Size,
   head: Int,
-  majority: Int,
+  ruled: Int,
+  group: Int,
 ) {
-  require avoids_dead_ends(grouping, before, queue, last, head)
-  require before.has_right_counts(grouping), queue.has_right_counts(grouping)
-  require before.is_waiting.get(head) == true, is_without(grouping, after, before, item)
-  require before.mostly_holds(majority), not follows(grouping, majority, last)
-  require grouping.contains(majority, item), not grouping.contains(majority, head)
-  claim avoids_dead_ends(grouping, after, queue, item, head)
+  require 0 <= ruled < grouping.levels.size, 0 <= group < grouping.levels.size
+  require after.has_right_counts(grouping), is_without(grouping, after, before, item)
+  require after.is_waiting.get(head) == true
+  require not has_spare(grouping, before, last, head, ruled, 0)
+  require grouping.contains(ruled, item) != grouping.contains(ruled, head)
+  require follows(grouping, group, last) != grouping.contains(group, head)
+  claim has_spare(grouping, after, item, head, group, 1)
 
-  // A stranded group can't lie inside the majority, which would then have been stranded too.
-  prove not queue.mostly_holds(majority)
-  prove every group in 0..grouping.levels.size {
-    if is_stranded(grouping, queue, item, head, group) { not after.mostly_holds(group) }
-  } by {
-    compare_groups(before, grouping, group, majority, item)
-  }
-
-  // A group that has both the item and the head surrounds the majority.
-  prove every group in 0..grouping.levels.size {
-    if is_shared(grouping, item, head, group) { after.mostly_holds(group) }
-  } by {
-    compare_groups(before, grouping, majority, group, head)
+  if grouping.contains(ruled, head) and not grouping.contains(group, head) {
+    compare_groups(after, grouping, group, ruled, head)
+  } else if grouping.contains(group, head) and not grouping.contains(ruled, head) {
+    compare_groups(after, grouping, ruled, group, head)
+  } else if grouping.contains(group, head) {
+    if last is some(previous) and grouping.contains(group, item) {
+      compare_groups(after, grouping, group, ruled, previous)
+    }
+  } else if last is some(previous) and not grouping.contains(group, item) {
+    compare_groups(after, grouping, ruled, group, previous)
+    if not overlap(grouping, ruled, group) {
+      count_apart(grouping, ruled, group, head, after.is_waiting)
+    }
   }
 }
 
-// The rule was to leave a group that the head is in.
-proof fn after_going_outside(
+// While one group has nothing to spare and no new item across, the head has to go next. Then no
+// other is one short of letting it.
+proof fn none_is_short_while_one_is_tight(
   grouping: Grouping,
-  before: Pool,
-  after: Pool,
+  pool: Pool,
   queue: Pool,
-  last: Size?,
-  item: Size,
+  last: Size,
   head: Int,
-  left: Int,
+  tight: Int,
+  short: Int,
 ) {
-  require avoids_dead_ends(grouping, before, queue, last, head)
-  require before.has_right_counts(grouping), queue.has_right_counts(grouping)
-  require before.is_waiting.get(head) == true, is_without(grouping, after, before, item)
-  require not before.mostly_holds(left), is_shared(grouping, last, head, left)
-  require not grouping.contains(left, item)
-  claim avoids_dead_ends(grouping, after, queue, item, head)
+  require 0 <= tight < grouping.levels.size, 0 <= short < grouping.levels.size
+  require pool.has_right_counts(grouping), queue.has_right_counts(grouping)
+  require pool.is_waiting.get(head) == true
+  require has_spare(grouping, pool, last, head, tight, 0)
+  require not has_spare(grouping, pool, last, head, tight, 1)
+  require not has_new_across(grouping, pool, queue, head, tight)
+  require has_spare(grouping, pool, last, head, short, 0)
+    or (has_spare(grouping, pool, last, head, short, -1)
+      and has_new_across(grouping, pool, queue, head, short))
+  claim has_spare(grouping, pool, last, head, short, 0)
 
-  // A stranded group lies inside the one that was left.
-  prove every group in 0..grouping.levels.size {
-    if is_stranded(grouping, queue, item, head, group) {
-      queue.mostly_holds(left) and not after.mostly_holds(group)
-    }
-  } by {
-    compare_groups(before, grouping, group, left, head)
-  }
-
-  // A group that has both the item and the head surrounds it.
-  prove every group in 0..grouping.levels.size {
-    if is_shared(grouping, item, head, group) and not queue.mostly_holds(group) {
-      has_new_outsider(after, queue, group) and not queue.mostly_holds(left)
-    }
-  } by {
-    compare_groups(queue, grouping, left, group, item)
+  if grouping.contains(tight, head) and not grouping.contains(short, head) {
+    compare_groups(pool, grouping, short, tight, head)
+  } else if grouping.contains(short, head) and not grouping.contains(tight, head) {
+    compare_groups(pool, grouping, tight, short, head)
+    compare_groups(queue, grouping, tight, short, head)
   }
 }
