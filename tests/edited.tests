@@ -28,6 +28,27 @@ test "a pair that has been played stays" (seed: Int) {
   expect order.collisions.map(pair => pair.position) == [0]
 }
 
+test "songs that are added to a new round part its pair from one album" (seed: Int) {
+  (items, played, added) =
+    each(("ay1 ax1 ax2 bx1 ay2 ax3", 1, "cx1 dx1"), ("ay1 ax1 ax2 ax3", 0, "bx1 cx1"))
+  expect collisions_by_level(woven(songs(items), played, songs(added), seed).items) == [1, 0, 0]
+}
+
+test "pairs from one album have first claim, and the random numbers choose their separators" {
+  items = songs("ax1 ax2 ay1 bx1 bx2 by1")
+  orders = List.filled_by(1000, seed => woven(items, 0, songs("cx1 dx1"), seed).items.join(" "))
+  expect Set.of(orders).keys().sorted()
+    == ["ax1 cx1 ax2 ay1 bx1 dx1 bx2 by1", "ax1 dx1 ax2 ay1 bx1 cx1 bx2 by1"]
+}
+
+test "a song that has to be next to its own artist parts that artist's album" (seed: Int) {
+  expect woven(songs("ax1 ax2 bx1"), 1, songs("ax3 ay1"), seed).items
+    == songs("ax1 ay1 ax2 bx1 ax3")
+
+  order = woven(songs("ax1 ax2 ax3 ax4 bx1 cx1"), 1, songs("ay1 ay2 ay3 ax5 ax6"), seed)
+  expect collisions_by_level(order.items) == [6, 0, 0]
+}
+
 test "in every short queue, no weave has fewer neighbors by one artist" {
   kinds = songs("a b c 1")
   size = each(0..=4)
