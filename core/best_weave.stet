@@ -3,7 +3,8 @@
 
 import ./subsequence { is_subsequence }
 
-// Whether no order that adds the same items to `before` has fewer alike neighbors than `after`.
+// Whether no order that adds the same items to `before` has fewer alike neighbors than `after`,
+// counting those that share one key first, then those that share two, and so on.
 pub spec fn is_best_weave<K: Key + Owned>(
   before: [List<K>],
   played: Int,
@@ -13,7 +14,10 @@ pub spec fn is_best_weave<K: Key + Owned>(
 
   every other: List<List<K>> {
     if is_permutation(other, after) and keeps(before, played, other) {
-      alike_neighbors(after) <= alike_neighbors(other)
+      every level in 0..(after.map(keys => keys.size).max() else 0) {
+        alike_neighbors(after, level) <= alike_neighbors(other, level)
+          or any wider in 0..level { alike_neighbors(after, wider) < alike_neighbors(other, wider) }
+      }
     }
   }
 }
@@ -25,12 +29,13 @@ pub spec fn keeps<T: Exact>(before: [T], played: Int, other: [T]) -> Bool {
     and is_subsequence(before, other)
 }
 
-// Counts the neighbors that share their widest key.
-pub spec fn alike_neighbors<K: Exact + Equal>(keys: [List<K>]) -> Int {
+// Counts the neighbors that share more than `level` keys.
+pub spec fn alike_neighbors<K: Exact + Equal>(keys: [List<K>], level: Int) -> Int {
   decreases keys.size
 
   if keys.size < 2 { return 0 }
   a = keys[keys.size - 2]
   b = keys[keys.size - 1]
-  alike_neighbors(keys[..keys.size - 1]) + Int(a.size > 0 and b.size > 0 and a[0] == b[0])
+  alike_neighbors(keys[..keys.size - 1], level)
+    + Int(0 <= level < a.size and a[..level + 1].is_prefix_of(b))
 }

@@ -41,23 +41,25 @@ expect fewest_by_level([], ["ax", "ax", "ay", "b"]) == [1, 0, 0]
 expect fewest_by_level(["ax"], ["ax", "ax", "b"]) == [1, 1, 0]
 expect collections(["a", "b", "c"], 2).size == 6
 
-// Returns the fewest neighbors by one artist, over every order that keeps the played part and the
-// queue's order.
-pub fn fewest_in_any_weave(items: [Text], played: Int, added: [Text]) -> Int {
-  var known = Map<Ending, Int>()
+// Returns the collisions by level of the best order that keeps the played part and the queue's
+// order. Lists compare from the front, so that puts artists first, then albums, and then third keys.
+pub fn fewest_in_any_weave(items: [Text], played: Int, added: [Text]) -> List<Int> {
+  var known = Map<Ending, List<Int>>()
   ending = Ending {
     previous: copy items[..played].last() else "",
     queue: copy items[played..],
     added: added.sorted(),
   }
 
-  collisions_by_level(items[..played])[0] + fewest_in(ending, edit known)
+  sum_by_level(collisions_by_level(items[..played]), fewest_in(ending, edit known))
 }
+
+fn sum_by_level(a: [Int], b: [Int]) -> List<Int> { List.filled_by(3, level => a[level] + b[level]) }
 
 // What's left to arrange after the song `previous`.
 data Ending { previous: Text, queue: List<Text>, added: List<Text> }
 
-fn fewest_in(ending: Ending, edit known: Map<Ending, Int>) -> Int {
+fn fewest_in(ending: Ending, edit known: Map<Ending, List<Int>>) -> List<Int> {
   if known.get(ending) is some(fewest) { return fewest }
 
   var choices = List<Ending>()
@@ -70,12 +72,13 @@ fn fewest_in(ending: Ending, edit known: Map<Ending, Int>) -> Int {
     choices.push_unique(Ending { previous: song, queue: ending.queue, added })
   }
 
-  var totals = List<Int>()
+  var totals = List<List<Int>>()
   for next in choices {
-    totals.push(Int(common_keys(ending.previous, next.previous) > 0) + fewest_in(next, edit known))
+    step = collisions_by_level([ending.previous, next.previous])
+    totals.push(sum_by_level(step, fewest_in(next, edit known)))
   }
 
-  fewest = totals.min() else 0
+  fewest = if totals.is_empty() { List.filled(3, 0) } else { totals.sorted()[0] }
   known[ending] = fewest
   fewest
 }
@@ -86,9 +89,10 @@ pub fn sequences(kinds: [Text], size: Int) -> List<List<Text>> {
   sequences(kinds, size - 1).flat_map(rest => kinds.map(kind => rest + [kind]))
 }
 
-expect fewest_in_any_weave(["a", "a", "b"], 0, ["a"]) == 1
-expect fewest_in_any_weave(["a", "a", "b", "b"], 0, ["a", "c"]) == 0
-expect fewest_in_any_weave(["a", "a", "b", "b"], 2, ["c", "c"]) == 1
+expect fewest_in_any_weave(["a", "a", "b"], 0, ["a"]) == [1, 0, 0]
+expect fewest_in_any_weave(["a", "a", "b", "b"], 0, ["a", "c"]) == [0, 0, 0]
+expect fewest_in_any_weave(["a", "a", "b", "b"], 2, ["c", "c"]) == [1, 0, 0]
+expect fewest_in_any_weave(["ax", "ax", "b"], 1, ["ay"]) == [1, 1, 0]
 expect sequences(["a", "b", "c"], 2).size == 9
 
 // Returns every order of the numbers below `count` that begins with those below `played`, and keeps

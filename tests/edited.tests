@@ -2,7 +2,7 @@
 // wouldn't. An added song has a digit, to tell it from the queued ones.
 
 import ./best { collections, collisions_by_level, fewest_in_any_weave, sequences }
-import ./helpers { Keys, song_with, songs, woven }
+import ./helpers { Keys, round_after, song_with, songs, songs_with, woven }
 
 test "a new song doesn't make a third in a row" (seed: Int) {
   expect woven(songs("a a b"), 0, songs("a1"), seed).items == songs("a a b a1")
@@ -56,8 +56,21 @@ test "in every short queue, no weave has fewer neighbors by one artist" {
     for seed, items in sequences(kinds, size) {
       for played in 0..=size {
         order = woven(items, played, added, seed).items
-        expect collisions_by_level(order)[0] == fewest_in_any_weave(items, played, added)
+        expect collisions_by_level(order) == fewest_in_any_weave(items, played, added)
       }
+    }
+  }
+}
+
+test "nor has one fewer from one album, and so on, unless it has more by one artist" {
+  set_time_limit(120s)
+  kinds = songs("axp axq ay bx")
+  size = each(2..=4)
+  played = each(0, 1)
+  for added in collections(kinds + songs("1"), each(2..=4)) {
+    for seed, items in sequences(kinds, size) {
+      order = woven(items, played, added, seed).items
+      expect collisions_by_level(order) == fewest_in_any_weave(items, played, added)
     }
   }
 }
@@ -76,10 +89,13 @@ test "in a longer queue with albums, none has either" (
   new: Additions,
   seed: Int,
 ) {
-  items = in_blocks(history + queue)
+  // With a parent, the choice is all among subgroups.
+  parent = each("", "a")
+  items = in_blocks(history + queue).map(song => parent + song)
   played = in_blocks(history).size
-  order = woven(items, played, in_blocks(new), seed).items
-  expect collisions_by_level(order)[0] == fewest_in_any_weave(items, played, in_blocks(new))
+  added = in_blocks(new).map(song => parent + song)
+  order = woven(items, played, added, seed).items
+  expect collisions_by_level(order) == fewest_in_any_weave(items, played, added)
 }
 
 test "one song separates a pair that shares an album before one that doesn't" (seed: Int) {
@@ -115,4 +131,26 @@ test "in a longer queue, it does too" (history: Additions, queue: Blocks, new: K
   song = parent + song_with(new)
   order = woven(items, played, [song], seed).items
   expect collisions_by_level(order) == fewest_in_any_place(items, played, song)
+}
+
+test "moving an added song never leaves fewer alike neighbors, in an edited queue or a new round" (
+  queue: Blocks,
+  new: Blocks,
+  plays: Few,
+  seed: Int,
+) {
+  blocks = in_blocks(queue)
+  items = if each(false, true) {
+    blocks
+  } else {
+    round_after(blocks, blocks.size, seed).order.items
+  }
+
+  played = min(plays, items.size)
+  added = songs_with(new.flat_map(((keys, count)) => List.filled(count, keys)))
+  order = woven(items, played, added, seed).items
+  for song in added {
+    others = order.filter(other => other != song)
+    expect collisions_by_level(order) == fewest_in_any_place(others, played, song)
+  }
 }
