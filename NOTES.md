@@ -1,8 +1,7 @@
 # Notes
 
 ## Open questions about the spec
-- Should Shuffle change the next song even if that costs a collision? It only arises with two songs
-  unplayed, as in `A1 B1 A2` with one played. For now rule 12 comes first, so `B1` stays next.
+None.
 
 ## Rules that must always hold
 1. Every item that I put in comes out exactly once.
@@ -15,11 +14,11 @@
    order that I was given. On repeat, I'm also told which keys the join's two songs share.
 6. The same items and the same random numbers give me the same order.
 7. Whatever I did to the queue, adding songs leaves as few neighbors by one artist as any order
-   could that keeps the played part and the queue's order. If I haven't edited the queue or gone
-   back in it, the same goes for albums, and for subgroups at every depth. A reshuffled queue counts
-   as unedited.
-8. When I add one song, and several places tie on that count, it takes one with the fewest neighbors
-   that share two keys, then three, and so on.
+   could that keeps the played part and the queue's order. If the queue is from a shuffle or a
+   reshuffle, and I haven't edited it or gone back in it, the same goes for albums, and for subgroups
+   at every depth.
+8. After I add songs, moving one of them to another unplayed place never leaves fewer alike
+   neighbors, counting artists first, then albums, and so on.
 9. I always get an order, unless I say that I've played more songs than there are, or fewer than
    none, or I ask for a negative rest.
 10. I can add a clean copy of the package to a new program as README.md says. It ends with exit
@@ -32,7 +31,8 @@
     group or subgroup. The same goes for a new round and the orders that keep the rest, counting the
     join: the finished round's last song and the new round's first.
 13. When I press Shuffle, a different song is up next, if there's another that can go there without
-    breaking rule 12. The next song is the first unplayed one.
+    breaking rule 12. The next song is the first unplayed one. Shuffle never pays a collision to
+    change it.
 
 ## Other rules that a user would notice
 - Items that are equal are still separate items, so weaving in a song that's there already adds a
@@ -51,7 +51,5 @@
 - Rested songs are spread over the places open to them, and don't all return as their rest ends.
 - New songs on a queued album take random ones of its free spaces, with a slight lean toward the
   end. So they needn't be evenly spaced among themselves, unless the queue needed separators first.
-- When there are too few new songs to separate every pair, no pair has first claim. Among the orders
-  with the fewest, the songs are spread over the pairs, and placed by the random numbers.
-- New songs that have to be next to their own artist in an edited queue still separate that artist's
-  albums where they can, before they're spread out.
+- When there are too few new songs to separate every pair, those that share the most keys have first
+  claim. Among equals, the songs are spread over the pairs, and placed by the random numbers.

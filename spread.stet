@@ -65,7 +65,8 @@ pub fn shuffle<T: Copy + Owned, K: Key + Copy + Owned>(
 
 // Adds items to an order whose first `played` items have been played, or are playing now. Those
 // stay where they are, and the rest keep their order. The new ones go between them, away from their
-// like, and leave as few neighbors that share their widest key as they can.
+// like, and leave as few neighbors that share their widest key as they can, then as few that share
+// two keys, and so on.
 pub fn weave<T: Copy + Owned, K: Key + Copy + Owned>(
   items: [T],
   played: Int,

@@ -15,8 +15,9 @@ pub spec fn is_best_weave<K: Key + Owned>(
   every other: List<List<K>> {
     if is_permutation(other, after) and keeps(before, played, other) {
       every level in 0..(after.map(keys => keys.size).max() else 0) {
-        alike_neighbors(after, level) <= alike_neighbors(other, level)
-          or any wider in 0..level { alike_neighbors(after, wider) < alike_neighbors(other, wider) }
+        alike_neighbors(after, level) <= alike_neighbors(other, level) or any wider in 0..level {
+          alike_neighbors(after, wider) < alike_neighbors(other, wider)
+        }
       }
     }
   }

@@ -80,12 +80,34 @@ pub fn Grouping.is_in(self, item: Size, group: Group) -> Bool {
   @paths[item].get(@levels[group]) == group
 }
 
-// Returns the most keys that any item has.
-pub fn Grouping.depth(self) -> Size { @paths.map(path => path.size).max() else 0 }
+// Counts the keys that two items share.
+pub fn Grouping.keys_shared(self, a: Size, b: Size) -> Size {
+  if max(a, b) < @paths.size { @paths[a].common_prefix(@paths[b]).size } else { 0 }
+}
 
-// Counts the keys that an item shares with the one before it.
-pub fn Grouping.keys_shared_before(self, item: Size) -> Size {
-  if 0 < item < @paths.size { @paths[item - 1].common_prefix(@paths[item]).size } else { 0 }
+// Lists the groups that are too large to separate in any order of these items after `previous`.
+// Each has most of the items, so each lies inside the one before.
+pub fn Grouping.too_large(self, previous: Size?, items: [Size]) -> List<Group> {
+  proved require every item in items { item < @paths.size }
+  proved require if previous is some(item) { item < @paths.size }
+  claim every group in result { group < @levels.size }
+
+  var counts = List<Size>.filled(@levels.size, 0)
+  for at, item in items {
+    invariant counts.size == @levels.size and every count in counts { count <= at }
+
+    for level, group in @paths[item] {
+      invariant counts.size == @levels.size
+      invariant every other, count in counts { count <= at + Int(@levels[other] < level) }
+
+      counts[group] += 1
+    }
+  }
+
+  List<Group>.filled_by(counts.size, group => group).filter(group => {
+    follows = previous is some(item) and @is_in(item, group)
+    2 * counts[group] + Int(follows) > items.size + 1
+  })
 }
 
 // Returns the same groups, with each item known by its position in `order`.

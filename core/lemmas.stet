@@ -164,16 +164,6 @@ pub spec fn is_merge(order: [Int], parts: Parts, queued: Int) -> Bool {
     and every i in queued..order.size { order[i] >= parts.first_new }
 }
 
-pub proof fn starts_as_a_merge(order: [Int], parts: Parts) {
-  require order == range_list(0, parts.count)
-  claim is_merge(order, parts, parts.first_new)
-
-  prove order == range_list(0, parts.first_new) + range_list(parts.first_new, parts.count)
-
-  filter_all(range_list(0, parts.first_new), item => item < parts.first_new)
-  filter_none(range_list(parts.first_new, parts.count), item => item < parts.first_new)
-}
-
 pub proof fn joins_to_a_merge(longer: [Int], rest: [Int], parts: Parts) {
   require longer.size >= parts.played
   require every i in 0..parts.played { longer[i] == i }

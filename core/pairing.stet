@@ -3,28 +3,22 @@
 // position. The number of collisions doesn't depend on how well it does.
 
 import random { Rng }
-import ./grouping { Group, Grouping }
+import ./grouping { Group }
 import ./queue { Queue, are_alike }
 
 // Proposes separators for the pairs that have these gaps. Some may be in their pair's own group.
 pub fn propose_separators(
-  grouping: Grouping,
   queue: Queue,
   times: [F64],
   edit gaps: [Size],
   edit items: [Size],
   edit rng: Rng,
 ) {
-  proved require times.size == queue.groups.size and times.size == grouping.paths.size
-  proved require are_below(items, times.size) and are_below(gaps, times.size)
+  proved require times.size == queue.groups.size and are_below(items, times.size)
   claim is_permutation(gaps, old gaps) and is_permutation(items, old items)
 
-  if items.size == 1 {
-    return propose_for_one(grouping, queue, times, edit gaps, edit items)
-  }
-
   // If the largest group would compete for other groups' pairs, then it chooses among those first.
-  (largest, size) = largest_group(queue.groups, gaps, items)
+  (largest, size) = largest_group(queue, gaps, items)
   goes_first = if size > items.size or gaps.size >= items.size { largest } else { none }
   paired = pair_up_group(queue, goes_first, times, edit gaps, edit items)
   pair_up_others(queue, goes_first, times, edit gaps[paired..], edit items[paired..], edit rng)
@@ -42,7 +36,7 @@ fn pair_up_group(
   claim is_permutation(gaps, old gaps) and is_permutation(items, old items)
   claim result <= min(gaps.size, items.size)
 
-  usable = move_to_front(edit gaps, gap => not are_alike(queue.group_of(gap), group))
+  usable = move_to_front(edit gaps, gap => not are_alike(queue.group_at(gap), group))
   members = move_to_front(edit items, item => are_alike(queue.group_of(item), group))
   pair_up(queue, times, edit gaps[..usable], edit items[..members])
 }
@@ -81,31 +75,11 @@ fn pair_up_willing(
   rng.shuffle(edit items[paired..])
 }
 
-// A single item separates one of the pairs that share the most keys, among those that it can.
-fn propose_for_one(
-  grouping: Grouping,
-  queue: Queue,
-  times: [F64],
-  edit gaps: [Size],
-  edit items: [Size],
-) {
-  proved require items.size == 1 and are_below(items, times.size)
-  claim is_permutation(gaps, old gaps) and is_permutation(items, old items)
-
-  group = queue.group_of(items[0])
-  usable = move_to_front(edit gaps, gap => queue.has_room(gap, group))
-  most = gaps[..usable].map(gap => grouping.keys_shared_before(gap)).max()
-  best = move_to_front(edit gaps[..usable], gap => grouping.keys_shared_before(gap) == most)
-  _ = pair_up(queue, times, edit gaps[..best], edit items)
-}
-
 // Returns the group of new items that has the most items and pairs together, and that number.
-fn largest_group(groups: [Group?], gaps: [Size], items: [Size]) -> (Group?, Int) {
-  proved require are_below(items, groups.size) and are_below(gaps, groups.size)
-
-  pairs = gaps.filter_map(gap => groups[gap]).sorted()
+fn largest_group(queue: Queue, gaps: [Size], items: [Size]) -> (Group?, Int) {
+  pairs = gaps.filter_map(gap => queue.group_at(gap)).sorted()
   var largest: Group? = none, most = 0
-  new = items.filter_map(item => groups[item]).sorted()
+  new = items.filter_map(item => queue.group_of(item)).sorted()
   for group in new {
     size = copies_in(new, group) + copies_in(pairs, group)
     if size > most {
@@ -248,7 +222,7 @@ fn last_choices(offered: [F64], wanted: [F64], share: F64) -> (List<Size>, Bool)
 }
 
 // Puts the entries that pass a test first, and returns how many there are.
-fn move_to_front(edit entries: [Size], passes: pure fn(Size) -> Bool) -> Size {
+pub fn move_to_front(edit entries: [Size], passes: pure fn(Size) -> Bool) -> Size {
   claim is_permutation(entries, old entries) and result <= entries.size
 
   entries.sort_by(entry => not passes(entry))

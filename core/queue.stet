@@ -1,5 +1,9 @@
 // Looks at a queue at one level of its groups, and puts new items in its gaps. A gap has the number
 // of the item that comes after it, so they run from `played` to `first_new`, which is the end.
+//
+// The level is the top one, or else that of one parent's subgroups. Then all that's outside the
+// parent counts as one more group, and so do the queue's ends. So a gap that has none of the
+// parent's members beside it is a pair to separate.
 
 import ./grouping { Group, Grouping }
 import ./parts { Parts }
@@ -7,13 +11,20 @@ import ./parts { Parts }
 pub type Queue {
   pub readonly parts: Parts,
   pub readonly groups: List<Group?>,  // For each item, old or new, its group at this level.
+  pub readonly outside: Group?,       // The parent's own number stands for what's outside it.
 } where groups.size == parts.count
 
-pub fn Queue.new(grouping: Grouping, level: Size, parts: Parts) -> Queue {
+pub fn Queue.new(grouping: Grouping, parent: Group?, parts: Parts) -> Queue {
   require parts.count == grouping.paths.size
   claim result.parts == parts
 
-  Queue { parts, groups: grouping.paths.map(path => copy path.get(level)) }
+  groups = grouping.paths.map(path => {
+    group = parent else return copy path.first()
+    level = path.find(group) else return parent
+    copy path.get(level + 1)
+  })
+
+  Queue { parts, groups, outside: parent }
 }
 
 pub fn are_alike(a: Group?, b: Group?) -> Bool { a is not none and a == b }
@@ -34,13 +45,16 @@ pub fn Queue.time_of(self, gap: Size) -> F64 {
 // Returns the groups of the old items on each side of a gap.
 pub fn Queue.around(self, gap: Size) -> (Group?, Group?) {
   (
-    if 0 < gap <= @parts.first_new { @groups[gap - 1] } else { none },
-    if gap < @parts.first_new { @groups[gap] } else { none },
+    if 0 < gap <= @parts.first_new { @groups[gap - 1] } else { @outside },
+    if gap < @parts.first_new { @groups[gap] } else { @outside },
   )
 }
 
 // Whether a gap is between alike neighbors.
 pub fn Queue.is_in_pair(self, gap: Size) -> Bool { are_alike(@around(gap).0, @around(gap).1) }
+
+// Returns the group of the pair that has this gap.
+pub fn Queue.group_at(self, gap: Size) -> Group? { @around(gap).0 }
 
 // Whether a member of a group could go in a gap without being next to another.
 pub fn Queue.has_room(self, gap: Size, group: Group?) -> Bool {

@@ -1,26 +1,36 @@
-// Uses new items to separate the alike neighbors in a queue that was edited.
+// Uses new items to separate the alike neighbors in a queue that was edited, so as to leave the
+// fewest that share one key, then the fewest that share two, and so on.
 //
-// Each item can separate one pair, unless it's in that pair's group. So either the items or the
-// pairs run out, or else all that are left of both are in one group, which is called crowded here.
+// A group overflows if it's too large to separate, and has a new member for every gap that has none
+// beside it. The best orders fill each of those gaps with a member, and put every new outsider
+// between two members. They differ only in how well they separate its subgroups. So just one level
+// has to be looked at, which is the one inside the narrowest group that overflows, or else the top.
+//
+// There, each item can separate one pair, unless it's in that pair's group. So either the items or
+// the pairs run out, or else all that are left of both are in one group, which is called crowded
+// here. That one doesn't overflow, so it has free gaps enough for its other items.
 
 import random { Rng }
 import ./grouping { Group, Grouping }
 import ./lemmas { is_merge }
-import ./pairing { are_below, pair_up, propose_separators }
+import ./pairing { are_below, move_to_front, pair_up, propose_separators }
+import ./parts { Parts }
 import ./queue { Queue, are_alike }
 
-// Separates as many pairs as can be. Returns the longer queue, and the items that aren't in it yet.
+// Returns the longer queue, and the items that aren't in it yet. If there are any, then the longer
+// queue has no collision that it could have avoided.
 pub fn separate(
   grouping: Grouping,
-  queue: Queue,
+  parts: Parts,
   times: [F64],
   edit rng: Rng,
 ) -> (List<Size>, List<Size>) {
-  proved require times.size == queue.groups.size and times.size == grouping.paths.size
+  proved require times.size == parts.count and times.size == grouping.paths.size
   claim never panics
   claim terminates
-  claim is_merge(result.0 + result.1, queue.parts, result.0.size)
+  claim is_merge(result.0 + result.1, parts, result.0.size)
 
+  queue = Queue(grouping, narrowest_overflowing(grouping, parts), parts)
   (gaps, items, crowded) = match_up(grouping, queue, times, edit rng)
   var in_gap = List<Size?>.filled(queue.parts.first_new + 1, none)
   var left_over = queue.fill(edit in_gap, gaps, items)
@@ -36,6 +46,18 @@ pub fn separate(
   (longer_queue(queue, in_gap, left_over), left_over)
 }
 
+fn narrowest_overflowing(grouping: Grouping, parts: Parts) -> Group? {
+  proved require parts.count == grouping.paths.size
+
+  for group in reverse grouping.too_large(Size.of(parts.played - 1), parts.unplayed()) {
+    queue = Queue(grouping, group, parts)
+    free_gaps = queue.gaps().count(gap => queue.is_in_pair(gap) and queue.group_at(gap) == group)
+    if queue.new_items().count(item => queue.group_of(item) != group) >= free_gaps { return group }
+  }
+
+  none
+}
+
 fn longer_queue(queue: Queue, in_gap: [Size?], left_over: [Size]) -> List<Size> {
   proved require queue.is_filling(in_gap) and queue.are_new(left_over)
   proved require every item in 0..queue.parts.count {
@@ -49,8 +71,8 @@ fn longer_queue(queue: Queue, in_gap: [Size?], left_over: [Size]) -> List<Size> 
   longer
 }
 
-// Lists the pairs' gaps and the new items so that as many as possible are at the same position as a
-// partner from another group. Also returns the crowded group, if there is one.
+// Lists the gaps of the pairs to separate, and the new items with a separator for each of them
+// first. Also returns the crowded group, if some pairs and some items are left.
 fn match_up(
   grouping: Grouping,
   queue: Queue,
@@ -58,7 +80,7 @@ fn match_up(
   edit rng: Rng,
 ) -> (List<Size>, List<Size>, Group?) {
   proved require times.size == queue.groups.size and times.size == grouping.paths.size
-  claim every gap in result.0 { queue.parts.played <= gap < queue.parts.first_new }
+  claim every gap in result.0 { queue.parts.played <= gap <= queue.parts.first_new }
   claim queue.are_new(result.1)
   claim every item in 0..queue.parts.count {
     result.1.count_of(item) == Int(item >= queue.parts.first_new)
@@ -66,20 +88,87 @@ fn match_up(
 
   var gaps = queue.gaps().filter(gap => queue.is_in_pair(gap))
   var items = queue.new_items()
-  prove every gap in gaps { queue.parts.played <= gap < queue.parts.first_new }
-  propose_separators(grouping, queue, times, edit gaps, edit items, edit rng)
-  prove every gap in gaps { queue.parts.played <= gap < queue.parts.first_new }
-  prove queue.are_new(items)
-
-  // A pair's gap has the number of its second item, so that gives its group too.
-  crowded = if gaps.size <= items.size {
-    untangle(gaps, edit items, queue.groups)
-  } else {
-    untangle(items, edit gaps, queue.groups)
-  }
-
+  prove every gap in gaps { queue.parts.played <= gap <= queue.parts.first_new }
+  chosen = choose_pairs(grouping, queue, times, edit gaps, edit items, edit rng)
+  prove every gap in gaps { queue.parts.played <= gap <= queue.parts.first_new }
+  crowded = if chosen < min(gaps.size, items.size) { queue.group_at(gaps[chosen]) } else { none }
+  gaps.truncate(chosen)
+  untangle(queue, gaps, edit items)
   proof lemmas.has_each_once(items, queue.parts.first_new, queue.parts.count)
   (gaps, items, crowded)
+}
+
+// Brings forward as many pairs as can be separated, with an item proposed for each, and returns how
+// many that is. Those that share the most keys have first claim, and the draft chooses among
+// equals.
+fn choose_pairs(
+  grouping: Grouping,
+  queue: Queue,
+  times: [F64],
+  edit gaps: [Size],
+  edit items: [Size],
+  edit rng: Rng,
+) -> Size {
+  proved require times.size == queue.groups.size and are_below(items, times.size)
+  claim is_permutation(gaps, old gaps) and is_permutation(items, old items)
+  claim result <= gaps.size
+
+  var tally = Tally.new(queue, items)
+  for rank in reverse Set.of(gaps.map(gap => rank_of(grouping, queue, gap))).keys().sorted() {
+    invariant is_permutation(gaps, old gaps) and is_permutation(items, old items)
+    invariant tally.chosen <= min(gaps.size, items.size) and tally.items == items.size
+    invariant are_below(items, times.size)
+
+    from = tally.chosen
+    to = from + move_to_front(edit gaps[from..], gap => {
+      rank_of(grouping, queue, gap) == rank and tally.has_separator(queue.group_at(gap))
+    })
+
+    propose_separators(queue, times, edit gaps[from..to], edit items[from..], edit rng)
+    for at in from..to {
+      invariant is_permutation(gaps, old gaps)
+      invariant tally.chosen <= min(at, items.size) and tally.items == items.size
+
+      group = queue.group_at(gaps[at])
+      if tally.has_separator(group) {
+        gaps.swap(tally.chosen, at)
+        tally.add(group)
+      }
+    }
+  }
+
+  tally.chosen
+}
+
+// A gap outside the parent ranks highest, since leaving it empty would cost the parent a collision.
+fn rank_of(grouping: Grouping, queue: Queue, gap: Size) -> Int {
+  if gap == 0 or queue.group_at(gap) == queue.outside { return Int.max_value() }
+  grouping.keys_shared(gap - 1, gap)
+}
+
+// Counts the pairs that have been chosen. They can all be separated, so long as they don't
+// outnumber the new items, and those in each group don't outnumber the new items outside it.
+type Tally {
+  items: Size,
+  chosen: Size = 0,
+  taken: Map<Group?, Int> = Map(),  // For each group, its new items and its chosen pairs.
+}
+
+fn Tally.new(queue: Queue, items: [Size]) -> Tally {
+  var tally = Tally { items: items.size }
+  for item in items { tally.taken.increment(queue.group_of(item)) }
+  tally
+}
+
+fn Tally.has_separator(self, group: Group?) -> Bool {
+  max(@chosen, @taken.get(group) else 0) < @items
+}
+
+fn Tally.add(edit self, group: Group?) {
+  require @has_separator(group)
+
+  @chosen += 1
+  @taken.increment(group)
 }
 
 // Puts a group's items in gaps that aren't next to a member. Returns those that are left over.
@@ -105,33 +194,27 @@ fn fill_free_gaps(
   queue.fill(edit in_gap, gaps, items)
 }
 
-// Reorders `moving` so that none of its items is like the one at the same position in `fixed`. If
-// that can't be done, it returns the crowded group, which then has an item at every position.
-fn untangle(fixed: [Size], edit moving: [Size], groups: [Group?]) -> Group? {
-  proved require are_below(fixed, groups.size) and are_below(moving, groups.size)
-  claim is_permutation(moving, old moving)
+// Reorders the items so that none is in the group of the gap at the same position.
+fn untangle(queue: Queue, gaps: [Size], edit items: [Size]) {
+  claim is_permutation(items, old items)
 
   // A swap with any position that lacks the group mends a clash. So those that wait are all of one
   // group, and the second lap is for any that the first couldn't mend.
   var clashes = List<Size>(), group: Group? = none
   for lap in 0..2 {
-    invariant is_permutation(moving, old moving) and are_below(moving, groups.size)
-    invariant are_below(clashes, moving.size)
+    invariant is_permutation(items, old items) and are_below(clashes, items.size)
 
-    for at in 0..moving.size {
-      invariant is_permutation(moving, old moving) and are_below(moving, groups.size)
-      invariant are_below(clashes, moving.size)
+    for at in 0..items.size {
+      invariant is_permutation(items, old items) and are_below(clashes, items.size)
 
-      here = groups[moving[at]]
-      opposite = if at < fixed.size { groups[fixed[at]] } else { none }
+      here = queue.group_of(items[at])
+      opposite = if at < gaps.size { queue.group_at(gaps[at]) } else { none }
       if here != group and opposite != group and clashes.pop() is some(clash) {
-        moving.swap(at, clash)
+        items.swap(at, clash)
       } else if lap == 0 and are_alike(here, opposite) {
         clashes.push(at)
         group = here
       }
     }
   }
-
-  if clashes.is_empty() { none } else { group }
 }

@@ -42,7 +42,8 @@ expect fewest_by_level(["ax"], ["ax", "ax", "b"]) == [1, 1, 0]
 expect collections(["a", "b", "c"], 2).size == 6
 
 // Returns the collisions by level of the best order that keeps the played part and the queue's
-// order. Lists compare from the front, so that puts artists first, then albums, and then third keys.
+// order. Lists compare from the front, so that puts artists first, then albums, and then third
+// keys.
 pub fn fewest_in_any_weave(items: [Text], played: Int, added: [Text]) -> List<Int> {
   var known = Map<Ending, List<Int>>()
   ending = Ending {
