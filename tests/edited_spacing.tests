@@ -1,6 +1,6 @@
 // Where new songs go in an edited queue, among the orders that have the fewest collisions.
 
-import ./helpers { gap_range, library, loners, shuffled, songs, woven }
+import ./helpers { gap_range, library, loners, position_of_first, shuffled, songs, woven }
 
 fn ten_blocks() -> List<Text> {
   library(songs("a b c d e f g h i j").map(artist => (artist, 10)))
@@ -70,6 +70,23 @@ test "an artist isn't used up on an album that single songs could separate" (
   order = woven(with_album_at(place), 0, library([("n", 5)]) + loners(30), seed)
   expect order.collisions.is_empty()
   expect order.items[place..place + 61].count(song => song.starts_with("n")) <= 3
+}
+
+test "an artist isn't used up on an album that queued artists' new songs could separate" {
+  set_time_limit(120s)
+  artists = songs("a b c d e f g h i j")
+  added = library([("nx", 12)]) + artists.flat_map(artist => library([("{artist}y", 2)]))
+  queued = artists.flat_map(artist => library([("{artist}x", 30)]))
+  var shared = 0
+  for seed in 0..1000 {
+    order = woven(library([("px", 12)]) + shuffled(queued, seed).items, 1, added, seed)
+    expect order.collisions.is_empty()
+
+    album = order.items[..position_of_first(order, "px11")]
+    if album.count(song => song.starts_with("n")) <= 3 { shared += 1 }
+  }
+
+  expect shared >= 950
 }
 
 test "an artist's new songs are spread over the pairs that they can separate" (seed: Int) {
