@@ -89,6 +89,34 @@ test "an artist isn't used up on an album that queued artists' new songs could s
   expect shared >= 950
 }
 
+type Count = Int where 1 <= it <= 12
+type Queued = Int where 0 <= it <= 30
+
+test "the new groups share an album's separating, whatever the queue has of each" (
+  pairs: Count,
+  new: [Count; 8],
+  queued: [Queued; 8],
+  place: Place,
+  seed: Int,
+) {
+  // With a parent, the artists are subgroups, and the album may be in it too.
+  (parent, of_artists) = each(("", ""), ("p", "p"), ("", "p"))
+  artists = songs("b c d e f g h i").map(artist => of_artists + artist)
+  others = library(List.filled_by(8, i => (artists[i][..], queued[i])))
+  shuffle = shuffled(others + library([(parent, 200)]), seed).items
+  items = shuffle[..place] + library([("{parent}a", pairs + 1)]) + shuffle[place..]
+  added = library(List.filled_by(8, i => (artists[i][..], new[i])))
+  order = woven(items, 0, added, seed)
+  album = order.items[position_of_first(order, "{parent}a")..].first_items(2 * pairs)
+
+  // Each can give one, and a part of the others that suits its size. Two more may be due there
+  // anyway.
+  for i, artist in artists {
+    share = 1 + (max(pairs - 8, 0) * new[i]).ceil_div(new.sum())
+    expect album.count(song => song.starts_with(artist)) <= share + 2
+  }
+}
+
 test "an artist's new songs are spread over the pairs that they can separate" (seed: Int) {
   order = woven(library([("ax", 50), ("b", 50)]), 0, library([("ay", 6)]), seed)
   expect order.collisions.size == 92 and is_in_each_third(order.items[50..], "ay")
