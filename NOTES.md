@@ -51,5 +51,7 @@ None.
 - Rested songs are spread over the places open to them, and don't all return as their rest ends.
 - New songs on a queued album take random ones of its free spaces, with a slight lean toward the
   end. So they needn't be evenly spaced among themselves, unless the queue needed separators first.
+- Where the queue's pairs need more separators than are due there, each new group gives one, and then
+  more in proportion to its new songs.
 - When there are too few new songs to separate every pair, those that share the most keys have first
   claim. Among equals, the songs are spread over the pairs, and placed by the random numbers.

@@ -80,6 +80,13 @@ pub fn Grouping.is_in(self, item: Size, group: Group) -> Bool {
   @paths[item].get(@levels[group]) == group
 }
 
+// Returns the most keys that any item has.
+pub fn Grouping.depth(self) -> Size { @paths.map(path => path.size).max() else 0 }
+
+pub fn Grouping.group_at(self, item: Size, level: Size) -> Group? {
+  if item < @paths.size { copy @paths[item].get(level) } else { none }
+}
+
 // Counts the keys that two items share.
 pub fn Grouping.keys_shared(self, a: Size, b: Size) -> Size {
   if max(a, b) < @paths.size { @paths[a].common_prefix(@paths[b]).size } else { 0 }

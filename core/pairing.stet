@@ -3,11 +3,12 @@
 // position. The number of collisions doesn't depend on how well it does.
 
 import random { Rng }
-import ./grouping { Group }
+import ./grouping { Group, Grouping }
 import ./queue { Queue, are_alike }
 
 // Proposes separators for the pairs that have these gaps. Some may be in their pair's own group.
 pub fn propose_separators(
+  grouping: Grouping,
   queue: Queue,
   times: [F64],
   edit gaps: [Size],
@@ -21,7 +22,15 @@ pub fn propose_separators(
   (largest, size) = largest_group(queue, gaps, items)
   goes_first = if size > items.size or gaps.size >= items.size { largest } else { none }
   paired = pair_up_group(queue, goes_first, times, edit gaps, edit items)
-  pair_up_others(queue, goes_first, times, edit gaps[paired..], edit items[paired..], edit rng)
+  pair_up_others(
+    grouping,
+    queue,
+    goes_first,
+    times,
+    edit gaps[paired..],
+    edit items[paired..],
+    edit rng,
+  )
 }
 
 // Pairs a group's items with gaps that aren't its own. Returns how many pairs that is.
@@ -43,6 +52,7 @@ fn pair_up_group(
 
 // Pairs the items that aren't in a group with any of the gaps.
 fn pair_up_others(
+  grouping: Grouping,
   queue: Queue,
   group: Group?,
   times: [F64],
@@ -54,10 +64,11 @@ fn pair_up_others(
   claim is_permutation(gaps, old gaps) and is_permutation(items, old items)
 
   others = move_to_front(edit items, item => not are_alike(queue.group_of(item), group))
-  pair_up_willing(queue, times, edit gaps, edit items[..others], edit rng)
+  pair_up_willing(grouping, queue, times, edit gaps, edit items[..others], edit rng)
 }
 
 fn pair_up_willing(
+  grouping: Grouping,
   queue: Queue,
   times: [F64],
   edit gaps: [Size],
@@ -67,7 +78,7 @@ fn pair_up_willing(
   proved require are_below(items, times.size)
   claim is_permutation(gaps, old gaps) and is_permutation(items, old items)
 
-  willing = most_willing(queue, times, gaps, edit items)
+  willing = most_willing(grouping, queue, times, gaps, edit items)
   paired = pair_up(queue, times, edit gaps, edit items[..willing])
 
   // These stand in for any that clash, so they mustn't all come from the start of the queue.
@@ -97,7 +108,13 @@ fn copies_in(sorted: [Group], group: Group) -> Int {
 
 // Brings forward the items that are within about half of their group's step of a gap, or are its
 // only member, and enough others to fill the gaps. Returns how many that is.
-fn most_willing(queue: Queue, times: [F64], gaps: [Size], edit items: [Size]) -> Size {
+fn most_willing(
+  grouping: Grouping,
+  queue: Queue,
+  times: [F64],
+  gaps: [Size],
+  edit items: [Size],
+) -> Size {
   proved require are_below(items, times.size)
   claim is_permutation(items, old items) and result <= items.size
 
@@ -105,13 +122,38 @@ fn most_willing(queue: Queue, times: [F64], gaps: [Size], edit items: [Size]) ->
 
   places = gaps.sorted().map(gap => queue.time_of(gap))
   groups = queue.groups[queue.parts.played..].filter_map(group => group).sorted()
-  steps = List.filled_by(times.size, item => {
+  distances = times.map(time => distance_to(places, time))
+  is_willing = List.filled_by(times.size, item => {
     size = if queue.group_of(item) is some(group) { copies_in(groups, group) } else { 1 }
-    distance_to(places, times[item]) * F64(size - 1)
+    distances[item] * F64(size - 1) <= 0.5
   })
 
-  items.sort_by(item => steps[item])
-  max(gaps.size, items.count(item => steps[item] <= 0.5))
+  items.sort_by(item => distances[item])
+  if items.count(item => is_willing[item]) < gaps.size {
+    // Wider groups go last, so that their shares count most.
+    for level in reverse 0..grouping.depth() {
+      take_turns(edit items, item => grouping.group_at(item, level))
+    }
+
+    take_turns(edit items, item => queue.group_of(item))
+  }
+
+  max(gaps.size, move_to_front(edit items, item => is_willing[item]))
+}
+
+// Reorders items so that every group gives one, and then each gives more at a rate that suits its
+// number of them. A group's own items keep their order.
+fn take_turns(edit items: [Size], group_of: pure fn(Size) -> Group?) {
+  claim is_permutation(items, old items)
+
+  var turns = Map<Size, F64>()
+  for group, members in items.group_by(item => group_of(item)) {
+    if group is none { continue }
+    for i, item in members { turns[item] = F64(i) / F64(members.size) }
+  }
+
+  // An item that's in no group goes with the first of each.
+  items.sort_by(item => turns.get(item) else 0.0)
 }
 
 fn distance_to(places: [F64], time: F64) -> F64 {

@@ -124,7 +124,7 @@ fn choose_pairs(
       rank_of(grouping, queue, gap) == rank and tally.has_separator(queue.group_at(gap))
     })
 
-    propose_separators(queue, times, edit gaps[from..to], edit items[from..], edit rng)
+    propose_separators(grouping, queue, times, edit gaps[from..to], edit items[from..], edit rng)
     for at in from..to {
       invariant is_permutation(gaps, old gaps)
       invariant tally.chosen <= min(at, items.size) and tally.items == items.size
