@@ -141,3 +141,67 @@ data Beginning { members: Int, ends_inside: Bool }
 expect fewest_in_any_round(["a", "a", "b", "b"], 1, "a") == 0
 expect fewest_in_any_round(["a", "a", "b", "b"], 2, "a") == 1
 expect fewest_in_any_round(["a", "b", "a"], 0, "a") == 1
+
+// What's left to arrange, for `shortest_runs`.
+pub data Remainder {
+  played: List<Text>,
+  queue: List<Text> = [],    // These keep their order.
+  free: List<Text> = [],     // These can go anywhere.
+  resting: List<Text> = [],  // These can't go in the next `rest` places.
+  rest: Int = 0,
+}
+
+// Of the orders with the fewest collisions, returns the least length of artist a's longest run. A
+// run counts, with any songs of it that were played, unless all of them were.
+pub fn shortest_runs(remainder: Remainder) -> Int {
+  var known = Map<(Remainder, Int), (List<Int>, Int)>()
+  run = remainder.played.split_where(song => not song.starts_with("a")).last()?.size else 0
+  best_runs(remainder, run, edit known).1
+}
+
+// Returns the collisions by level, and the longest run.
+fn best_runs(
+  left: Remainder,
+  run: Int,
+  edit known: Map<(Remainder, Int), (List<Int>, Int)>,
+) -> (List<Int>, Int) {
+  if known.get((left, run)) is some(best) { return best }
+
+  var choices = List<Remainder>()
+  later = Remainder { ..left, rest: max(left.rest - 1, 0) }
+  if left.queue.first() is some(head) {
+    choices.push(Remainder { ..later, played: [head], queue: copy left.queue[1..] })
+  }
+
+  for song in Set.of(left.free) {
+    choices.push(Remainder { ..later, played: [song], free: without(left.free, song) })
+  }
+
+  for song in Set.of(left.resting) {
+    if left.rest > 0 { break }
+    choices.push(Remainder { ..later, played: [song], resting: without(left.resting, song) })
+  }
+
+  var totals = List<(List<Int>, Int)>()
+  for next in choices {
+    longer = if next.played[0].starts_with("a") { run + 1 } else { 0 }
+    (collisions, longest) = best_runs(next, longer, edit known)
+    step = collisions_by_level(left.played.last_items(1) + next.played)
+    totals.push((sum_by_level(step, collisions), max(longer, longest)))
+  }
+
+  best = if totals.is_empty() { (List.filled(3, 0), 0) } else { totals.sorted()[0] }
+  known[(left, run)] = best
+  best
+}
+
+fn without(songs: [Text], song: Text) -> List<Text> {
+  at = songs.find(song) else panic("the song is there")
+  songs[..at] + songs[at + 1..]
+}
+
+expect shortest_runs(Remainder { played: [], free: ["a", "a", "a", "a", "b"] }) == 2
+expect shortest_runs(Remainder { played: [], free: ["ax", "ax", "ax", "ay", "b"] }) == 3
+expect shortest_runs(Remainder { played: ["a", "a"], free: ["a", "a", "b"] }) == 2
+expect shortest_runs(Remainder { played: [], queue: ["a", "a", "a", "b"], free: ["a"] }) == 3
+expect shortest_runs(Remainder { played: ["b"], free: ["a", "a", "a"], resting: ["b"], rest: 3 }) == 3

@@ -1,7 +1,7 @@
 // The runs that a group plays in when it's too large to separate.
 
-import ./best { collisions_by_level }
-import ./helpers { library, loners, reshuffled, round_after, shuffled, woven }
+import ./best { Remainder, collections, collisions_by_level, shortest_runs }
+import ./helpers { library, loners, reshuffled, round_after, shuffled, songs, woven }
 
 // Lists the lengths of a group's runs, from first to last.
 fn runs_of(order: [Text], group: Str) -> List<Int> {
@@ -51,4 +51,111 @@ test "they're short after a reshuffle, in a new round and after a weave" {
 test "keeping an album apart comes before its artist's runs" (seed: Int) {
   order = shuffled(library([("ax", 6), ("ay", 2)]) + loners(3), seed).items
   expect collisions_by_level(order) == [4, 0, 0] and longest_run(order, "a") == 3
+}
+
+// Whether artist a is too large to separate in what follows the played part.
+fn is_too_large(order: [Text], played: Int) -> Bool {
+  members = order[max(played - 1, 0)..].count(song => song.starts_with("a"))
+  members - 1 > order[played..].count(song => not song.starts_with("a"))
+}
+
+// Measures artist a's runs as `shortest_runs` does.
+fn longest_after(order: [Text], played: Int) -> Int {
+  var longest = 0, run = 0
+  for place, song in order {
+    run = if song.starts_with("a") { run + 1 } else { 0 }
+    if place >= played { longest = max(longest, run) }
+  }
+
+  longest
+}
+
+test "in every short shuffle, no order with as few collisions has shorter runs" {
+  for seed, items in collections(songs("axp axq ay az b"), each(3..=9)) {
+    if not is_too_large(items, 0) { continue }
+    expect longest_run(shuffled(items, seed).items, "a")
+      == shortest_runs(Remainder { played: [], free: items })
+  }
+}
+
+type Many = Int where 0 <= it <= 16
+type Few = Int where 0 <= it <= 5
+
+fn copies(sizes: [(Str, Int)]) -> List<Text> {
+  sizes.flat_map(((song, count)) => List.filled(count, "{song}"))
+}
+
+test "in a longer shuffle, none has either" (large: Many, small: [Few; 3], seed: Int) {
+  items = copies([("axp", large), ("axq", small[0]), ("ay", small[1]), ("b", small[2])])
+  if not is_too_large(items, 0) { return }
+  expect longest_run(shuffled(items, seed).items, "a")
+    == shortest_runs(Remainder { played: [], free: items })
+}
+
+type Hundreds = Int where 0 <= it <= 300
+
+test "where no album is in the way, a group's runs differ by one at most" (
+  extra: Hundreds,
+  others: Hundreds,
+  seed: Int,
+) {
+  size = others + 2 + extra
+  (sizes, group) = each(
+    ([("ax", size), ("ay", 0), ("az", 0), ("", others)], "a"),
+    ([("ax", size), ("ay", size), ("az", size), ("", others)], "a"),
+    ([("ax", size), ("ay", others / 2), ("az", others - others / 2), ("", 0)], "ax"),
+  )
+
+  runs = runs_of(shuffled(library(sizes), seed).items, group).sorted()
+  expect runs.size == others + 1 and runs[others] - runs[0] <= 1
+}
+
+// Some runs of artist a, with a song that has no keys between each and the next.
+type Runs = List<Few> where 1 <= it.size <= 6
+
+fn in_runs(runs: Runs) -> List<Text> { runs.map(size => copies([("a", size)])).join(songs("1")) }
+
+test "a reshuffle's runs are as short as the played part allows" (
+  runs: Runs,
+  plays: Many,
+  seed: Int,
+) {
+  items = in_runs(runs)
+  played = min(plays, items.size)
+
+  // If the only song that could cut a run is next already, then Shuffle has to put it off.
+  if not is_too_large(items, played) or items[played..].find_last("1") == 0 { return }
+  expect longest_after(reshuffled(items, played, seed).items, played)
+    == shortest_runs(Remainder { played: copy items[..played], free: copy items[played..] })
+}
+
+test "a new round's runs are as short as the rest allows" (runs: Runs, seed: Int) {
+  items = in_runs(runs)
+  for rest in 0..=items.size / 2 {
+    order = items + round_after(items, rest, seed).order.items
+    if not is_too_large(order, items.size) { continue }
+
+    free = copy items[..items.size - rest]
+    expect longest_after(order, items.size)
+      == shortest_runs(Remainder { played: items, free, resting: copy items[free.size..], rest })
+  }
+}
+
+test "a weave's runs are as short as the queue's order allows" (
+  runs: Runs,
+  plays: Few,
+  new: (Many, Few),
+  seed: Int,
+) {
+  items = in_runs(runs)
+  played = min(plays, items.size)
+  added = copies([("a", new.0), ("c", new.1)])
+  order = woven(items, played, added, seed).items
+  if not is_too_large(order, played) { return }
+
+  expect longest_after(order, played) == shortest_runs(Remainder {
+    played: copy items[..played],
+    queue: copy items[played..],
+    free: added,
+  })
 }
