@@ -33,6 +33,8 @@ None.
 13. When I press Shuffle, a different song is up next, if there's another that can go there without
     breaking rule 12. The next song is the first unplayed one. Shuffle never pays a collision to
     change it.
+14. In a fresh shuffle, an artist who's too large to separate has no run longer than need be, unless
+    that keeps an album apart.
 
 ## Other rules that a user would notice
 - Items that are equal are still separate items, so weaving in a song that's there already adds a
@@ -45,7 +47,9 @@ None.
 - After a weave or a reshuffle, the figures and the collisions cover the whole order, including the
   played part. A new round's cover that round alone, without the join.
 - An order doesn't wrap around, so its last item and its first aren't neighbors.
-- When a group is too large to separate, a fresh shuffle begins and ends with it.
+- When a group is too large to separate, a fresh shuffle begins and ends with it. The other songs cut
+  it into runs as even as can be, and the random numbers choose which are the longer. The fewest
+  collisions come first, then an artist's runs, and then an album's.
 - A new or reshuffled song is drafted away from one by its artist that was just played, and an
   artist who closed a round is kept from the next one's opening where there's room.
 - Rested songs are spread over the places open to them, and don't all return as their rest ends.

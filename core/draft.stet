@@ -7,7 +7,7 @@ import ./parts { Parts }
 
 // The furthest that a member strays from even spacing, as a part of its group's step. Without this,
 // groups of one size would take turns in the same order throughout.
-const max_jitter = 0.2
+pub const max_jitter = 0.2
 
 // Returns a time for each item. Queued items are evenly spaced, and played ones are before 0.
 //

@@ -202,7 +202,7 @@ fn squeezed(drafted: [F64], places: [F64]) -> List<F64> {
 
 // Brings forward an entry of `offers` for each wanted time, the nearest that leaves room for the
 // later ones. `offered` has their times, and both lists of times rise.
-fn choose(edit offers: [Size], offered: [F64], wanted: [F64]) {
+pub fn choose(edit offers: [Size], offered: [F64], wanted: [F64]) {
   proved require wanted.size <= offered.size and offered.size == offers.size
   claim is_permutation(offers, old offers)
 

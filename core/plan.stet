@@ -9,6 +9,7 @@ import ./grouping { Grouping }
 import ./lemmas { is_merge }
 import ./parts { Parts }
 import ./repair { is_well_spread, repair, was_spread }
+import ./runs { even_runs }
 import ./separate { separate }
 
 // Returns the items in their final order.
@@ -21,6 +22,10 @@ pub fn plan(grouping: Grouping, parts: Parts, edit rng: Rng) -> List<Size> {
   claim if was_spread(grouping, parts) { is_spread_after(grouping, result, parts.played) }
 
   times = draft_times(grouping, parts, edit rng)
+  if parts.played == parts.first_new {
+    return repair(grouping, parts, even_runs(grouping, parts, times, edit rng))
+  }
+
   if is_well_spread(grouping, parts) { return repair(grouping, parts, times) }
 
   // `numbered` and `now` know each item by its position in `order`.

@@ -9,6 +9,7 @@ import ./lemmas { is_merge }
 import ./parts { Parts }
 import ./pool { Pool, Rule, another_is_admitted, some_item_is_admitted }
 import ./repair { can_go_next, repair, unplayed, was_spread }
+import ./runs { even_runs }
 
 // At worst, with a few items left, about half of the drafts leave the same one next. If all of
 // these do, another goes ahead of it in the last, so the next item changes however they fall.
@@ -26,14 +27,14 @@ pub fn plan_reshuffle(grouping: Grouping, parts: Parts, edit rng: Rng) -> List<S
 
   was_next = parts.played
   rule = rule_for_next(grouping, parts.played)
-  var times = draft_times(grouping, parts, edit rng)
+  var times = even_runs(grouping, parts, draft_times(grouping, parts, edit rng), edit rng)
 
   // Just passing over the old item would put it second, and moving it would upset its group's
   // spacing. A new draft does neither.
   for _ in 1..max_drafts {
     other = earliest_after(was_next, grouping, rule, times) else break
     if times[other] < times[was_next] or not rule.allows(grouping, was_next) { break }
-    times = draft_times(grouping, parts, edit rng)
+    times = even_runs(grouping, parts, draft_times(grouping, parts, edit rng), edit rng)
   }
 
   repair(grouping, parts, times, first: earliest_after(was_next, grouping, rule, times))

@@ -204,4 +204,6 @@ expect shortest_runs(Remainder { played: [], free: ["a", "a", "a", "a", "b"] }) 
 expect shortest_runs(Remainder { played: [], free: ["ax", "ax", "ax", "ay", "b"] }) == 3
 expect shortest_runs(Remainder { played: ["a", "a"], free: ["a", "a", "b"] }) == 2
 expect shortest_runs(Remainder { played: [], queue: ["a", "a", "a", "b"], free: ["a"] }) == 3
-expect shortest_runs(Remainder { played: ["b"], free: ["a", "a", "a"], resting: ["b"], rest: 3 }) == 3
+
+expect shortest_runs(Remainder { played: ["b"], free: ["a", "a", "a"], resting: ["b"], rest: 3 })
+  == 3
