@@ -18,6 +18,7 @@ import ./core/plan { plan }
 import ./core/rest { keeps_rest, picks_keep_rest }
 import ./core/round { is_best_by_name, repair_round }
 import ./core/round_draft { draft_round }
+import ./core/runs { even_round }
 import ./core/subsequence { is_subsequence }
 import ./core/up_next { can_change_next, has_choice_by_name, has_new_next, plan_reshuffle }
 
@@ -207,7 +208,8 @@ pub fn next_round<T: Copy + Owned, K: Key + Copy + Owned>(
   resting = min(rest, finished.size / 2)
   keys = finished.map(item => keys_of(item))
   (grouping, names) = group_by_keys(keys)
-  places = repair_round(grouping, resting, draft_round(grouping, resting, edit rng))
+  times = even_round(grouping, resting, draft_round(grouping, resting, edit rng), edit rng)
+  places = repair_round(grouping, resting, times)
   proof picks_keep_rest(finished, resting, places)
   order = measure(pick(finished, places), keys_of)
   proof is_best_by_name(grouping, names, keys, resting, places, places.map(item => keys[item]))

@@ -1,20 +1,14 @@
 // Changes a draft so that a group that's too large to separate plays in runs as even as can be. The
 // repair follows a draft that has the fewest collisions, so this aims for one, but needn't be
 // right.
-//
-// Such groups lie one inside another, and the widest is cut first. Its outsiders make the runs, and
-// its members are dealt to those. Then each run is cut in the same way for the next group.
-//
-// The narrowest may have a subgroup that needs every other place in it. That one limits how long
-// each run can be, so it's dealt too, as a last group whose runs have one member at most.
 
 import random { Rng }
-import ./deal { Level, deal }
-import ./grouping { Group, Grouping, group_by_keys }
+import ./grouping { Group, Grouping }
+import ./layout { Layout }
 import ./parts { Parts }
-import ./repair { repair }
+import ./round { repair_round }
 
-// Returns new times for the unplayed items, or the same ones if no group has runs to even out.
+// Returns new times, or the same ones if no group has runs to even out.
 pub fn even_runs(
   grouping: Grouping,
   parts: Parts,
@@ -27,172 +21,101 @@ pub fn even_runs(
   claim result.size == parts.count
 
   played = List<Size>.filled_by(parts.played, item => item)
-  var layout = Layout.of(grouping, played, parts.unplayed(), times) else return times
-  layout.even_out(edit rng)
-  layout.part_subgroups(grouping, played.last())
-  layout.write_times(edit times)
-  times
+  times_of(
+    evened(grouping, played, parts.unplayed(), times, edit rng) else return times,
+    parts.count,
+  )
 }
 
-data Entry {
-  item: Size,
-  depth: Size,  // How many of the layout's groups it's in.
-  time: F64,
-}
+// Does the same for a new round, whose draft has each item's place.
+pub fn even_round(
+  grouping: Grouping,
+  rest: Size,
+  take places: List<F64>,
+  edit rng: Rng,
+) -> List<F64> {
+  proved require places.size == grouping.paths.size and 2 * rest <= places.size
+  claim never panics
+  claim terminates
+  claim result.size == grouping.paths.size
 
-// The run that the played part ends in.
-data Lead { size: Size = 0, depth: Size = 0 }  // `depth` is that of the last played item.
+  count = places.size
+  all = List<Size>.filled_by(count, item => item)
+  var layout = Layout.of(grouping, all, all, places) else {
+    // The rest may still leave a group too few separators, on one side of the opening's end.
+    opening = all.filter(item => places[item] < F64(rest))
+    later = all.filter(item => places[item] >= F64(rest))
+    if grouping.too_large(all.last(), opening).is_empty()
+        and grouping.too_large(none, later).is_empty() {
+      return places
+    }
 
-type Layout {
-  entries: List<Entry>,
-  leads: List<Lead>,  // One for each group, from the widest to the narrowest.
-  too_large: Size,    // How many of those groups are. That's all of them, or all but the last.
-}
+    return even_each_side(grouping, rest, repair_round(grouping, rest, places), none, edit rng)
+  }
 
-// Returns none if no group is too large to separate, or there's nothing to cut one with.
-fn Layout.of(grouping: Grouping, played: [Size], items: [Size], times: [F64]) -> Layout? {
-  proved require times.size == grouping.paths.size
-  proved require every item in played + items { item < times.size }
+  layout.even_out(grouping, edit rng)
+  layout.put_first(rest, item => item < count - rest)
+  even = layout.items()
+  times = times_of(even, count)
+  order = repair_round(grouping, rest, times)
+  if order == even { return times }
 
-  var groups = grouping.too_large(played.last(), items)
-  too_large = groups.size
-  narrowest = try groups.last()
-  members = items.filter(item => grouping.is_in(item, narrowest))
-  if members.size == items.size { return none }
-
-  if grouping.too_large(played.last(), members).get(too_large) is some(group) { groups.push(group) }
-
-  entries =
-    items.map(item => Entry { item, depth: depth_of(grouping, groups, item), time: times[item] })
-  leads = groups.map(group => {
-    before = played.find_last_where(item => not grouping.is_in(item, group)) else -1
-    depth = if played.last() is some(last) { depth_of(grouping, groups, last) } else { 0 }
-    Lead { size: played.size - 1 - before, depth }
+  // If the opening has too few of a group's members, then the later runs are the longer ones. So it
+  // should end with an outsider, and not add to the first of them.
+  lacking = grouping.too_large(all.last(), all).first_where(group => {
+    order[..rest].count(item => grouping.is_in(item, group))
+      < even.first_items(rest).count(item => grouping.is_in(item, group))
   })
 
-  Layout { entries: entries.sorted_by(entry => entry.time), leads, too_large }
+  even_each_side(grouping, rest, order, lacking, edit rng)
 }
 
-fn depth_of(grouping: Grouping, groups: [Group], item: Size) -> Size {
-  proved require item < grouping.paths.size
+// Evens out a round's opening and what follows it, each by itself. If there's a group to `leave`,
+// the opening ends with its last outsider.
+fn even_each_side(
+  grouping: Grouping,
+  rest: Size,
+  order: [Size],
+  leave: Group?,
+  edit rng: Rng,
+) -> List<F64> {
+  proved require order.size == grouping.paths.size and rest <= order.size
+  claim result.size == order.size
 
-  grouping.paths[item].common_prefix(groups).size
-}
-
-fn Layout.even_out(edit self, edit rng: Rng) {
-  for level, lead in copy @leads {
-    var entries = List<Entry>()
-    for stretch in @entries.chunks_by(entry => entry.depth >= level) {
-      if stretch.any(entry => entry.depth < level) {
-        entries.extend(stretch)
-      } else {
-        entries.append(
-          @cut(stretch, level, if entries.is_empty() { lead } else { Lead {} }, edit rng)
-        )
-      }
-    }
-
-    @entries = entries
-  }
-}
-
-// Cuts one run of a group's parent into runs of the group.
-fn Layout.cut(self, stretch: [Entry], level: Size, lead: Lead, edit rng: Rng) -> List<Entry> {
-  cuts = stretch.filter(entry => entry.depth == level)
-  var runs = List.filled(cuts.size + 1, List<Entry>())
-  for depth in level + 1..=@leads.size {
-    var new = List<Entry>(), drafted = List<F64>()
-    for i, entry in stretch {
-      if entry.depth != depth { continue }
-      new.push(entry)
-      drafted.push((F64(i) + 0.5) / F64(stretch.size))
-    }
-
-    wants = List.filled_by(runs.size, i => {
-      is_between = (i > 0 or lead.depth >= level) and i + 1 < runs.size
-      @want_of(runs[i], if i == 0 { lead } else { Lead {} }, level, depth, is_between)
-    })
-
-    full = lead.size + stretch.size
-    bins = deal(drafted, centers_of(runs), 6 * full + 6, (i, at) => wants[i].share(at), edit rng)
-    for i, bin in bins { runs[bin].push(new[i]) }
+  var opening = copy order[..rest], closer = List<Size>()
+  if leave is some(group)
+      and opening.find_last_where(item => not grouping.is_in(item, group)) is some(at) {
+    closer.push(opening.remove(at))
   }
 
-  var entries = List<Entry>()
-  for i, run in runs {
-    entries.append(run.sorted_by(entry => entry.time))
-    if cuts.get(i) is some(cut) { entries.push(cut) }
-  }
-
-  entries
+  times = times_of(order, order.size)
+  var heard = List<Size>.filled_by(order.size, item => item)
+  heard.append(evened(grouping, heard, opening, times, edit rng) else opening)
+  heard.append(closer)
+  heard.append(evened(grouping, heard, order[rest..], times, edit rng) else order[rest..].list())
+  times_of(heard[order.size..], order.size)
 }
 
-// Returns the middle of each run, from 0 to 1.
-fn centers_of(runs: [List<Entry>]) -> List<F64> {
-  var centers = List<F64>(), total = 0.0
-  for run in runs {
-    centers.push(total + (F64(run.size) + 1.0) / 2.0)
-    total += F64(run.size) + 1.0
-  }
+// Orders the items that follow `played`, or returns none if no group has runs to even out.
+fn evened(
+  grouping: Grouping,
+  played: [Size],
+  items: [Size],
+  times: [F64],
+  edit rng: Rng,
+) -> List<Size>? {
+  proved require times.size == grouping.paths.size
 
-  centers.map(center => center / total)
+  var layout = try Layout.of(grouping, played, items, times)
+  layout.even_out(grouping, edit rng)
+  layout.items()
 }
 
-type Amount = Int where -(1 << 59) <= it <= 1 << 59
+// Spaces these items evenly from 0 to 1. Any others have been played.
+fn times_of(order: [Size], count: Size) -> List<F64> {
+  claim result.size == count
 
-// How many entries of one depth a run takes, as all of the runs are filled to a level.
-data Want {
-  length: Amount,  // How long the run counts as, without any.
-  cost: Int = 1,   // How much longer each one makes it.
-  least: Amount = 0,
-  most: Amount = 1 << 59,
-} where 1 <= cost <= 2
-
-fn Want.share(self, level: Level) -> Int { min(max((level - @length) / @cost, @least), @most) }
-
-fn Layout.want_of(
-  self,
-  run: [Entry],
-  lead: Lead,
-  level: Size,
-  depth: Size,
-  is_between: Bool,
-) -> Want {
-  length = lead.size + run.size
-  deepest = @leads.size
-
-  // The narrowest too large group needs a member at each end of the run, and between its outsiders.
-  outsiders = run.count(entry => entry.depth < @too_large)
-  members = run.size - outsiders
-  missing = outsiders + 1 - members - Int(lead.depth >= @too_large)
-  if depth < @too_large { return Want { length: length + missing, cost: 2 } }
-  if deepest == @too_large { return Want { length, least: missing } }
-
-  // Its subgroup has room for one between each two others, and they need one if they're both
-  // members.
-  room = run.size + 1 - Int(lead.depth == deepest)
-  if depth < deepest { return Want { length: length + room, cost: 2 } }
-  if level == @too_large { return Want { length, least: Int(is_between), most: room } }
-
-  crowding = members + Int(lead.depth == @too_large) - 1 - outsiders
-  Want { length, least: max(missing, crowding), most: room }
-}
-
-// Where no subgroup was dealt, this reorders the narrowest group's members among their places, as
-// though nothing came between them. Then no subgroup collides, however the runs were cut.
-fn Layout.part_subgroups(edit self, grouping: Grouping, previous: Size?) {
-  if @leads.size > @too_large { return }
-
-  places = List<Size>.filled_by(@entries.size, i => i).filter(i => @entries[i].depth == @too_large)
-  members = places.map(i => @entries[i].item)
-  items = if previous is some(item) { [item] + members } else { members }
-  played = items.size - members.size
-  alone = group_by_keys(items.map(item => copy grouping.paths[item])).0
-  parts = Parts { played, first_new: played, count: items.size }
-  order = repair(alone, parts, List.filled_by(items.size, i => F64(i)))
-  for i, place in places { @entries[place].item = items[order[played + i]] }
-}
-
-fn Layout.write_times(self, edit times: [F64]) {
-  for place, entry in @entries { times[entry.item] = (F64(place) + 0.5) / F64(@entries.size) }
+  var times = List.filled(count, 0.0)
+  for place, item in order { times[item] = (F64(place) + 0.5) / F64(order.size) }
+  times
 }

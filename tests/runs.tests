@@ -141,6 +141,12 @@ test "a new round's runs are as short as the rest allows" (runs: Runs, seed: Int
   }
 }
 
+test "a group that only the rest makes too large has even runs too" (seed: Int) {
+  finished = library([("ax", 20), ("ay", 20), ("", 20), ("b", 40)])
+  order = round_after(finished, 50, seed).order.items
+  expect longest_run(order[..50], "a") == 4 and longest_run(order[50..], "b") == 4
+}
+
 test "a weave's runs are as short as the queue's order allows" (
   runs: Runs,
   plays: Few,
