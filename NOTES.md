@@ -50,6 +50,11 @@ None.
 - When a group is too large to separate, a fresh shuffle begins and ends with it. The other songs cut
   it into runs as even as can be, and the random numbers choose which are the longer. The fewest
   collisions come first, then an artist's runs, and then an album's.
+- A reshuffle, a new round and a weave even out such runs too. The run that's playing counts with its
+  played songs, and so does one that crosses the join. Changing the next song comes before even runs.
+- In a weave, even runs come before spreading the new songs, so a too large artist's new songs go to
+  its shortest runs. If the queue has other artists' pairs too, its own have no first claim.
+- Queued songs are spread evenly over the room that new ones make.
 - A new or reshuffled song is drafted away from one by its artist that was just played, and an
   artist who closed a round is kept from the next one's opening where there's room.
 - Rested songs are spread over the places open to them, and don't all return as their rest ends.

@@ -7,16 +7,20 @@ import ./pairing { choose }
 // How full the bins are. There's room to add a few sizes to one without overflow.
 pub type Level = Int where 0 <= it <= 1 << 60
 
+// Which of the bins that are tied for the last few items get them. Both ways spread those items
+// out.
+pub type Ties = near_draft | at_random
+
 // Returns a bin for each item, in rising order. `share` says how many a bin takes at each level,
 // and the level rises until the items run out, which they should by `top`.
 //
-// The last few go to those of the tied bins that are nearest to the draft. `centers` has the bins'
-// times and `drafted` has the items', and both rise.
+// `drafted` has the items' times and `centers` has the bins'. Both rise from 0 to 1.
 pub fn deal(
   drafted: [F64],
   centers: [F64],
   top: Level,
   share: pure fn(Size, Level) -> Int,
+  ties: Ties,
   edit rng: Rng,
 ) -> List<Size> {
   claim result.size <= drafted.size and every bin in result { bin < centers.size }
@@ -41,12 +45,13 @@ pub fn deal(
     for _ in certain..share(bin, high) { tied.push(bin) }
   }
 
-  count = (drafted.size - bins.size).clamp(0, tied.size)
-  wanted = even_slots(count, max_jitter, edit rng).map(slot => drafted_at(drafted, slot))
+  wanted = match ties {
+    :near_draft => left_after(drafted, bins.map(bin => centers[bin]))
+    :at_random => even_slots(drafted.size - bins.size, max_jitter, edit rng)
+  }
+
   choose(edit tied, tied.map(bin => centers[bin]), wanted)
-  bins.extend(tied[..count])
-  bins.truncate(drafted.size)
-  bins.sorted()
+  (bins + tied[..wanted.size]).sorted()
 }
 
 fn takes_more_than(count: Size, bins: Size, share: pure fn(Size) -> Int) -> Bool {
@@ -60,7 +65,12 @@ fn takes_more_than(count: Size, bins: Size, share: pure fn(Size) -> Int) -> Bool
   false
 }
 
-// Returns the time of the item that's this part of the way through the list.
-fn drafted_at(drafted: [F64], part: F64) -> F64 {
-  drafted.get((part * F64(drafted.size)).floor().to_int() else 0) else 1.0
+// Returns the drafted times that are left when each of `taken` has used up one that's near it.
+pub fn left_after(drafted: [F64], taken: [F64]) -> List<F64> {
+  proved require taken.size <= drafted.size
+  claim result.size == drafted.size - taken.size
+
+  var items = List<Size>.filled_by(drafted.size, item => item)
+  choose(edit items, drafted, taken)
+  items[taken.size..].sorted().map(item => drafted[item])
 }

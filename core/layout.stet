@@ -7,15 +7,20 @@
 // each run can be, so it's dealt too, as a last group whose runs have one member at most.
 
 import random { Rng }
-import ./deal { Level, deal }
+import ./cuts { choose_cuts }
+import ./deal { Level, Ties, deal }
 import ./grouping { Group, Grouping, group_by_keys }
 import ./parts { Parts }
 import ./repair { repair }
+
+// How many new members on each side one may swap with. More would upset their spacing.
+const swap_reach = 8
 
 data Entry {
   item: Size,
   depth: Size,  // How many of the layout's groups it's in.
   time: F64,
+  is_queued: Bool,
 }
 
 // The run that the played part ends in.
@@ -28,8 +33,15 @@ pub type Layout {
   too_large: Size,    // How many of those groups are. That's all of them, or all but the last.
 }
 
-// Returns none if no group is too large to separate, or there's nothing to cut one with.
-pub fn Layout.of(grouping: Grouping, played: [Size], items: [Size], times: [F64]) -> Layout? {
+// Returns none if no group is too large to separate, or there's nothing to cut one with. The items
+// below `first_new` keep their order.
+pub fn Layout.of(
+  grouping: Grouping,
+  played: [Size],
+  items: [Size],
+  first_new: Size,
+  times: [F64],
+) -> Layout? {
   proved require times.size == grouping.paths.size
   proved require every item in played + items { item < times.size }
 
@@ -39,10 +51,16 @@ pub fn Layout.of(grouping: Grouping, played: [Size], items: [Size], times: [F64]
   members = items.filter(item => grouping.is_in(item, narrowest))
   if members.size == items.size { return none }
 
-  if grouping.too_large(played.last(), members).get(too_large) is some(group) { groups.push(group) }
+  new = members.filter(item => item >= first_new)
+  if grouping.too_large(played.last(), new).get(too_large) is some(group) { groups.push(group) }
 
-  entries =
-    items.map(item => Entry { item, depth: depth_of(grouping, groups, item), time: times[item] })
+  entries = items.map(item => Entry {
+    item,
+    depth: depth_of(grouping, groups, item),
+    time: times[item],
+    is_queued: item < first_new,
+  })
+
   leads = groups.map(group => {
     before = played.find_last_where(item => not grouping.is_in(item, group)) else -1
     depth = if played.last() is some(last) { depth_of(grouping, groups, last) } else { 0 }
@@ -64,53 +82,150 @@ fn depth_of(grouping: Grouping, groups: [Group], item: Size) -> Size {
 }
 
 pub fn Layout.even_out(edit self, grouping: Grouping, edit rng: Rng) {
-  for level, lead in copy @leads {
-    var entries = List<Entry>()
-    for stretch in @entries.chunks_by(entry => entry.depth >= level) {
-      if stretch.any(entry => entry.depth < level) {
-        entries.extend(stretch)
-      } else {
-        entries.append(
-          @cut(stretch, level, if entries.is_empty() { lead } else { Lead {} }, edit rng)
-        )
-      }
-    }
+  for level in 0..@leads.size { @cut_all(grouping, level, moves_members: true, edit rng) }
 
-    @entries = entries
+  if @entries.any(entry => entry.is_queued and entry.depth >= @too_large) {
+    @avoid_queued(grouping)
+  } else if @leads.size == @too_large {
+    @part_subgroups(grouping)
   }
-
-  if @leads.size == @too_large { @part_subgroups(grouping) }
 }
 
-// Cuts one run of a group's parent into runs of the group.
-fn Layout.cut(self, stretch: [Entry], level: Size, lead: Lead, edit rng: Rng) -> List<Entry> {
-  cuts = stretch.filter(entry => entry.depth == level)
-  var runs = List.filled(cuts.size + 1, List<Entry>())
-  for depth in level + 1..=@leads.size {
-    var new = List<Entry>(), drafted = List<F64>()
-    for i, entry in stretch {
-      if entry.depth != depth { continue }
-      new.push(entry)
-      drafted.push((F64(i) + 0.5) / F64(stretch.size))
+// Moves just the new items that are between two members of a too large group. They go between the
+// two that share the most keys, so this never adds a collision.
+pub fn Layout.recut(edit self, grouping: Grouping, edit rng: Rng) {
+  for level in 0..@too_large { @cut_all(grouping, level, moves_members: false, edit rng) }
+}
+
+fn Layout.cut_all(edit self, grouping: Grouping, level: Size, moves_members: Bool, edit rng: Rng) {
+  var entries = List<Entry>()
+  for stretch in @entries.chunks_by(entry => entry.depth >= level) {
+    if stretch.any(entry => entry.depth < level) {
+      entries.extend(stretch)
+      continue
     }
 
+    lead = if entries.is_empty() { @leads[level] } else { Lead {} }
+    moves = List.filled_by(stretch.size, i => {
+      not stretch[i].is_queued and (moves_members or is_cut(stretch, i, level, lead))
+    })
+
+    entries.append(@cut(grouping, stretch, moves, level, lead, edit rng))
+  }
+
+  @entries = entries
+}
+
+// Whether an entry is an outsider between two members of the group at this level.
+fn is_cut(stretch: [Entry], i: Size, level: Size, lead: Lead) -> Bool {
+  before = stretch.get(i - 1)?.depth else lead.depth
+  before > level and stretch.get(i)?.depth == level and (stretch.get(i + 1)?.depth else 0) > level
+}
+
+// Cuts one run of a group's parent into runs of the group. `moves` says which entries may move.
+fn Layout.cut(
+  self,
+  grouping: Grouping,
+  stretch: [Entry],
+  moves: [Bool],
+  level: Size,
+  lead: Lead,
+  edit rng: Rng,
+) -> List<Entry> {
+  var fixed = List<Entry>()
+  for i, entry in stretch {
+    if not moves[i] { fixed.push(entry) }
+  }
+
+  (cuts, cut_times) = moving_at(stretch, moves, level)
+  gaps = choose_cuts(@keys_shared(grouping, fixed, level, lead), lead.size, cut_times, edit rng)
+  frame = with_cuts(fixed, cuts, gaps)
+  var runs = frame.split_where(entry => entry.depth == level).map(run => run.list())
+  ties: Ties = if fixed.is_empty() { :at_random } else { :near_draft }
+  sizes = runs.map(run => run.size)
+  for depth in level + 1..=@leads.size {
+    (new, drafted) = moving_at(stretch, moves, depth)
     wants = List.filled_by(runs.size, i => {
       is_between = (i > 0 or lead.depth >= level) and i + 1 < runs.size
       @want_of(runs[i], if i == 0 { lead } else { Lead {} }, level, depth, is_between)
     })
 
-    full = lead.size + stretch.size
-    bins = deal(drafted, centers_of(runs), 6 * full + 6, (i, at) => wants[i].share(at), edit rng)
+    full = 2 * (lead.size + stretch.size + 1)
+    bins =
+      deal(drafted, centers_of(runs), 4 * full, (i, at) => wants[i].share(at, full), ties, edit rng)
     for i, bin in bins { runs[bin].push(new[i]) }
   }
 
+  outsiders = frame.filter(entry => entry.depth == level)
+  step = ((stretch.last()?.time else 0.0) - (stretch.first()?.time else 0.0)) / F64(fixed.size)
   var entries = List<Entry>()
-  for i, run in runs {
-    entries.append(run.sorted_by(entry => entry.time))
-    if cuts.get(i) is some(cut) { entries.push(cut) }
+  for i, run in take runs {
+    entries.append(if run.size > sizes[i] { in_order(run, step) } else { run })
+    if outsiders.get(i) is some(outsider) { entries.push(outsider) }
   }
 
   entries
+}
+
+// Returns the entries of one depth that may move, and how far through the stretch each is.
+fn moving_at(stretch: [Entry], moves: [Bool], depth: Size) -> (List<Entry>, List<F64>) {
+  proved require moves.size == stretch.size
+  claim result.0.size == result.1.size
+
+  var entries = List<Entry>(), parts = List<F64>()
+  for i, entry in stretch {
+    if not moves[i] or entry.depth != depth { continue }
+    entries.push(entry)
+    parts.push((F64(i) + 0.5) / F64(stretch.size))
+  }
+
+  (entries, parts)
+}
+
+// Says for each gap between two members how many keys they share, and has 0 for the other gaps.
+fn Layout.keys_shared(
+  self,
+  grouping: Grouping,
+  fixed: [Entry],
+  level: Size,
+  lead: Lead,
+) -> List<Size> {
+  members = fixed.map(entry => if entry.depth > level { entry.item } else { none })
+  List.filled_by(fixed.size + 1, gap => {
+    before = if gap > 0 { members[gap - 1] } else if lead.depth > level { @previous } else { none }
+    after = if gap < members.size { members[gap] } else { none }
+    grouping.keys_shared(before else return 0, after else return 0)
+  })
+}
+
+// Puts each cut before the fixed entry that its gap gives the position of.
+fn with_cuts(fixed: [Entry], cuts: [Entry], gaps: [Size]) -> List<Entry> {
+  var entries = List<Entry>(), done = 0
+  for i, gap in gaps {
+    if gap > done { entries.extend(fixed[done..gap]) }
+    done = max(done, gap)
+    entries.push(cuts[i])
+  }
+
+  entries + fixed[done..]
+}
+
+// Sorts a run by time. New entries may have come from far away, so their times are first scaled to
+// lie within half a step of the queued ones'.
+fn in_order(take run: List<Entry>, step: F64) -> List<Entry> {
+  queued = run.filter(entry => entry.is_queued).map(entry => entry.time)
+  if queued.first() is some(first) and queued.last() is some(last) {
+    (start, end) = (first - step / 2.0, last + step / 2.0)
+    var from = start, to = end
+    for entry in run { (from, to) = (min(from, entry.time), max(to, entry.time)) }
+    for edit entry in run {
+      if not entry.is_queued {
+        entry.time = start + (entry.time - from) / (to - from) * (end - start)
+      }
+    }
+  }
+
+  run.sorted_by(entry => entry.time)
 }
 
 // Returns the middle of each run, from 0 to 1.
@@ -128,13 +243,18 @@ type Amount = Int where -(1 << 59) <= it <= 1 << 59
 
 // How many entries of one depth a run takes, as all of the runs are filled to a level.
 data Want {
-  length: Amount,  // How long the run counts as, without any.
-  cost: Int = 1,   // How much longer each one makes it.
-  least: Amount = 0,
+  length: Amount,      // How long the run is without any.
+  first: Amount = 0,   // It takes this many before any run takes more than its own first ones.
+  coming: Amount = 0,  // How many deeper entries it's sure to get.
+  cost: Int = 1,       // How much longer each one makes it, with those that it brings.
   most: Amount = 1 << 59,
 } where 1 <= cost <= 2
 
-fn Want.share(self, level: Level) -> Int { min(max((level - @length) / @cost, @least), @most) }
+// All runs have had their first ones by the level `full`.
+fn Want.share(self, level: Level, full: Amount) -> Int {
+  early = min(level - @length, @first)
+  min(max(early, (level - full - @length - @coming) / @cost), @most)
+}
 
 fn Layout.want_of(
   self,
@@ -151,17 +271,23 @@ fn Layout.want_of(
   outsiders = run.count(entry => entry.depth < @too_large)
   members = run.size - outsiders
   missing = outsiders + 1 - members - Int(lead.depth >= @too_large)
-  if depth < @too_large { return Want { length: length + missing, cost: 2 } }
-  if deepest == @too_large { return Want { length, least: missing } }
+  if depth < @too_large {
+    return Want { length, first: -missing, coming: missing, cost: 2 }
+  }
 
-  // Its subgroup has room for one between each two others, and they need one if they're both
-  // members.
-  room = run.size + 1 - Int(lead.depth == deepest)
-  if depth < deepest { return Want { length: length + room, cost: 2 } }
-  if level == @too_large { return Want { length, least: Int(is_between), most: room } }
+  if deepest == @too_large { return Want { length, first: missing } }
 
-  crowding = members + Int(lead.depth == @too_large) - 1 - outsiders
-  Want { length, least: max(missing, crowding), most: room }
+  // Its subgroup has room for a member between each two others.
+  inner = run.count(entry => entry.depth == deepest)
+  room = run.size - 2 * inner + 1 - Int(lead.depth == deepest)
+  if depth < deepest { return Want { length, coming: min(room, 1), cost: 2 } }
+
+  if level == @too_large { return Want { length, first: Int(is_between), most: room } }
+
+  // It has to part the new ones among those others, since they may share a subgroup too.
+  new = run.count(entry => entry.depth == @too_large and not entry.is_queued)
+  unparted = new + Int(lead.depth == @too_large) - 1 - (run.size - new)
+  Want { length, first: max(missing, unparted), most: room }
 }
 
 // Reorders the items of each depth among their places, so that those in the first `count` places
@@ -187,6 +313,44 @@ fn Layout.part_subgroups(edit self, grouping: Grouping) {
   parts = Parts { played, first_new: played, count: items.size }
   order = repair(alone, parts, List.filled_by(items.size, i => F64(i)))
   for i, place in places { @entries[place].item = items[order[played + i]] }
+}
+
+// A new member may have been dealt a place beside a queued one from its subgroup. The repair would
+// then change the runs, so this first tries a swap with a queued neighbor, or a nearby new member.
+fn Layout.avoid_queued(edit self, grouping: Grouping) {
+  for place in 1..@entries.size {
+    (before, after) = (@entries[place - 1], @entries[place])
+    if min(before.depth, after.depth) >= @too_large and before.is_queued != after.is_queued {
+      @swap_if_better(grouping, place - 1, place)
+    }
+  }
+
+  all = List<Size>.filled_by(@entries.size, place => place)
+  new = all.filter(place => @entries[place].depth >= @too_large and not @entries[place].is_queued)
+  for i, place in new {
+    for distance in 1..=swap_reach {
+      if @clashes_at(grouping, place) == 0 { break }
+      for j in [i + distance, i - distance] {
+        if new.get(j) is some(other) { @swap_if_better(grouping, place, other) }
+      }
+    }
+  }
+}
+
+fn Layout.swap_if_better(edit self, grouping: Grouping, a: Size, b: Size) {
+  before = @clashes_at(grouping, a) + @clashes_at(grouping, b)
+  @entries.swap(a, b)
+  if @clashes_at(grouping, a) + @clashes_at(grouping, b) >= before { @entries.swap(a, b) }
+}
+
+// Counts an entry's neighbors that share a subgroup of the narrowest too large group with it.
+fn Layout.clashes_at(self, grouping: Grouping, place: Size) -> Int {
+  item = @entries[place].item
+  before = if place > 0 { @entries[place - 1].item } else { @previous }
+  after = @entries.get(place + 1)?.item
+  [before, after].count(
+    side => side is some(other) and grouping.keys_shared(item, other) > @too_large
+  )
 }
 
 fn Layout.places_of(self, depth: Size) -> List<Size> {

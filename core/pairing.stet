@@ -124,6 +124,8 @@ fn most_willing(
   groups = queue.groups[queue.parts.played..].filter_map(group => group).sorted()
   distances = times.map(time => distance_to(places, time))
   is_willing = List.filled_by(times.size, item => {
+    // The parent's outsiders are needed to cut it into even runs.
+    if are_alike(queue.group_of(item), queue.outside) { return false }
     size = if queue.group_of(item) is some(group) { copies_in(groups, group) } else { 1 }
     distances[item] * F64(size - 1) <= 0.5
   })

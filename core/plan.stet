@@ -5,11 +5,11 @@
 import random { Rng }
 import ./draft { draft_times }
 import ./fewest { is_spread_after }
-import ./grouping { Grouping }
+import ./grouping { Grouping, group_by_keys }
 import ./lemmas { is_merge }
 import ./parts { Parts }
 import ./repair { is_well_spread, repair, was_spread }
-import ./runs { even_runs }
+import ./runs { even_runs, recut }
 import ./separate { separate }
 
 // Returns the items in their final order.
@@ -21,21 +21,39 @@ pub fn plan(grouping: Grouping, parts: Parts, edit rng: Rng) -> List<Size> {
   claim is_merge(result, parts, parts.count)
   claim if was_spread(grouping, parts) { is_spread_after(grouping, result, parts.played) }
 
-  times = draft_times(grouping, parts, edit rng)
-  if parts.played == parts.first_new {
-    return repair(grouping, parts, even_runs(grouping, parts, times, edit rng))
+  is_spread = is_well_spread(grouping, parts)
+  times = draft_times(grouping, parts, edit rng, evenly: not is_spread)
+  order = if is_spread {
+    repair(grouping, parts, even_runs(grouping, parts, times, edit rng))
+  } else {
+    plan_edited(grouping, parts, times, edit rng)
   }
 
-  if is_well_spread(grouping, parts) { return repair(grouping, parts, times) }
+  // The queue may have sent some new items elsewhere than they were drafted, and left uneven runs.
+  if parts.played == parts.first_new { return order }
+  even = recut(grouping, parts, order, edit rng) else return order
+  if is_spread { return repair(grouping, parts, even) }
+
+  // The repair could spoil a best order of an edited queue. With no keys, it just follows the
+  // times.
+  repair(group_by_keys(List.filled(parts.count, List<Size>())).0, parts, even)
+}
+
+fn plan_edited(grouping: Grouping, parts: Parts, times: [F64], edit rng: Rng) -> List<Size> {
+  proved require parts.count == grouping.paths.size and parts.count == times.size
+  claim every item in result { item < parts.count }
+  claim is_merge(result, parts, parts.count)
 
   // `numbered` and `now` know each item by its position in `order`.
   (longer, left_over) = separate(grouping, parts, times, edit rng)
   order = longer + left_over
   numbered = grouping.renumbered(order)
   now = Parts { ..parts, first_new: longer.size }
+  if left_over.is_empty() { return order }
 
   // Separators that are bunched in one part of the queue leave their group many spaces elsewhere.
-  last_step = repair(numbered, now, draft_times(numbered, now, edit rng, evenly: true))
+  draft = draft_times(numbered, now, edit rng, evenly: true)
+  last_step = repair(numbered, now, even_runs(numbered, now, draft, edit rng))
   proof lemmas.merges_compose(order, parts, last_step, now, now.count)
   last_step.map(item => order[item])
 }

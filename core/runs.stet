@@ -22,12 +22,27 @@ pub fn even_runs(
 
   played = List<Size>.filled_by(parts.played, item => item)
   times_of(
-    evened(grouping, played, parts.unplayed(), times, edit rng) else return times,
+    evened(grouping, played, parts.unplayed(), parts.first_new, times, edit rng) else return times,
     parts.count,
   )
 }
 
-// Does the same for a new round, whose draft has each item's place.
+// Returns times for a woven order in which the new items cut the runs more evenly, with as few
+// collisions. It's none if no group has runs to even out.
+pub fn recut(grouping: Grouping, parts: Parts, order: [Size], edit rng: Rng) -> List<F64>? {
+  proved require parts.count == grouping.paths.size and parts.count == order.size
+  claim never panics
+  claim terminates
+  claim if result is some(times) { times.size == parts.count }
+
+  times = times_of(order[parts.played..], parts.count)
+  var layout =
+    try Layout.of(grouping, order[..parts.played], parts.unplayed(), parts.first_new, times)
+  layout.recut(grouping, edit rng)
+  times_of(layout.items(), parts.count)
+}
+
+// Does as `even_runs` does for a new round, whose draft has each item's place.
 pub fn even_round(
   grouping: Grouping,
   rest: Size,
@@ -41,7 +56,7 @@ pub fn even_round(
 
   count = places.size
   all = List<Size>.filled_by(count, item => item)
-  var layout = Layout.of(grouping, all, all, places) else {
+  var layout = Layout.of(grouping, all, all, 0, places) else {
     // The rest may still leave a group too few separators, on one side of the opening's end.
     opening = all.filter(item => places[item] < F64(rest))
     later = all.filter(item => places[item] >= F64(rest))
@@ -90,9 +105,9 @@ fn even_each_side(
 
   times = times_of(order, order.size)
   var heard = List<Size>.filled_by(order.size, item => item)
-  heard.append(evened(grouping, heard, opening, times, edit rng) else opening)
+  heard.append(evened(grouping, heard, opening, 0, times, edit rng) else opening)
   heard.append(closer)
-  heard.append(evened(grouping, heard, order[rest..], times, edit rng) else order[rest..].list())
+  heard.append(evened(grouping, heard, order[rest..], 0, times, edit rng) else order[rest..].list())
   times_of(heard[order.size..], order.size)
 }
 
@@ -101,12 +116,13 @@ fn evened(
   grouping: Grouping,
   played: [Size],
   items: [Size],
+  first_new: Size,
   times: [F64],
   edit rng: Rng,
 ) -> List<Size>? {
   proved require times.size == grouping.paths.size
 
-  var layout = try Layout.of(grouping, played, items, times)
+  var layout = try Layout.of(grouping, played, items, first_new, times)
   layout.even_out(grouping, edit rng)
   layout.items()
 }

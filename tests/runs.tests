@@ -1,7 +1,10 @@
 // The runs that a group plays in when it's too large to separate.
 
+import random
 import ./best { Remainder, collections, collisions_by_level, shortest_runs }
-import ./helpers { library, loners, reshuffled, round_after, shuffled, songs, woven }
+import ./helpers {
+  Keys, song_with, gap_range, library, loners, reshuffled, round_after, shuffled, songs, woven,
+}
 
 // Lists the lengths of a group's runs, from first to last.
 fn runs_of(order: [Text], group: Str) -> List<Int> {
@@ -164,4 +167,52 @@ test "a weave's runs are as short as the queue's order allows" (
     queue: copy items[played..],
     free: added,
   })
+}
+
+type Albums = List<(Keys, Few)> where it.size <= 8
+
+test "if only other artists are added, that holds whatever albums the queue has" (
+  albums: Albums,
+  plays: Few,
+  count: Few,
+  seed: Int,
+) {
+  items = albums.flat_map(((keys, size)) => List.filled(size, "a{song_with(keys)}"))
+  played = min(plays, items.size)
+  added = copies([("1", count)])
+  order = woven(items, played, added, seed).items
+  if not is_too_large(order, played) { return }
+
+  left = Remainder { played: copy items[..played], queue: copy items[played..], free: added }
+  expect longest_after(order, played) == shortest_runs(left)
+}
+
+test "when more of a large artist's albums are added, its runs are seldom much longer than need be" {
+  var lengths = List<Int>()
+  for seed in 0..200 {
+    var all = library([("ax", 20), ("ay", 20), ("az", 20)]) + loners(14), rng = random.new(seed)
+    rng.shuffle(edit all)
+    lengths.push(longest_run(woven(shuffled(all[..37], seed).items, 1, all[37..], seed).items, "a"))
+  }
+
+  // A fresh shuffle of them all has runs of 4.
+  expect lengths.count(length => length == 4) >= 160 and lengths.count(length => length > 5) <= 4
+}
+
+test "new songs in a genre that's too large still go between their artist's queued ones" {
+  seed = each(0..50)
+  items = shuffled(library([("pax", 5), ("p", 135)]) + loners(60), seed).items
+  order = woven(items, 0, library([("pay", 5)]), seed)
+
+  // Even gaps would be 20.
+  expect longest_run(order.items, "p") == 3 and gap_range(order, "pa").0 >= 8
+}
+
+test "queued songs are spread over a run that takes all of the new ones" {
+  items = library([("a", 100)]) + songs("b") + library([("ax", 2), ("a", 16), ("ay", 2)])
+  order = woven(items, 0, library([("az", 40), ("aw", 40)]), each(0..20))
+
+  // Even gaps would be 5.
+  expect runs_of(order.items, "a") == [100, 100]
+  expect gap_range(order, "ax").0 >= 3 and gap_range(order, "ay").0 >= 3
 }
