@@ -2,7 +2,7 @@
 
 import random { Rng }
 import ./draft { even_slots, max_jitter }
-import ./pairing { choose }
+import ./pairing { are_below, choose }
 
 // How full the bins are. There's room to add a few sizes to one without overflow.
 pub type Level = Int where 0 <= it <= 1 << 60
@@ -25,33 +25,42 @@ pub fn deal(
 ) -> List<Size> {
   claim result.size <= drafted.size and every bin in result { bin < centers.size }
 
-  // There are too few items for the level `high`, and enough for the one below it.
+  count = drafted.size
+  level = lowest(top, level => takes_more_than(count, centers.size, bin => share(bin, level)))
+
+  // There are enough items for the level below that one.
+  var bins = List<Size>(), tied = List<Size>()
+  for bin in 0..centers.size {
+    invariant bins.size <= count and are_below(bins, centers.size) and are_below(tied, centers.size)
+
+    certain = if level > 0 { share(bin, level - 1).clamp(0, count - bins.size) } else { 0 }
+    bins.grow_by(certain, bin)
+    tied.grow_by(share(bin, level).clamp(certain, count) - certain, bin)
+  }
+
+  wanted = match ties {
+    :near_draft => left_after(drafted, bins.map(bin => centers[bin]))
+    :at_random => even_slots(count - bins.size, max_jitter, edit rng)
+  }
+
+  last = min(count - bins.size, tied.size)
+  choose(edit tied, tied.map(bin => centers[bin]), wanted.first_items(last))
+  (bins + tied[..last]).sorted()
+}
+
+// Returns the lowest level that passes a test, or else `top`. All higher ones have to pass too.
+pub fn lowest(top: Level, passes: pure fn(Level) -> Bool) -> Level {
+  claim result <= top
+
   var low: Level = 0, high = top
   while low < high {
     decreases high - low
 
     middle = (low + high) / 2
-    if takes_more_than(drafted.size, centers.size, bin => share(bin, middle)) {
-      high = middle
-    } else {
-      low = middle + 1
-    }
+    if passes(middle) { high = middle } else { low = middle + 1 }
   }
 
-  var bins = List<Size>(), tied = List<Size>()
-  for bin in 0..centers.size {
-    certain = if high > 0 { max(share(bin, high - 1), 0) } else { 0 }
-    for _ in 0..certain { bins.push(bin) }
-    for _ in certain..share(bin, high) { tied.push(bin) }
-  }
-
-  wanted = match ties {
-    :near_draft => left_after(drafted, bins.map(bin => centers[bin]))
-    :at_random => even_slots(drafted.size - bins.size, max_jitter, edit rng)
-  }
-
-  choose(edit tied, tied.map(bin => centers[bin]), wanted)
-  (bins + tied[..wanted.size]).sorted()
+  high
 }
 
 fn takes_more_than(count: Size, bins: Size, share: pure fn(Size) -> Int) -> Bool {
@@ -67,10 +76,8 @@ fn takes_more_than(count: Size, bins: Size, share: pure fn(Size) -> Int) -> Bool
 
 // Returns the drafted times that are left when each of `taken` has used up one that's near it.
 pub fn left_after(drafted: [F64], taken: [F64]) -> List<F64> {
-  proved require taken.size <= drafted.size
-  claim result.size == drafted.size - taken.size
-
   var items = List<Size>.filled_by(drafted.size, item => item)
-  choose(edit items, drafted, taken)
-  items[taken.size..].sorted().map(item => drafted[item])
+  used = taken.first_items(drafted.size)
+  choose(edit items, drafted, used)
+  items[used.size..].sorted().map(item => drafted[item])
 }

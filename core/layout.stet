@@ -7,7 +7,7 @@
 // each run can be, so it's dealt too, as a last group whose runs have one member at most.
 
 import random { Rng }
-import ./cuts { choose_cuts }
+import ./cuts { Place, choose_cuts }
 import ./deal { Level, Ties, deal }
 import ./grouping { Group, Grouping, group_by_keys }
 import ./parts { Parts }
@@ -28,9 +28,16 @@ data Lead { size: Size = 0, depth: Size = 0 }  // `depth` is that of the last pl
 
 pub type Layout {
   entries: List<Entry>,
-  previous: Size?,    // The last played item.
+  previous: Size?,  // The last played item.
   leads: List<Lead>,  // One for each group, from the widest to the narrowest.
-  too_large: Size,    // How many of those groups are. That's all of them, or all but the last.
+  too_large: Size,  // How many of those groups are. That's all of them, or all but the last.
+  pub readonly count: Size,  // How many items there are, in the layout or not.
+}
+  claim are_below(@entries, @count) and if @previous is some(item) { item < @count } else { true }
+  claim @too_large <= @leads.size
+
+spec fn are_below(entries: [Entry], count: Int) -> Bool {
+  every entry in entries { entry.item < count }
 }
 
 // Returns none if no group is too large to separate, or there's nothing to cut one with. The items
@@ -43,7 +50,9 @@ pub fn Layout.of(
   times: [F64],
 ) -> Layout? {
   proved require times.size == grouping.paths.size
-  proved require every item in played + items { item < times.size }
+  proved require every item in played { item < times.size }
+  proved require every item in items { item < times.size }
+  claim if result is some(layout) { layout.count == times.size }
 
   var groups = grouping.too_large(played.last(), items)
   too_large = groups.size
@@ -72,6 +81,7 @@ pub fn Layout.of(
     previous: copy played.last(),
     leads,
     too_large,
+    count: times.size,
   }
 }
 
@@ -82,6 +92,9 @@ fn depth_of(grouping: Grouping, groups: [Group], item: Size) -> Size {
 }
 
 pub fn Layout.even_out(edit self, grouping: Grouping, edit rng: Rng) {
+  proved require @count == grouping.paths.size
+  claim @count == old @count
+
   for level in 0..@leads.size { @cut_all(grouping, level, moves_members: true, edit rng) }
 
   if @entries.any(entry => entry.is_queued and entry.depth >= @too_large) {
@@ -94,12 +107,19 @@ pub fn Layout.even_out(edit self, grouping: Grouping, edit rng: Rng) {
 // Moves just the new items that are between two members of a too large group. They go between the
 // two that share the most keys, so this never adds a collision.
 pub fn Layout.recut(edit self, grouping: Grouping, edit rng: Rng) {
+  claim @count == old @count
+
   for level in 0..@too_large { @cut_all(grouping, level, moves_members: false, edit rng) }
 }
 
 fn Layout.cut_all(edit self, grouping: Grouping, level: Size, moves_members: Bool, edit rng: Rng) {
+  proved require level < @leads.size
+  claim @count == old @count and @leads == old @leads and @too_large == old @too_large
+
   var entries = List<Entry>()
   for stretch in @entries.chunks_by(entry => entry.depth >= level) {
+    invariant are_below(entries, @count)
+
     if stretch.any(entry => entry.depth < level) {
       entries.extend(stretch)
       continue
@@ -132,45 +152,110 @@ fn Layout.cut(
   lead: Lead,
   edit rng: Rng,
 ) -> List<Entry> {
+  proved require moves.size == stretch.size and are_below(stretch, @count)
+  claim are_below(result, @count)
+
   var fixed = List<Entry>()
   for i, entry in stretch {
+    invariant are_below(fixed, @count)
+
     if not moves[i] { fixed.push(entry) }
   }
 
   (cuts, cut_times) = moving_at(stretch, moves, level)
   gaps = choose_cuts(@keys_shared(grouping, fixed, level, lead), lead.size, cut_times, edit rng)
+  prove are_below(fixed, @count) and are_below(cuts, @count)
   frame = with_cuts(fixed, cuts, gaps)
-  var runs = frame.split_where(entry => entry.depth == level).map(run => run.list())
+  prove are_below(frame, @count)
+  var runs = split_runs(frame, level)
   ties: Ties = if fixed.is_empty() { :at_random } else { :near_draft }
-  sizes = runs.map(run => run.size)
+  full = 2 * (lead.size + stretch.size + 1)
   for depth in level + 1..=@leads.size {
-    (new, drafted) = moving_at(stretch, moves, depth)
-    wants = List.filled_by(runs.size, i => {
-      is_between = (i > 0 or lead.depth >= level) and i + 1 < runs.size
-      @want_of(runs[i], if i == 0 { lead } else { Lead {} }, level, depth, is_between)
-    })
+    invariant every run in runs { run.is_below(@count) }
 
-    full = 2 * (lead.size + stretch.size + 1)
+    (new, drafted) = moving_at(stretch, moves, depth)
+    wants = @wants_of(runs, lead, level, depth)
     bins =
       deal(drafted, centers_of(runs), 4 * full, (i, at) => wants[i].share(at, full), ties, edit rng)
-    for i, bin in bins { runs[bin].push(new[i]) }
+    for i, bin in bins {
+      invariant runs.size == wants.size and every run in runs { run.is_below(@count) }
+
+      runs[bin].members.push(new[i])
+      runs[bin].has_new = true
+    }
   }
 
-  outsiders = frame.filter(entry => entry.depth == level)
-  step = ((stretch.last()?.time else 0.0) - (stretch.first()?.time else 0.0)) / F64(fixed.size)
+  span = (stretch.last()?.time else 0.0) - (stretch.first()?.time else 0.0)
+  joined(runs, span / F64(fixed.size))
+}
+
+data Run {
+  members: List<Entry>,
+  outsider: Entry?,       // The one that ends it.
+  has_new: Bool = false,  // Whether members have been dealt to it, so that it's out of order.
+}
+
+fn split_runs(entries: [Entry], level: Size) -> List<Run> {
+  claim every count: Int {
+    if are_below(entries, count) {
+      every run in result { run.is_below(count) }
+    }
+  }
+
+  var runs = List<Run>(), members = List<Entry>()
+  for entry in entries {
+    invariant every count: Int {
+      if are_below(entries, count) {
+        are_below(members, count) and every run in runs { run.is_below(count) }
+      }
+    }
+
+    if entry.depth > level {
+      members.push(entry)
+    } else {
+      runs.push(Run { members: replace(edit members, []), outsider: entry })
+    }
+  }
+
+  runs.push(Run { members, outsider: none })
+  runs
+}
+
+// `step` is the usual time from one queued entry to the next.
+fn joined(runs: [Run], step: F64) -> List<Entry> {
+  claim every count: Int {
+    if every run in runs { run.is_below(count) } { are_below(result, count) }
+  }
+
   var entries = List<Entry>()
-  for i, run in take runs {
-    entries.append(if run.size > sizes[i] { in_order(run, step) } else { run })
-    if outsiders.get(i) is some(outsider) { entries.push(outsider) }
+  for run in runs {
+    invariant every count: Int {
+      if every other in runs { other.is_below(count) } { are_below(entries, count) }
+    }
+
+    if run.has_new {
+      entries.append(in_order(run.members, step))
+    } else {
+      entries.extend(run.members)
+    }
+
+    if run.outsider is some(entry) { entries.push(entry) }
   }
 
   entries
+}
+
+spec fn Run.is_below(self, count: Int) -> Bool {
+  are_below(@members, count) and if @outsider is some(entry) { entry.item < count } else { true }
 }
 
 // Returns the entries of one depth that may move, and how far through the stretch each is.
 fn moving_at(stretch: [Entry], moves: [Bool], depth: Size) -> (List<Entry>, List<F64>) {
   proved require moves.size == stretch.size
   claim result.0.size == result.1.size
+  claim every count: Int {
+    if are_below(stretch, count) { are_below(result.0, count) }
+  }
 
   var entries = List<Entry>(), parts = List<F64>()
   for i, entry in stretch {
@@ -199,20 +284,33 @@ fn Layout.keys_shared(
 }
 
 // Puts each cut before the fixed entry that its gap gives the position of.
-fn with_cuts(fixed: [Entry], cuts: [Entry], gaps: [Size]) -> List<Entry> {
-  var entries = List<Entry>(), done = 0
-  for i, gap in gaps {
-    if gap > done { entries.extend(fixed[done..gap]) }
-    done = max(done, gap)
-    entries.push(cuts[i])
+fn with_cuts(fixed: [Entry], cuts: [Entry], gaps: [Place]) -> List<Entry> {
+  claim every count: Int {
+    if are_below(fixed, count) and are_below(cuts, count) { are_below(result, count) }
   }
 
-  entries + fixed[done..]
+  var entries = List<Entry>(), done: Size = 0
+  for i, entry in fixed {
+    while done < min(cuts.size, gaps.size) and gaps[done] <= i {
+      decreases cuts.size - done
+
+      entries.push(cuts[done])
+      done += 1
+    }
+
+    entries.push(entry)
+  }
+
+  entries + cuts[done..]
 }
 
 // Sorts a run by time. New entries may have come from far away, so their times are first scaled to
 // lie within half a step of the queued ones'.
 fn in_order(take run: List<Entry>, step: F64) -> List<Entry> {
+  claim every count: Int {
+    if are_below(old run, count) { are_below(result, count) }
+  }
+
   queued = run.filter(entry => entry.is_queued).map(entry => entry.time)
   if queued.first() is some(first) and queued.last() is some(last) {
     (start, end) = (first - step / 2.0, last + step / 2.0)
@@ -229,11 +327,13 @@ fn in_order(take run: List<Entry>, step: F64) -> List<Entry> {
 }
 
 // Returns the middle of each run, from 0 to 1.
-fn centers_of(runs: [List<Entry>]) -> List<F64> {
+fn centers_of(runs: [Run]) -> List<F64> {
+  claim result.size == runs.size
+
   var centers = List<F64>(), total = 0.0
   for run in runs {
-    centers.push(total + (F64(run.size) + 1.0) / 2.0)
-    total += F64(run.size) + 1.0
+    centers.push(total + (F64(run.members.size) + 1.0) / 2.0)
+    total += F64(run.members.size) + 1.0
   }
 
   centers.map(center => center / total)
@@ -254,6 +354,15 @@ data Want {
 fn Want.share(self, level: Level, full: Amount) -> Int {
   early = min(level - @length, @first)
   min(max(early, (level - full - @length - @coming) / @cost), @most)
+}
+
+fn Layout.wants_of(self, runs: [Run], lead: Lead, level: Size, depth: Size) -> List<Want> {
+  claim result.size == runs.size
+
+  List.filled_by(runs.size, i => {
+    is_between = (i > 0 or lead.depth >= level) and i + 1 < runs.size
+    @want_of(runs[i].members, if i == 0 { lead } else { Lead {} }, level, depth, is_between)
+  })
 }
 
 fn Layout.want_of(
@@ -293,6 +402,8 @@ fn Layout.want_of(
 // Reorders the items of each depth among their places, so that those in the first `count` places
 // pass a test, if enough do.
 pub fn Layout.put_first(edit self, count: Size, passes: pure fn(Size) -> Bool) {
+  claim @count == old @count
+
   for depth in 0..=@leads.size {
     places = @places_of(depth)
     items = places.map(place => @entries[place].item)
@@ -305,6 +416,9 @@ pub fn Layout.put_first(edit self, count: Size, passes: pure fn(Size) -> Bool) {
 // Reorders the narrowest group's members among their places, as though nothing came between them.
 // If no subgroup needs every other place, then none collides, wherever the cuts are.
 fn Layout.part_subgroups(edit self, grouping: Grouping) {
+  proved require @count == grouping.paths.size
+  claim @count == old @count
+
   places = @places_of(@too_large)
   var items = places.map(place => @entries[place].item)
   if @previous is some(item) { items.insert(0, item) }
@@ -338,6 +452,10 @@ fn Layout.avoid_queued(edit self, grouping: Grouping) {
 }
 
 fn Layout.swap_if_better(edit self, grouping: Grouping, a: Size, b: Size) {
+  proved require max(a, b) < @entries.size
+  claim @count == old @count
+  claim @entries.size == (old @entries).size
+
   before = @clashes_at(grouping, a) + @clashes_at(grouping, b)
   @entries.swap(a, b)
   if @clashes_at(grouping, a) + @clashes_at(grouping, b) >= before { @entries.swap(a, b) }
@@ -345,6 +463,9 @@ fn Layout.swap_if_better(edit self, grouping: Grouping, a: Size, b: Size) {
 
 // Counts an entry's neighbors that share a subgroup of the narrowest too large group with it.
 fn Layout.clashes_at(self, grouping: Grouping, place: Size) -> Int {
+  proved require place < @entries.size
+  claim 0 <= result <= 2
+
   item = @entries[place].item
   before = if place > 0 { @entries[place - 1].item } else { @previous }
   after = @entries.get(place + 1)?.item
@@ -360,4 +481,8 @@ fn Layout.places_of(self, depth: Size) -> List<Size> {
   all.filter(place => @entries[place].depth == depth)
 }
 
-pub fn Layout.items(self) -> List<Size> { @entries.map(entry => entry.item) }
+pub fn Layout.items(self) -> List<Size> {
+  claim every item in result { item < @count }
+
+  @entries.map(entry => entry.item)
+}

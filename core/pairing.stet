@@ -107,7 +107,8 @@ fn copies_in(sorted: [Group], group: Group) -> Int {
 }
 
 // Brings forward the items that are within about half of their group's step of a gap, or are its
-// only member, and enough others to fill the gaps. Returns how many that is.
+// only member, and enough others to fill the gaps. The groups share those others. Returns how many
+// that is.
 fn most_willing(
   grouping: Grouping,
   queue: Queue,
@@ -123,24 +124,26 @@ fn most_willing(
   places = gaps.sorted().map(gap => queue.time_of(gap))
   groups = queue.groups[queue.parts.played..].filter_map(group => group).sorted()
   distances = times.map(time => distance_to(places, time))
-  is_willing = List.filled_by(times.size, item => {
+  willing = Set.of(items.filter(item => {
+    group = queue.group_of(item) else return true
+
     // The parent's outsiders are needed to cut it into even runs.
-    if are_alike(queue.group_of(item), queue.outside) { return false }
-    size = if queue.group_of(item) is some(group) { copies_in(groups, group) } else { 1 }
-    distances[item] * F64(size - 1) <= 0.5
-  })
+    group != queue.outside and distances[item] * (F64(copies_in(groups, group)) - 1.0) <= 0.5
+  }))
 
   items.sort_by(item => distances[item])
-  if items.count(item => is_willing[item]) < gaps.size {
+  if willing.size < gaps.size {
     // Wider groups go last, so that their shares count most.
     for level in reverse 0..grouping.depth() {
+      invariant is_permutation(items, old items)
+
       take_turns(edit items, item => grouping.group_at(item, level))
     }
 
     take_turns(edit items, item => queue.group_of(item))
   }
 
-  max(gaps.size, move_to_front(edit items, item => is_willing[item]))
+  max(gaps.size, move_to_front(edit items, item => willing.has(item)))
 }
 
 // Reorders items so that every group gives one, and then each gives more at a rate that suits its

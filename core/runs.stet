@@ -5,6 +5,7 @@
 import random { Rng }
 import ./grouping { Group, Grouping }
 import ./layout { Layout }
+import ./pairing { are_below }
 import ./parts { Parts }
 import ./round { repair_round }
 
@@ -31,6 +32,7 @@ pub fn even_runs(
 // collisions. It's none if no group has runs to even out.
 pub fn recut(grouping: Grouping, parts: Parts, order: [Size], edit rng: Rng) -> List<F64>? {
   proved require parts.count == grouping.paths.size and parts.count == order.size
+  proved require are_below(order, order.size)
   claim never panics
   claim terminates
   claim if result is some(times) { times.size == parts.count }
@@ -95,6 +97,8 @@ fn even_each_side(
   edit rng: Rng,
 ) -> List<F64> {
   proved require order.size == grouping.paths.size and rest <= order.size
+  proved require are_below(order, order.size)
+    and if leave is some(group) { group < grouping.levels.size } else { true }
   claim result.size == order.size
 
   var opening = copy order[..rest], closer = List<Size>()
@@ -121,6 +125,8 @@ fn evened(
   edit rng: Rng,
 ) -> List<Size>? {
   proved require times.size == grouping.paths.size
+  proved require are_below(played, times.size) and are_below(items, times.size)
+  claim if result is some(order) { are_below(order, times.size) }
 
   var layout = try Layout.of(grouping, played, items, first_new, times)
   layout.even_out(grouping, edit rng)
@@ -129,6 +135,7 @@ fn evened(
 
 // Spaces these items evenly from 0 to 1. Any others have been played.
 fn times_of(order: [Size], count: Size) -> List<F64> {
+  proved require are_below(order, count)
   claim result.size == count
 
   var times = List.filled(count, 0.0)
