@@ -6,15 +6,14 @@
 // The narrowest may have a subgroup that needs every other place in it. That one limits how long
 // each run can be, so it's dealt too, as a last group whose runs have one member at most.
 
+part want, subgroups
+
 import random { Rng }
 import ./cuts { Place, choose_cuts }
 import ./deal { Level, Ties, deal }
 import ./grouping { Group, Grouping, group_by_keys }
 import ./parts { Parts }
 import ./repair { repair }
-
-// How many new members on each side one may swap with. More would upset their spacing.
-const swap_reach = 8
 
 data Entry {
   item: Size,
@@ -35,10 +34,6 @@ pub type Layout {
 }
   claim are_below(@entries, @count) and if @previous is some(item) { item < @count } else { true }
   claim @too_large <= @leads.size
-
-spec fn are_below(entries: [Entry], count: Int) -> Bool {
-  every entry in entries { entry.item < count }
-}
 
 // Returns none if no group is too large to separate, or there's nothing to cut one with. The items
 // below `first_new` keep their order.
@@ -245,10 +240,6 @@ fn joined(runs: [Run], step: F64) -> List<Entry> {
   entries
 }
 
-spec fn Run.is_below(self, count: Int) -> Bool {
-  are_below(@members, count) and if @outsider is some(entry) { entry.item < count } else { true }
-}
-
 // Returns the entries of one depth that may move, and how far through the stretch each is.
 fn moving_at(stretch: [Entry], moves: [Bool], depth: Size) -> (List<Entry>, List<F64>) {
   proved require moves.size == stretch.size
@@ -339,66 +330,6 @@ fn centers_of(runs: [Run]) -> List<F64> {
   centers.map(center => center / total)
 }
 
-type Amount = Int where -(1 << 59) <= it <= 1 << 59
-
-// How many entries of one depth a run takes, as all of the runs are filled to a level.
-data Want {
-  length: Amount,      // How long the run is without any.
-  first: Amount = 0,   // It takes this many before any run takes more than its own first ones.
-  coming: Amount = 0,  // How many deeper entries it's sure to get.
-  cost: Int = 1,       // How much longer each one makes it, with those that it brings.
-  most: Amount = 1 << 59,
-} where 1 <= cost <= 2
-
-// All runs have had their first ones by the level `full`.
-fn Want.share(self, level: Level, full: Amount) -> Int {
-  early = min(level - @length, @first)
-  min(max(early, (level - full - @length - @coming) / @cost), @most)
-}
-
-fn Layout.wants_of(self, runs: [Run], lead: Lead, level: Size, depth: Size) -> List<Want> {
-  claim result.size == runs.size
-
-  List.filled_by(runs.size, i => {
-    is_between = (i > 0 or lead.depth >= level) and i + 1 < runs.size
-    @want_of(runs[i].members, if i == 0 { lead } else { Lead {} }, level, depth, is_between)
-  })
-}
-
-fn Layout.want_of(
-  self,
-  run: [Entry],
-  lead: Lead,
-  level: Size,
-  depth: Size,
-  is_between: Bool,
-) -> Want {
-  length = lead.size + run.size
-  deepest = @leads.size
-
-  // The narrowest too large group needs a member at each end of the run, and between its outsiders.
-  outsiders = run.count(entry => entry.depth < @too_large)
-  members = run.size - outsiders
-  missing = outsiders + 1 - members - Int(lead.depth >= @too_large)
-  if depth < @too_large {
-    return Want { length, first: -missing, coming: missing, cost: 2 }
-  }
-
-  if deepest == @too_large { return Want { length, first: missing } }
-
-  // Its subgroup has room for a member between each two others.
-  inner = run.count(entry => entry.depth == deepest)
-  room = run.size - 2 * inner + 1 - Int(lead.depth == deepest)
-  if depth < deepest { return Want { length, coming: min(room, 1), cost: 2 } }
-
-  if level == @too_large { return Want { length, first: Int(is_between), most: room } }
-
-  // It has to part the new ones among those others, since they may share a subgroup too.
-  new = run.count(entry => entry.depth == @too_large and not entry.is_queued)
-  unparted = new + Int(lead.depth == @too_large) - 1 - (run.size - new)
-  Want { length, first: max(missing, unparted), most: room }
-}
-
 // Reorders the items of each depth among their places, so that those in the first `count` places
 // pass a test, if enough do.
 pub fn Layout.put_first(edit self, count: Size, passes: pure fn(Size) -> Bool) {
@@ -413,67 +344,6 @@ pub fn Layout.put_first(edit self, count: Size, passes: pure fn(Size) -> Bool) {
   }
 }
 
-// Reorders the narrowest group's members among their places, as though nothing came between them.
-// If no subgroup needs every other place, then none collides, wherever the cuts are.
-fn Layout.part_subgroups(edit self, grouping: Grouping) {
-  proved require @count == grouping.paths.size
-  claim @count == old @count
-
-  places = @places_of(@too_large)
-  var items = places.map(place => @entries[place].item)
-  if @previous is some(item) { items.insert(0, item) }
-  played = items.size - places.size
-  alone = group_by_keys(items.map(item => copy grouping.paths[item])).0
-  parts = Parts { played, first_new: played, count: items.size }
-  order = repair(alone, parts, List.filled_by(items.size, i => F64(i)))
-  for i, place in places { @entries[place].item = items[order[played + i]] }
-}
-
-// A new member may have been dealt a place beside a queued one from its subgroup. The repair would
-// then change the runs, so this first tries a swap with a queued neighbor, or a nearby new member.
-fn Layout.avoid_queued(edit self, grouping: Grouping) {
-  for place in 1..@entries.size {
-    (before, after) = (@entries[place - 1], @entries[place])
-    if min(before.depth, after.depth) >= @too_large and before.is_queued != after.is_queued {
-      @swap_if_better(grouping, place - 1, place)
-    }
-  }
-
-  all = List<Size>.filled_by(@entries.size, place => place)
-  new = all.filter(place => @entries[place].depth >= @too_large and not @entries[place].is_queued)
-  for i, place in new {
-    for distance in 1..=swap_reach {
-      if @clashes_at(grouping, place) == 0 { break }
-      for j in [i + distance, i - distance] {
-        if new.get(j) is some(other) { @swap_if_better(grouping, place, other) }
-      }
-    }
-  }
-}
-
-fn Layout.swap_if_better(edit self, grouping: Grouping, a: Size, b: Size) {
-  proved require max(a, b) < @entries.size
-  claim @count == old @count
-  claim @entries.size == (old @entries).size
-
-  before = @clashes_at(grouping, a) + @clashes_at(grouping, b)
-  @entries.swap(a, b)
-  if @clashes_at(grouping, a) + @clashes_at(grouping, b) >= before { @entries.swap(a, b) }
-}
-
-// Counts an entry's neighbors that share a subgroup of the narrowest too large group with it.
-fn Layout.clashes_at(self, grouping: Grouping, place: Size) -> Int {
-  proved require place < @entries.size
-  claim 0 <= result <= 2
-
-  item = @entries[place].item
-  before = if place > 0 { @entries[place - 1].item } else { @previous }
-  after = @entries.get(place + 1)?.item
-  [before, after].count(
-    side => side is some(other) and grouping.keys_shared(item, other) > @too_large
-  )
-}
-
 fn Layout.places_of(self, depth: Size) -> List<Size> {
   claim every place in result { place < @entries.size }
 
@@ -485,4 +355,14 @@ pub fn Layout.items(self) -> List<Size> {
   claim every item in result { item < @count }
 
   @entries.map(entry => entry.item)
+}
+
+// The rest of this file is only for proofs.
+
+spec fn are_below(entries: [Entry], count: Int) -> Bool {
+  every entry in entries { entry.item < count }
+}
+
+spec fn Run.is_below(self, count: Int) -> Bool {
+  are_below(@members, count) and if @outsider is some(entry) { entry.item < count } else { true }
 }
