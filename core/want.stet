@@ -7,25 +7,33 @@ type Amount = Int where -(1 << 59) <= it <= 1 << 59
 
 // How many entries of one depth a run takes, as all of the runs are filled to a level.
 data Want {
-  length: Amount,      // How long the run is without any.
-  first: Amount = 0,   // It takes this many before any run takes more than its own first ones.
-  coming: Amount = 0,  // How many deeper entries it's sure to get.
-  cost: Int = 1,       // How much longer each one makes it, with those that it brings.
+  length: Amount,     // How long the run is without any.
+  first: Amount = 0,  // It takes this many before any run takes more than its own first ones.
+  delay: Amount = 0,  // How many more levels it waits, as for deeper entries that it's sure to get.
+  cost: Int = 1,      // How many levels each one takes. One that brings a deeper one takes two.
   most: Amount = 1 << 59,
 } where 1 <= cost <= 2
 
 // All runs have had their first ones by the level `full`.
 fn Want.share(self, level: Level, full: Amount) -> Int {
   early = min(level - @length, @first)
-  min(max(early, (level - full - @length - @coming) / @cost), @most)
+  min(max(early, (level - full - @length - @delay) / @cost), @most)
 }
 
 fn Layout.wants_of(self, runs: [Run], lead: Lead, level: Size, depth: Size) -> List<Want> {
   claim result.size == runs.size
 
+  fullest = runs.map(run => @outsiders_in(run.members)).max() else 0
   List.filled_by(runs.size, i => {
     is_between = (i > 0 or lead.depth >= level) and i + 1 < runs.size
-    @want_of(runs[i].members, if i == 0 { lead } else { Lead {} }, level, depth, is_between)
+    @want_of(
+      runs[i].members,
+      if i == 0 { lead } else { Lead {} },
+      level,
+      depth,
+      is_between,
+      fullest,
+    )
   })
 }
 
@@ -36,24 +44,28 @@ fn Layout.want_of(
   level: Size,
   depth: Size,
   is_between: Bool,
+  fullest: Size,
 ) -> Want {
   length = lead.size + run.size
   deepest = @leads.size
 
   // The narrowest too large group needs a member at each end of the run, and between its outsiders.
-  outsiders = run.count(entry => entry.depth < @too_large)
+  outsiders = @outsiders_in(run)
   members = run.size - outsiders
   missing = outsiders + 1 - members - Int(lead.depth >= @too_large)
   if depth < @too_large {
-    return Want { length, first: -missing, coming: missing, cost: 2 }
+    return Want { length, first: -missing, delay: missing, cost: 2 }
   }
 
-  if deepest == @too_large { return Want { length, first: missing } }
+  // Doubling the levels lets a tie go to a run with the most outsiders to cut the group's own runs.
+  if deepest == @too_large {
+    return Want { length, first: missing, delay: length + Int(outsiders < fullest), cost: 2 }
+  }
 
   // Its subgroup has room for a member between each two others.
   inner = run.count(entry => entry.depth == deepest)
   room = run.size - 2 * inner + 1 - Int(lead.depth == deepest)
-  if depth < deepest { return Want { length, coming: min(room, 1), cost: 2 } }
+  if depth < deepest { return Want { length, delay: min(room, 1), cost: 2 } }
 
   if level == @too_large { return Want { length, first: Int(is_between), most: room } }
 
@@ -62,3 +74,5 @@ fn Layout.want_of(
   unparted = new + Int(lead.depth == @too_large) - 1 - (run.size - new)
   Want { length, first: max(missing, unparted), most: room }
 }
+
+fn Layout.outsiders_in(self, run: [Entry]) -> Size { run.count(entry => entry.depth < @too_large) }

@@ -56,6 +56,28 @@ test "keeping an album apart comes before its artist's runs" (seed: Int) {
   expect collisions_by_level(order) == [4, 0, 0] and longest_run(order, "a") == 3
 }
 
+test "any of the runs may be the longer one" {
+  is_weave = each(false, true)
+  var counts = [0; 4]
+  for seed in 0..400 {
+    order = if is_weave {
+      woven(library([("a", 9)]), 0, loners(3), seed)
+    } else {
+      shuffled(library([("a", 9)]) + loners(3), seed)
+    }
+
+    counts[runs_of(order.items, "a").find(3) else panic("one run is longer")] += 1
+  }
+
+  // Each count should be near 100, with a standard deviation of 9.
+  expect counts.all(count => 65 <= count <= 135)
+}
+
+test "an artist's longer runs are those in which another album cuts its large one" (seed: Int) {
+  order = shuffled(library([("ax", 10), ("ay", 1), ("b", 1)]), seed).items
+  expect runs_of(order, "a").sorted() == [5, 6] and runs_of(order, "ax").sorted() == [2, 3, 5]
+}
+
 // Whether artist a is too large to separate in what follows the played part.
 fn is_too_large(order: [Text], played: Int) -> Bool {
   members = order[max(played - 1, 0)..].count(song => song.starts_with("a"))
