@@ -1,5 +1,5 @@
 # spread
-A Stet package that shuffles the way that listeners expect. It spreads each artist's songs across the whole order, lets their albums take turns, and reports the neighbors that it couldn't keep apart. It can also weave new songs into the part that hasn't been played, shuffle that part again, and make the next round of a list on repeat. The items and their keys can be of your own types.
+A Stet package that shuffles the way that listeners expect. It spreads each artist's songs across the whole order, lets their albums take turns, cuts an artist who's too large to separate into even runs, and reports the neighbors that it couldn't keep apart. It can also weave new songs into the part that hasn't been played, shuffle that part again, and make the next round of a list on repeat. The items and their keys can be of your own types.
 
 Add it to your program with `stet add DIR music/spread`, where DIR is this folder. That redoes many of the package's proofs on your machine, which takes a minute or two the first time.
 
@@ -63,13 +63,15 @@ A rest of half the list keeps the same songs in each half for ever, so a smaller
 
 The rest is promised for each round as `next_round` makes it. Pressing Shuffle is the listener's own choice: `reshuffle` and `weave` don't know about the round before, so a reshuffle within a round's first `rest` places can bring a resting song forward. To keep the rest there, reshuffle just those first `rest` songs, and then reshuffle the whole round with `rest` as `played`. That may leave a collision that one call could have avoided.
 
+For the same reason, adding songs to a new round with none played can make an alike join, which isn't reported.
+
 demo/main.stet is a longer program, which prints the spacing figures of a uniform shuffle beside this one's. Build it with `stet build demo/main.stet -o tmp/demo`, and run `tmp/demo`, with a seed if you like.
 
 ## The calls
 | Call | What it does |
 |-|-|
 | `shuffle(items, keys_of, edit rng)` | Makes a fresh order. |
-| `weave(items, played, added, keys_of, edit rng)` | Adds items to an order, after its first `played`. Count the one that's playing now as played. The queued items keep their order, and the new ones go between them, where they leave the fewest neighbors that share their widest key. That holds for a queue that you edited too. It fails with `PlayedOutOfRange` unless `played` is from 0 to `items.size`. |
+| `weave(items, played, added, keys_of, edit rng)` | Adds items to an order, after its first `played`. Count the one that's playing now as played. The queued items keep their order, and the new ones go between them, where they leave the fewest neighbors that share their widest key, then the fewest that share two keys, and so on. That holds for a queue that you edited too, and for a new round. It fails with `PlayedOutOfRange` unless `played` is from 0 to `items.size`. |
 | `reshuffle(items, played, keys_of, edit rng)` | Gives a new order to all but the first `played` items, away from their like that were just played, and with a different item next if another can go there. It fails as `weave` does, and a later weave counts its result as unedited. |
 | `next_round(finished, rest, keys_of, edit rng)` | Makes a new round of the same items, in which none of the last `rest` of `finished` is among the first `rest`. A rest above half of the items, rounded down, counts as that half. The rest comes before keeping groups apart. It fails with `NegativeRest` if `rest` is below 0. |
 | `measure(items, keys_of)` | Reports on an order without changing it. |
@@ -89,7 +91,9 @@ A call takes about linear time in all of the items, played ones too, so add many
 ## How it works
 First each subgroup, and then each group, is spaced evenly from a random offset, with a little jitter (core/draft.stet). In a weave, new members go in the holes between their group's queued ones. Then one pass follows that draft, and departs from it only where it would cost a collision, then or later (core/repair.stet).
 
-If the queue has a collision that it could have avoided, because you edited it or lowered `played`, a weave first uses new items to separate as many of its pairs as it can (core/separate.stet). It picks pairs near the items' drafted times (core/pairing.stet). Those items then count as queued, and the others are woven in as usual (core/plan.stet).
+If a group is too large to separate, the draft is laid out again before that pass (core/runs.stet). The other items cut the group into runs, and its members are dealt to the shortest (core/layout.stet). A weave ends by cutting the new outsiders in again, where they leave the runs most even (core/cuts.stet).
+
+If the queue has a collision that it could have avoided, because you edited it or lowered `played`, or because it's a new round, a weave first uses new items to separate as many of its pairs as it can, beginning with those that share the most keys (core/separate.stet). It picks pairs near the items' drafted times, and shares any others among the new groups (core/pairing.stet). Those items then count as queued, and the others are woven in as usual (core/plan.stet).
 
 A reshuffle treats all of the unplayed items as new. If its draft would leave the same one next, it drafts again, and after ten drafts it puts another item ahead of that one (core/up_next.stet).
 
@@ -123,17 +127,20 @@ Every call:
 The compiler also checks that the calls can't read a clock, or any random numbers but yours.
 
 ## Where the proofs stop
-- A weave's fewest collisions aren't proved for a queue that you edited or went back in, or for one from `next_round`, where the rest or the join may have forced a collision. If you add several items to such a queue, the weave may separate two songs by one artist, and leave together two from one album.
+- A weave's fewest collisions aren't proved for a queue that you edited or went back in, or for one from `next_round`, where the rest or the join may have forced a collision. There, the fewest by artist and the fewest by album can clash, and artists come first.
+- Nothing is proved about the length of a run. The proofs count pairs of neighbors, and even runs have as many as uneven ones.
 - The claims are proved for records with Text keys and with Int keys, and for the `keys_of` functions in this project. If yours panics or never returns, so does the call.
 - They assume that memory doesn't run out, and that Stet's own libraries do as their claims say.
 - A build keeps some checks of indexes and counts even though they're proved to pass, so your release's report may still count places where this package can panic. A program that says `must not panic` can still use it.
 
 ## What's only tested
-- That in any queue, however it was edited, a weave has as few neighbors that share their widest key as any order that keeps the played part and the queue's order.
-- That when one item is added and several places tie on that count, it takes one with the fewest neighbors that share two keys, then three, and so on.
-- That in an edited queue, new items are spread over the pairs that they separate, and the others over the unplayed part. Having the fewest comes first, so if all of the pairs are in one album, the items that they need go there.
+- That in any queue, however it was edited, a weave has as few neighbors that share their widest key as any order that keeps the played part and the queue's order. Of those orders, it has the fewest that share two keys, then three, and so on. So moving an added item never leaves fewer.
+- That in a fresh shuffle, a top-level group that's too large to separate has no run longer than the fewest collisions allow. Where no subgroup is in the way, its runs differ by one at most.
+- That such a group's longest run is as short as the played part, the rest and the queue's order allow, if it has no subgroups, or if a weave adds only outsiders. With subgroups to keep apart too, a run can be longer than need be. That's rare in a reshuffle or a round, and commonest when a weave adds to an artist who has one album of half their songs or more.
+- That queued items are spread over the room that new ones make.
+- That in an edited queue, new items are spread over the pairs that they separate, and the others over the unplayed part. Having the fewest comes first, so if all of the pairs are in one album, the items that they need go there, and the new groups share that job.
 - That groups are spread evenly from a random offset, that albums take turns, and that a weave puts new items in the spaces that their group has. The proofs count only neighbors, so an order that wasn't random at all could meet them.
-- That a weave spreads a new group over the whole of the unplayed part, whatever else is added. If one group fills half of the queue or more, keeping it apart comes first, and the new items can be uneven.
+- That a weave spreads a new group over the whole of the unplayed part, whatever else is added. If one group fills half of the queue or more, keeping it apart and its runs even comes first, and the new items can be uneven.
 - That a reshuffle and a new round spread their groups, and keep away from those that were just played, and that rested items are spread over the places open to them.
 - That the random numbers choose a reshuffle's next item, and that the old one is spread like any other.
 - That the same random numbers repeat an order.

@@ -10,6 +10,9 @@ type Shape =
   | just_fits
   | too_large
   | one_album_too_large
+  | both_too_large
+  | album_just_fits
+  | one_other
   | runs
   | one_new_artist
 
@@ -29,6 +32,9 @@ fn song_of(shape: Shape, id: Int, size: Int) -> Song {
     :just_fits => (if id % 2 == 0 { 0 } else { id }, id % 1001)
     :too_large => (if id % 5 > 0 { 0 } else { id }, id)
     :one_album_too_large => (0, if id % 3 > 0 { 0 } else { id })
+    :both_too_large => (if id % 7 > 0 { 0 } else { id }, if id % 9 > 0 { 0 } else { id })
+    :album_just_fits => (if id % 5 > 0 { 0 } else { id }, if id % 12 < 7 { 0 } else { id % 2 + 1 })
+    :one_other => (Int(id == size / 2), id % 3)
     :runs => (id * 2 / size, id % 3)  // The added songs are by other artists than the first ones.
     :one_new_artist => (min(id, size), 0)
   }
@@ -41,6 +47,12 @@ fn check_fresh(order: Order<Song, Int>) {
     separators = order.items.size - group.size
     if group.collisions != max(group.size - 1 - separators, 0) { panic("a needless collision") }
   }
+}
+
+// Only for shapes in which no album has to be kept apart by uneven runs.
+fn check_even_runs(songs: [Song]) {
+  runs = songs.split_where(song => song.artist != 0).map(run => run.size)
+  if (runs.max() else 0) - (runs.min() else 0) > 1 { panic("uneven runs") }
 }
 
 fn check_has_each_song_once(songs: [Song], size: Int) {
@@ -153,6 +165,7 @@ fn main() {
     if usual is some(time) and ended - started > time * max_slowdown { panic("far too slow") }
 
     check_fresh(order)
+    if shape is :too_large | :both_too_large | :one_other { check_even_runs(order.items) }
     check_has_each_song_once(order.items, size)
     check_has_each_song_once(longer.items, size + added_size)
     if not longer.items.starts_with(order.items[..size / 10]) { panic("the played part changed") }
