@@ -136,7 +136,7 @@ The compiler also checks that the calls can't read a clock, or any random number
 ## What's only tested
 - That in any queue, however it was edited, a weave has as few neighbors that share their widest key as any order that keeps the played part and the queue's order. Of those orders, it has the fewest that share two keys, then three, and so on. So moving an added item never leaves fewer.
 - That in a fresh shuffle, a top-level group that's too large to separate has no run longer than the fewest collisions allow. Where no subgroup is in the way, its runs differ by one at most.
-- That such a group's longest run is as short as the played part, the rest and the queue's order allow, if it has no subgroups, or if a weave adds only outsiders. With subgroups to keep apart too, a run can be longer than need be. That's rare in a reshuffle or a round, and commonest when a weave adds to an artist who has one album of half their songs or more.
+- That such a group's longest run is as short as the played part, the rest and the queue's order allow, if it has no subgroups, or if a weave adds only outsiders. With subgroups to keep apart too, a run can be longer than need be. That's rare in a reshuffle or a round. It's commonest when a weave adds more of that artist's songs, and most of all if one album has half of them or more.
 - That queued items are spread over the room that new ones make.
 - That in an edited queue, new items are spread over the pairs that they separate, and the others over the unplayed part. Having the fewest comes first, so if all of the pairs are in one album, the items that they need go there, and the new groups share that job.
 - That groups are spread evenly from a random offset, that albums take turns, and that a weave puts new items in the spaces that their group has. The proofs count only neighbors, so an order that wasn't random at all could meet them.

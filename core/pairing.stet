@@ -18,6 +18,37 @@ pub fn propose_separators(
   proved require times.size == queue.groups.size and are_below(items, times.size)
   claim is_permutation(gaps, old gaps) and is_permutation(items, old items)
 
+  placed = pair_up_outsiders(queue, times, edit gaps, edit items)
+  pair_up_groups(grouping, queue, times, edit gaps[placed..], edit items[placed..], edit rng)
+}
+
+// The parent's outsiders cut it into runs. So those that its pairs can't do without choose first,
+// or they'd get the ones that were left, however close together. Returns how many pairs that is.
+fn pair_up_outsiders(queue: Queue, times: [F64], edit gaps: [Size], edit items: [Size]) -> Size {
+  proved require are_below(items, times.size)
+  claim is_permutation(gaps, old gaps) and is_permutation(items, old items)
+  claim result <= min(gaps.size, items.size)
+
+  if queue.outside is none { return 0 }
+
+  places = gaps.sorted().map(gap => queue.time_of(gap, times))
+  items.sort_by(item => distance_to(places, times[item]))
+  outsiders = move_to_front(edit items, item => queue.group_of(item) == queue.outside)
+  needed = (gaps.size - (items.size - outsiders)).clamp(0, outsiders)
+  pair_up_group(queue, queue.outside, times, edit gaps, edit items[..needed])
+}
+
+fn pair_up_groups(
+  grouping: Grouping,
+  queue: Queue,
+  times: [F64],
+  edit gaps: [Size],
+  edit items: [Size],
+  edit rng: Rng,
+) {
+  proved require are_below(items, times.size)
+  claim is_permutation(gaps, old gaps) and is_permutation(items, old items)
+
   // If the largest group would compete for other groups' pairs, then it chooses among those first.
   (largest, size) = largest_group(queue, gaps, items)
   goes_first = if size > items.size or gaps.size >= items.size { largest } else { none }
@@ -121,7 +152,7 @@ fn most_willing(
 
   if items.size <= gaps.size { return items.size }
 
-  places = gaps.sorted().map(gap => queue.time_of(gap))
+  places = gaps.sorted().map(gap => queue.time_of(gap, times))
   groups = queue.groups[queue.parts.played..].filter_map(group => group).sorted()
   distances = times.map(time => distance_to(places, time))
   willing = Set.of(items.filter(item => {
@@ -175,10 +206,13 @@ pub fn pair_up(queue: Queue, times: [F64], edit gaps: [Size], edit items: [Size]
 
   gaps.sort()
   items.sort_by(item => times[item])
-  places = gaps.map(gap => queue.time_of(gap))
+  places = gaps.map(gap => queue.time_of(gap, times))
   drafted = items.map(item => times[item])
-  if items.size == 1 and not gaps.is_empty() and queue.has_old_member(queue.group_of(items[0])) {
-    // Squeezing could only bring it nearer to its like.
+
+  // Squeezing could only bring a single item nearer to its like, or make the parent's runs uneven.
+  is_single = items.size == 1 and queue.has_old_member(queue.group_of(items[0]))
+  are_outsiders = items.all(item => are_alike(queue.group_of(item), queue.outside))
+  if items.size <= gaps.size and (is_single or are_outsiders) {
     choose(edit gaps, places, drafted)
   } else if items.size <= gaps.size {
     choose(edit gaps, places, squeezed(drafted, places))

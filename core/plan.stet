@@ -22,9 +22,10 @@ pub fn plan(grouping: Grouping, parts: Parts, edit rng: Rng) -> List<Size> {
   claim if was_spread(grouping, parts) { is_spread_after(grouping, result, parts.played) }
 
   is_spread = is_well_spread(grouping, parts)
-  times = draft_times(grouping, parts, edit rng, evenly: not is_spread)
+  draft = draft_times(grouping, parts, edit rng, evenly: not is_spread)
+  times = even_runs(grouping, parts, draft, edit rng)
   order = if is_spread {
-    repair(grouping, parts, even_runs(grouping, parts, times, edit rng))
+    repair(grouping, parts, times)
   } else {
     plan_edited(grouping, parts, times, edit rng)
   }

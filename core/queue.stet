@@ -38,8 +38,10 @@ pub fn Queue.has_old_member(self, group: Group?) -> Bool {
 }
 
 // Returns a gap's time in the draft, from 0 to 1.
-pub fn Queue.time_of(self, gap: Size) -> F64 {
-  F64(gap - @parts.played) / F64(@parts.first_new - @parts.played)
+pub fn Queue.time_of(self, gap: Size, times: [F64]) -> F64 {
+  if gap <= @parts.played { return 0.0 }
+  if gap >= min(@parts.first_new, times.size) { return 1.0 }
+  (times[gap - 1] + times[gap]) / 2.0
 }
 
 // Returns the groups of the old items on each side of a gap.

@@ -221,6 +221,18 @@ test "when more of a large artist's albums are added, its runs are seldom much l
   expect lengths.count(length => length == 4) >= 160 and lengths.count(length => length > 5) <= 4
 }
 
+test "other artists cut an edited queue evenly, however many of its pairs they have to separate" {
+  items = library([("ax", 20), ("az", 20)]) + loners(each(0, 3))
+  added = library([("ay", each(0..=45)), ("b", 2), ("c", 2)])
+  for seed in 0..5 {
+    runs = runs_of(woven(items, 1, added, seed).items, "a").first_items(5)
+
+    // Each of the first five should have a fifth of the two albums, with their separators. A cut
+    // that's one pair off adds two songs to a run.
+    expect runs.all(run => run <= runs.sum() / 5 + 3)
+  }
+}
+
 test "new songs in a genre that's too large still go between their artist's queued ones" {
   seed = each(0..50)
   items = shuffled(library([("pax", 5), ("p", 135)]) + loners(60), seed).items
