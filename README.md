@@ -1,7 +1,7 @@
 # spread
 A Stet package that shuffles the way that listeners expect. It spreads each artist's songs across the whole order, lets their albums take turns, cuts an artist who's too large to separate into even runs, and reports the neighbors that it couldn't keep apart. It can also weave new songs into the part that hasn't been played, shuffle that part again, and make the next round of a list on repeat. The items and their keys can be of your own types.
 
-Add it to your program with `stet add DIR music/spread`, where DIR is this folder. That redoes many of the package's proofs on your machine, which takes a minute or two the first time.
+Add it to your program with `stet add DIR music/spread`, where DIR is this folder. That redoes many of the package's proofs on your machine, which takes about two minutes the first time.
 
 ```stet
 import music/spread

@@ -101,10 +101,7 @@ pub fn Grouping.too_large(self, previous: Size?, items: [Size]) -> List<Group> {
 
   var counts = List<Size>.filled(@levels.size, 0)
   for at, item in items {
-    invariant counts.size == @levels.size and every count in counts { count <= at }
-
     for level, group in @paths[item] {
-      invariant counts.size == @levels.size
       invariant every other, count in counts { count <= at + Int(@levels[other] < level) }
 
       counts[group] += 1

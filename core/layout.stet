@@ -113,8 +113,6 @@ fn Layout.cut_all(edit self, grouping: Grouping, level: Size, moves_members: Boo
 
   var entries = List<Entry>()
   for stretch in @entries.chunks_by(entry => entry.depth >= level) {
-    invariant are_below(entries, @count)
-
     if stretch.any(entry => entry.depth < level) {
       entries.extend(stretch)
       continue
@@ -199,12 +197,6 @@ fn split_runs(entries: [Entry], level: Size) -> List<Run> {
 
   var runs = List<Run>(), members = List<Entry>()
   for entry in entries {
-    invariant every count: Int {
-      if are_below(entries, count) {
-        are_below(members, count) and every run in runs { run.is_below(count) }
-      }
-    }
-
     if entry.depth > level {
       members.push(entry)
     } else {
@@ -224,10 +216,6 @@ fn joined(runs: [Run], step: F64) -> List<Entry> {
 
   var entries = List<Entry>()
   for run in runs {
-    invariant every count: Int {
-      if every other in runs { other.is_below(count) } { are_below(entries, count) }
-    }
-
     if run.has_new {
       entries.append(in_order(run.members, step))
     } else {
