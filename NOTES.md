@@ -1,7 +1,9 @@
 # Notes
 
 ## Open questions about the spec
-None.
+- When an edited queue has a too large artist's pairs and other artists' too, and the new songs are
+  too few for all, should that artist have first claim? For now it doesn't, so that a block by
+  another artist is cut too. It gets its share of the new songs, and those cut it evenly.
 
 ## Rules that must always hold
 1. Every item that I put in comes out exactly once.
@@ -53,7 +55,7 @@ None.
 - A reshuffle, a new round and a weave even out such runs too. The run that's playing counts with its
   played songs, and so does one that crosses the join. Changing the next song comes before even runs.
 - In a weave, even runs come before spreading the new songs, so a too large artist's new songs go to
-  its shortest runs. If the queue has other artists' pairs too, its own have no first claim.
+  its shortest runs.
 - Queued songs are spread evenly over the room that new ones make.
 - A new or reshuffled song is drafted away from one by its artist that was just played, and an
   artist who closed a round is kept from the next one's opening where there's room.

@@ -86,7 +86,7 @@ demo/main.stet is a longer program, which prints the spacing figures of a unifor
 
 Keys can nest to any depth. An item may have fewer than others do, and one with none is in no group. Two artists' "Live" albums are different subgroups.
 
-A call takes about linear time in all of the items, played ones too, so add many in one call. With two keys each, a million items take one to three seconds. An item's cost grows with the square of its number of keys, which matters only if it has hundreds.
+A call takes about linear time in all of the items, played ones too, so add many in one call. With two keys each, a million items take one to four seconds. An item's cost grows with the square of its number of keys, which matters only if it has hundreds.
 
 ## How it works
 First each subgroup, and then each group, is spaced evenly from a random offset, with a little jitter (core/draft.stet). In a weave, new members go in the holes between their group's queued ones. Then one pass follows that draft, and departs from it only where it would cost a collision, then or later (core/repair.stet).
@@ -136,7 +136,7 @@ The compiler also checks that the calls can't read a clock, or any random number
 ## What's only tested
 - That in any queue, however it was edited, a weave has as few neighbors that share their widest key as any order that keeps the played part and the queue's order. Of those orders, it has the fewest that share two keys, then three, and so on. So moving an added item never leaves fewer.
 - That in a fresh shuffle, a top-level group that's too large to separate has no run longer than the fewest collisions allow. Where no subgroup is in the way, its runs differ by one at most.
-- That such a group's longest run is as short as the played part, the rest and the queue's order allow, if it has no subgroups, or if a weave adds only outsiders. With subgroups to keep apart too, a run can be longer than need be. That's rare in a reshuffle or a round. It's commonest when a weave adds more of that artist's songs, and most of all if one album has half of them or more.
+- That such a group's longest run is as short as the played part, the rest and the queue's order allow, if it has no subgroups, or if a weave adds only outsiders. But changing the next song comes first, and other groups' pairs in an edited queue get their share of the new items. With subgroups to keep apart too, a run can be longer than need be. That's rare in a reshuffle or a round. It's commonest when a weave adds more of that artist's songs, and most of all if one album has half of them or more.
 - That queued items are spread over the room that new ones make.
 - That in an edited queue, new items are spread over the pairs that they separate, and the others over the unplayed part. Having the fewest comes first, so if all of the pairs are in one album, the items that they need go there, and the new groups share that job.
 - That groups are spread evenly from a random offset, that albums take turns, and that a weave puts new items in the spaces that their group has. The proofs count only neighbors, so an order that wasn't random at all could meet them.
