@@ -142,6 +142,12 @@ expect fewest_in_any_round(["a", "a", "b", "b"], 1, "a") == 0
 expect fewest_in_any_round(["a", "a", "b", "b"], 2, "a") == 1
 expect fewest_in_any_round(["a", "b", "a"], 0, "a") == 1
 
+// Whether a group is too large to separate in what follows the played part.
+pub fn is_too_large(order: [Text], played: Int, group: Str = "a") -> Bool {
+  members = order[max(played - 1, 0)..].count(song => song.starts_with(group))
+  members - 1 > order[played..].count(song => not song.starts_with(group))
+}
+
 // What's left to arrange, for `shortest_runs`.
 pub data Remainder {
   played: List<Text>,
@@ -151,17 +157,38 @@ pub data Remainder {
   rest: Int = 0,
 }
 
-// Of the orders with the fewest collisions, returns the least length of artist a's longest run. A
-// run counts, with any songs of it that were played, unless all of them were.
-pub fn shortest_runs(remainder: Remainder) -> Int {
+// Of the orders with the fewest collisions, returns the least length of the longest run, whichever
+// artist it's by. With a `parent`, it's the runs of that group's subgroups that count.
+pub fn shortest_runs(remainder: Remainder, parent: Str = "") -> Int {
   var known = Map<(Remainder, Int), (List<Int>, Int)>()
-  run = remainder.played.split_where(song => not song.starts_with("a")).last()?.size else 0
-  best_runs(remainder, run, edit known).1
+  run = run_lengths(remainder.played, parent).last() else 0
+  best_runs(remainder, parent, run, edit known).1
+}
+
+// Returns the longest run. One counts, with any songs of it that were played, unless all of them
+// were.
+pub fn longest_after(order: [Text], played: Int, parent: Str = "") -> Int {
+  run_lengths(order, parent)[played..].max() else 0
+}
+
+// Says for each song how long its run is so far.
+pub fn run_lengths(order: [Text], parent: Str) -> List<Int> {
+  var lengths = List<Int>()
+  for i, song in order {
+    lengths.push(run_with(song, order[..i].last() else "", lengths.last() else 0, parent))
+  }
+
+  lengths
+}
+
+fn run_with(song: Str, previous: Str, run: Int, parent: Str) -> Int {
+  if song.starts_with(parent) and common_keys(previous, song) > parent.size { run + 1 } else { 1 }
 }
 
 // Returns the collisions by level, and the longest run.
 fn best_runs(
   left: Remainder,
+  parent: Str,
   run: Int,
   edit known: Map<(Remainder, Int), (List<Int>, Int)>,
 ) -> (List<Int>, Int) {
@@ -184,8 +211,8 @@ fn best_runs(
 
   var totals = List<(List<Int>, Int)>()
   for next in choices {
-    longer = if next.played[0].starts_with("a") { run + 1 } else { 0 }
-    (collisions, longest) = best_runs(next, longer, edit known)
+    longer = run_with(next.played[0], left.played.last() else "", run, parent)
+    (collisions, longest) = best_runs(next, parent, longer, edit known)
     step = collisions_by_level(left.played.last_items(1) + next.played)
     totals.push((sum_by_level(step, collisions), max(longer, longest)))
   }
@@ -204,6 +231,9 @@ expect shortest_runs(Remainder { played: [], free: ["a", "a", "a", "a", "b"] }) 
 expect shortest_runs(Remainder { played: [], free: ["ax", "ax", "ax", "ay", "b"] }) == 3
 expect shortest_runs(Remainder { played: ["a", "a"], free: ["a", "a", "b"] }) == 2
 expect shortest_runs(Remainder { played: [], queue: ["a", "a", "a", "b"], free: ["a"] }) == 3
+expect shortest_runs(Remainder { played: ["b"], queue: ["b", "b", "a", "a"], free: ["c"] }) == 2
+expect shortest_runs(Remainder { played: [], queue: ["ax", "ax", "ay", "b", "b", "b"] }, "a") == 2
+expect longest_after(["a", "a", "a", "a", "b", "b", "b", "a"], 5) == 3
 
 expect shortest_runs(Remainder { played: ["b"], free: ["a", "a", "a"], resting: ["b"], rest: 3 })
   == 3

@@ -1,13 +1,10 @@
 // Weaves into a queue that has a group too large to separate, and other groups' blocks too.
 
-import ./best { collisions_by_level }
-import ./helpers { library, loners, songs, woven }
-
-// Returns the longest run of songs that share their first `keys` keys.
-fn longest_run(order: [Text], keys: Int = 1) -> Int {
-  runs = order.chunks_by(song => song.first_bytes(keys)).filter(run => run[0][0].is_letter())
-  runs.map(run => run.size).max() else 0
+import ./best {
+  Remainder, collisions_by_level, fewest_in_any_weave, is_too_large, longest_after, run_lengths,
+  sequences, shortest_runs,
 }
+import ./helpers { Keys, library, loners, song_with, songs, woven }
 
 fn three_albums() -> List<Text> { library([("ax", 12), ("ay", 12), ("bx", 12)]) }
 
@@ -16,14 +13,14 @@ test "new songs cut another artist's album too, wherever it is in the queue" {
   added = each(library([("cx", 10)]), loners(10))
   for seed in 0..1000 {
     order = woven(items, 1, added, seed).items
-    expect collisions_by_level(order) == [24, 23, 0] and longest_run(order) == 4
+    expect collisions_by_level(order) == [24, 23, 0] and longest_after(order, 1) == 4
   }
 }
 
 test "one of four new songs cuts the smaller album in the middle" {
   for seed in 0..1000 {
     order = woven(library([("ax", 16), ("bx", 10)]), 1, loners(4), seed).items
-    expect collisions_by_level(order)[0] == 20 and longest_run(order) == 5
+    expect collisions_by_level(order)[0] == 20 and longest_after(order, 1) == 5
     expect order.last_items(11).map(song => song.starts_with("b")).find(false) == 5
   }
 }
@@ -36,7 +33,7 @@ test "every block gets the cuts that its length needs" {
 
   for seed in 0..1000 {
     order = woven(items, 1, loners(count), seed).items
-    expect collisions_by_level(order)[0] == pairs and longest_run(order) == longest
+    expect collisions_by_level(order)[0] == pairs and longest_after(order, 1) == longest
   }
 }
 
@@ -58,7 +55,7 @@ test "an album's pair comes before a run" {
 test "a too large album shares a new one with its artist's other album" {
   for seed in 0..1000 {
     order = woven(library([("ax", 24), ("ay", 12)]), 1, library([("az", 10)]), seed).items
-    expect collisions_by_level(order)[1] == 24 and longest_run(order, keys: 2) <= 4
+    expect collisions_by_level(order)[1] == 24 and longest_after(order, 1, "a") <= 4
   }
 }
 
@@ -69,8 +66,78 @@ test "another artist's album gets its share when some new songs are by queued ar
   for seed in 0..1000 {
     order = woven(three_albums(), 1, added, seed).items
     expect collisions_by_level(order)[0] == pairs
-    if longest_run(order) <= 6 { short += 1 }
+    if longest_after(order, 1) <= 6 { short += 1 }
   }
 
   expect short >= 950
+}
+
+// What a search of every order says that the longest run can be cut to.
+fn shortest_in_any_weave(items: [Text], played: Int, added: [Text], parent: Str = "") -> Int {
+  left = Remainder { played: copy items[..played], queue: copy items[played..], free: copy added }
+  shortest_runs(left, parent)
+}
+
+test "in every short queue, new artists leave the longest run as short as can be" {
+  set_time_limit(120s)
+  played = each(0..=2)
+  added = each(songs("c"), songs("cx 1"))
+  for seed, items in sequences(songs("ax ay bx"), each(5..=7)) {
+    order = woven(items, played, added, seed).items
+    if not is_too_large(order, played) { continue }
+    expect longest_after(order, played) == shortest_in_any_weave(items, played, added)
+  }
+}
+
+type Few = Int where 0 <= it <= 4
+type Length = Int where 0 <= it <= 9
+type Blocks = List<(Keys, Length)> where it.size <= 5
+type Additions = List<(Keys, Few)> where it.size <= 3
+
+fn in_blocks(blocks: [(Keys, Length)]) -> List<Text> {
+  blocks.flat_map(((keys, count)) => List.filled(count, song_with(keys)))
+}
+
+// Queues the blocks, and one more among them that makes group a too large, with `spare` songs over.
+fn with_large_block(blocks: Blocks, place: Few, spare: Int) -> List<Text> {
+  items = in_blocks(blocks)
+  size = max(items.size - 2 * items.count(song => song.starts_with("a")) + spare + 2, 0)
+  at = min(place, blocks.size)
+  in_blocks(blocks[..at]) + List.filled(size, "aa") + in_blocks(blocks[at..])
+}
+
+test "in a longer queue they do too, and so do an artist's new albums" (
+  blocks: Blocks,
+  place: Few,
+  played: Length,
+  new: (Few, Few),
+  seed: Int,
+) {
+  // With a parent, the groups are that artist's albums. Group c may be another artist even so.
+  (parent, of_c) = each(("", ""), ("p", "p"), ("p", ""))
+  added = List.filled(new.0, "{parent}xx") + List.filled(new.1, "{parent}1")
+  queue = with_large_block(blocks, place, spare: played + added.size)
+  items = queue.map(song => if song.starts_with("c") { of_c + song } else { parent + song })
+  order = woven(items, played, added, seed).items
+  expect is_too_large(order, played, "{parent}a")
+  expect longest_after(order, played, parent) == shortest_in_any_weave(items, played, added, parent)
+}
+
+test "whatever is added, no block is left longer than the queue's longest run has to be" (
+  blocks: Blocks,
+  place: Few,
+  played: Length,
+  new: Additions,
+  seed: Int,
+) {
+  parent = each("", "p")
+  added = new.flat_map(((keys, count)) => List.filled(count, parent + song_with(keys)))
+  items = with_large_block(blocks, place, spare: played + added.size).map(song => parent + song)
+  order = woven(items, played, added, seed).items
+  expect collisions_by_level(order) == fewest_in_any_weave(items, played, added)
+
+  limit = shortest_in_any_weave(items, played, added, parent)
+  for at, run in run_lengths(order, parent) {
+    if at >= played and not order[at].starts_with("{parent}a") { expect run <= limit }
+  }
 }

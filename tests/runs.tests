@@ -1,7 +1,9 @@
 // The runs that a group plays in when it's too large to separate.
 
 import random
-import ./best { Remainder, collections, collisions_by_level, shortest_runs }
+import ./best {
+  Remainder, collections, collisions_by_level, is_too_large, longest_after, shortest_runs,
+}
 import ./helpers {
   Keys, song_with, gap_range, library, loners, reshuffled, round_after, shuffled, songs, woven,
 }
@@ -76,23 +78,6 @@ test "any of the runs may be the longer one" {
 test "an artist's longer runs are those in which another album cuts its large one" (seed: Int) {
   order = shuffled(library([("ax", 10), ("ay", 1), ("b", 1)]), seed).items
   expect runs_of(order, "a").sorted() == [5, 6] and runs_of(order, "ax").sorted() == [2, 3, 5]
-}
-
-// Whether artist a is too large to separate in what follows the played part.
-fn is_too_large(order: [Text], played: Int) -> Bool {
-  members = order[max(played - 1, 0)..].count(song => song.starts_with("a"))
-  members - 1 > order[played..].count(song => not song.starts_with("a"))
-}
-
-// Measures artist a's runs as `shortest_runs` does.
-fn longest_after(order: [Text], played: Int) -> Int {
-  var longest = 0, run = 0
-  for place, song in order {
-    run = if song.starts_with("a") { run + 1 } else { 0 }
-    if place >= played { longest = max(longest, run) }
-  }
-
-  longest
 }
 
 test "in every short shuffle, no order with as few collisions has shorter runs" {
