@@ -1,6 +1,6 @@
 // A program may store a seed in place of an order, so these answers mustn't change.
 
-import ./helpers { library, loners, shuffled, songs }
+import ./helpers { library, loners, reshuffled, round_after, shuffled, songs, woven }
 
 test "a seed gives the shuffle that it always has, if that has no alike neighbors" {
   // The first artist only just fits.
@@ -10,4 +10,22 @@ test "a seed gives the shuffle that it always has, if that has no alike neighbor
     == songs("bx1 ax0 by2 ax2 bx2 ax4 by1 ax1 0 bx0 ay0 by0 ax3 1")
   expect shuffled(library([("ax", 3), ("bx", 3), ("by", 2), ("c", 4)]) + loners(3), 3).items
     == songs("c1 bx2 ax2 c3 by0 ax1 c2 bx1 0 2 1 c0 bx0 ax0 by1")
+}
+
+test "it gives the same shuffle, reshuffle and new round when a group is too large" {
+  items = library([("ax", 7), ("ay", 2), ("bx", 3)])
+  expect shuffled(items, 1).items == songs("ax6 ay0 ax5 bx0 ax3 ax1 bx1 ax2 ay1 ax4 bx2 ax0")
+  expect reshuffled(items, 2, 2).items == songs("ax0 ax1 bx0 ax2 ay0 ax4 bx1 ax6 bx2 ax3 ay1 ax5")
+  expect round_after(items, 3, 3).order.items
+    == songs("ax2 ay0 ax4 bx0 ax6 ax1 bx2 ax5 ay1 ax3 bx1 ax0")
+}
+
+test "it gives the same weave when none is" {
+  // One more song by the first artist would make it too large.
+  expect woven(library([("ax", 4), ("ay", 3), ("bx", 4)]), 1, library([("cx", 3)]), 4).items
+    == songs("ax0 ax1 ax2 cx0 ax3 ay0 ay1 cx2 ay2 bx0 bx1 cx1 bx2 bx3")
+  expect woven(library([("ax", 4), ("bx", 3), ("c", 2)]), 1, songs("ay1 by1") + loners(6), 5).items
+    == songs("ax0 by1 ax1 4 ax2 0 ax3 bx0 3 bx1 1 2 bx2 c0 5 ay1 c1")
+  expect woven(songs("ax0 bx0 ay0 0 bx1 ax1"), 1, songs("ay1 cx0 cx1"), 6).items
+    == songs("ax0 cx1 bx0 ay0 0 cx0 ay1 bx1 ax1")
 }
