@@ -1,8 +1,8 @@
-// Chooses where to cut the runs of a group whose members can't move. A gap has the number of the
-// item that comes after it.
+// Chooses where to cut runs whose members can't move. A gap has the number of the item that comes
+// after it.
 
 import random { Rng }
-import ./deal { deal, left_after, lowest }
+import ./deal { Ties, deal, left_after, lowest }
 
 // A gap's number. Those in the played part are below 0.
 pub type Place = Int where -(1 << 56) <= it <= 1 << 56
@@ -10,9 +10,15 @@ pub type Place = Int where -(1 << 56) <= it <= 1 << 56
 // Returns a gap for each cut, in rising order. The pairs that share the most keys have first claim.
 // Among equals, the cuts leave the longest run as short as it can be, and the others about as long.
 //
-// `shared` says for each gap how many keys its two sides share, or 0 unless both are members.
+// `shared` says for each gap how many keys its two sides share, or 0 unless both are in one run.
 // `lead` members come before the first gap, and `drafted` has the cuts' times, from 0 to 1.
-pub fn choose_cuts(shared: [Size], lead: Size, drafted: [F64], edit rng: Rng) -> List<Place> {
+pub fn choose_cuts(
+  shared: [Size],
+  lead: Size,
+  drafted: [F64],
+  ties: Ties,
+  edit rng: Rng,
+) -> List<Place> {
   if drafted.is_empty() { return [] }
 
   // The last cut goes to a pair that shares this many keys, so all that share more are cut.
@@ -25,7 +31,7 @@ pub fn choose_cuts(shared: [Size], lead: Size, drafted: [F64], edit rng: Rng) ->
   // Once every pair is cut, the others make room for new members, so any gap will do.
   if least == 0 {
     centers = all.map(gap => (F64(gap) + 0.5) / size)
-    others = deal(left, centers, left.size, (_, level) => level, :near_draft, edit rng)
+    others = deal(left, centers, left.size, (_, level) => level, ties, edit rng)
     return (certain + others).sorted().map(gap => Place(gap))
   }
 
@@ -37,7 +43,7 @@ pub fn choose_cuts(shared: [Size], lead: Size, drafted: [F64], edit rng: Rng) ->
     centers,
     longest,
     (i, level) => runs[i].cuts_for(longest - level).size,
-    :near_draft,
+    ties,
     edit rng,
   )
   var chosen = certain.map(gap => Place(gap))
@@ -63,6 +69,7 @@ fn runs_between(shared: [Size], least: Size, lead: Size) -> List<Run> {
     }
   }
 
+  runs.push(Run { start, end: shared.size, offers })
   runs.filter(run => not run.offers.is_empty())
 }
 

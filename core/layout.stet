@@ -156,7 +156,13 @@ fn Layout.cut(
   }
 
   (cuts, cut_times) = moving_at(stretch, moves, level)
-  gaps = choose_cuts(@keys_shared(grouping, fixed, level, lead), lead.size, cut_times, edit rng)
+  gaps = choose_cuts(
+    @keys_shared(grouping, fixed, level, lead),
+    lead.size,
+    cut_times,
+    :near_draft,
+    edit rng,
+  )
   prove are_below(fixed, @count) and are_below(cuts, @count)
   frame = with_cuts(fixed, cuts, gaps)
   prove are_below(frame, @count)

@@ -118,7 +118,7 @@ fn pair_up_willing(
 }
 
 // Returns the group of new items that has the most items and pairs together, and that number.
-fn largest_group(queue: Queue, gaps: [Size], items: [Size]) -> (Group?, Int) {
+pub fn largest_group(queue: Queue, gaps: [Size], items: [Size]) -> (Group?, Int) {
   pairs = gaps.filter_map(gap => queue.group_at(gap)).sorted()
   var largest: Group? = none, most = 0
   new = items.filter_map(item => queue.group_of(item)).sorted()

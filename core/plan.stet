@@ -23,11 +23,10 @@ pub fn plan(grouping: Grouping, parts: Parts, edit rng: Rng) -> List<Size> {
 
   is_spread = is_well_spread(grouping, parts)
   draft = draft_times(grouping, parts, edit rng, evenly: not is_spread)
-  times = even_runs(grouping, parts, draft, edit rng)
   order = if is_spread {
-    repair(grouping, parts, times)
+    repair(grouping, parts, even_runs(grouping, parts, draft, edit rng))
   } else {
-    plan_edited(grouping, parts, times, edit rng)
+    plan_edited(grouping, parts, draft, edit rng)
   }
 
   // The queue may have sent some new items elsewhere than they were drafted, and left uneven runs.
@@ -40,21 +39,21 @@ pub fn plan(grouping: Grouping, parts: Parts, edit rng: Rng) -> List<Size> {
   repair(group_by_keys(List.filled(parts.count, List<Size>())).0, parts, even)
 }
 
-fn plan_edited(grouping: Grouping, parts: Parts, times: [F64], edit rng: Rng) -> List<Size> {
-  proved require parts.count == grouping.paths.size and parts.count == times.size
+fn plan_edited(grouping: Grouping, parts: Parts, draft: [F64], edit rng: Rng) -> List<Size> {
+  proved require parts.count == grouping.paths.size and parts.count == draft.size
   claim every item in result { item < parts.count }
   claim is_merge(result, parts, parts.count)
 
   // `numbered` and `now` know each item by its position in `order`.
-  (longer, left_over) = separate(grouping, parts, times, edit rng)
+  (longer, left_over) = separate(grouping, parts, draft, edit rng)
   order = longer + left_over
   numbered = grouping.renumbered(order)
   now = Parts { ..parts, first_new: longer.size }
   if left_over.is_empty() { return order }
 
   // Separators that are bunched in one part of the queue leave their group many spaces elsewhere.
-  draft = draft_times(numbered, now, edit rng, evenly: true)
-  last_step = repair(numbered, now, even_runs(numbered, now, draft, edit rng))
+  times = draft_times(numbered, now, edit rng, evenly: true)
+  last_step = repair(numbered, now, even_runs(numbered, now, times, edit rng))
   proof lemmas.merges_compose(order, parts, last_step, now, now.count)
   last_step.map(item => order[item])
 }

@@ -69,6 +69,21 @@ pub fn Queue.gaps(self) -> List<Size> {
   List.filled_by(@parts.first_new - @parts.played + 1, i => @parts.played + i)
 }
 
+// Lists the gaps that are between alike neighbors.
+pub fn Queue.pairs(self) -> List<Size> {
+  claim every gap in result { @parts.played <= gap <= @parts.first_new }
+
+  @gaps().filter(gap => @is_in_pair(gap))
+}
+
+// Counts the played items in the run that the played part ends with.
+pub fn Queue.playing_run(self) -> Size {
+  heard = @groups[..@parts.played]
+  heard.size
+    - 1
+    - (heard.find_last_where(group => not are_alike(group, heard[heard.size - 1])) else -1)
+}
+
 pub fn Queue.new_items(self) -> List<Size> {
   claim result == range_list(@parts.first_new, @parts.count)
 

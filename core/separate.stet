@@ -10,28 +10,41 @@
 // the pairs run out, or else all that are left of both are in one group, which is called crowded
 // here. That one doesn't overflow, so it has free gaps enough for its other items.
 
+part blocks
+
 import random { Rng }
+import ./cuts { Place, choose_cuts }
 import ./grouping { Group, Grouping }
 import ./lemmas { is_merge }
-import ./pairing { are_below, move_to_front, pair_up, propose_separators }
+import ./pairing { are_below, largest_group, move_to_front, pair_up, propose_separators }
 import ./parts { Parts }
 import ./queue { Queue, are_alike }
+import ./runs { even_runs }
 
 // Returns the longer queue, and the items that aren't in it yet. If there are any, then the longer
 // queue has no collision that it could have avoided.
 pub fn separate(
   grouping: Grouping,
   parts: Parts,
-  times: [F64],
+  draft: [F64],
   edit rng: Rng,
 ) -> (List<Size>, List<Size>) {
-  proved require times.size == parts.count and times.size == grouping.paths.size
+  proved require draft.size == parts.count and draft.size == grouping.paths.size
   claim never panics
   claim terminates
   claim is_merge(result.0 + result.1, parts, result.0.size)
 
-  queue = Queue(grouping, narrowest_overflowing(grouping, parts), parts)
-  (gaps, items, crowded) = match_up(grouping, queue, times, edit rng)
+  too_large = grouping.too_large(Size.of(parts.played - 1), parts.unplayed())
+  level = (too_large.find_last_where(group => overflows(grouping, group, parts)) else -1) + 1
+  queue = Queue(grouping, too_large.get(level - 1), parts)
+  var pairs = queue.pairs(), times = even_runs(grouping, parts, draft, edit rng)
+  if too_large.get(level) is some(large) and has_blocks_to_cut(queue, large) {
+    cuts = share_out(grouping, queue, draft, edit rng)
+    pairs.retain(gap => cuts.has(gap))
+    restore_draft(queue, draft, edit times)
+  }
+
+  (gaps, items, crowded) = match_up(grouping, queue, times, pairs, edit rng)
   var in_gap = List<Size?>.filled(queue.parts.first_new + 1, none)
   var left_over = queue.fill(edit in_gap, gaps, items)
   prove every item in 0..queue.parts.count {
@@ -46,16 +59,13 @@ pub fn separate(
   (longer_queue(queue, in_gap, left_over), left_over)
 }
 
-fn narrowest_overflowing(grouping: Grouping, parts: Parts) -> Group? {
+// Whether a group that's too large to separate has a new member for every gap with none beside it.
+fn overflows(grouping: Grouping, group: Group, parts: Parts) -> Bool {
   proved require parts.count == grouping.paths.size
 
-  for group in reverse grouping.too_large(Size.of(parts.played - 1), parts.unplayed()) {
-    queue = Queue(grouping, group, parts)
-    free_gaps = queue.gaps().count(gap => queue.is_in_pair(gap) and queue.group_at(gap) == group)
-    if queue.new_items().count(item => queue.group_of(item) != group) >= free_gaps { return group }
-  }
-
-  none
+  queue = Queue(grouping, group, parts)
+  free_gaps = queue.pairs().count(gap => queue.group_at(gap) == group)
+  queue.new_items().count(item => queue.group_of(item) != group) >= free_gaps
 }
 
 fn longer_queue(queue: Queue, in_gap: [Size?], left_over: [Size]) -> List<Size> {
@@ -71,24 +81,25 @@ fn longer_queue(queue: Queue, in_gap: [Size?], left_over: [Size]) -> List<Size> 
   longer
 }
 
-// Lists the gaps of the pairs to separate, and the new items with a separator for each of them
-// first. Also returns the crowded group, if some pairs and some items are left.
+// Chooses among the pairs that have these gaps. Lists the gaps of those to separate, and the new
+// items with a separator for each of them first. Also returns the crowded group, if some pairs and
+// some items are left.
 fn match_up(
   grouping: Grouping,
   queue: Queue,
   times: [F64],
+  take gaps: List<Size>,
   edit rng: Rng,
 ) -> (List<Size>, List<Size>, Group?) {
   proved require times.size == queue.groups.size and times.size == grouping.paths.size
+  proved require every gap in gaps { queue.parts.played <= gap <= queue.parts.first_new }
   claim every gap in result.0 { queue.parts.played <= gap <= queue.parts.first_new }
   claim queue.are_new(result.1)
   claim every item in 0..queue.parts.count {
     result.1.count_of(item) == Int(item >= queue.parts.first_new)
   }
 
-  var gaps = queue.gaps().filter(gap => queue.is_in_pair(gap))
   var items = queue.new_items()
-  prove every gap in gaps { queue.parts.played <= gap <= queue.parts.first_new }
   chosen = choose_pairs(grouping, queue, times, edit gaps, edit items, edit rng)
   prove every gap in gaps { queue.parts.played <= gap <= queue.parts.first_new }
   crowded = if chosen < min(gaps.size, items.size) { queue.group_at(gaps[chosen]) } else { none }
@@ -141,8 +152,8 @@ fn choose_pairs(
 }
 
 // A gap outside the parent ranks highest, since leaving it empty would cost the parent a collision.
-fn rank_of(grouping: Grouping, queue: Queue, gap: Size) -> Int {
-  if gap == 0 or queue.group_at(gap) == queue.outside { return Int.max_value() }
+fn rank_of(grouping: Grouping, queue: Queue, gap: Size) -> Size {
+  if gap == 0 or queue.group_at(gap) == queue.outside { return Size.largest() }
   grouping.keys_shared(gap - 1, gap)
 }
 

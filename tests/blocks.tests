@@ -106,6 +106,11 @@ fn with_large_block(blocks: Blocks, place: Few, spare: Int) -> List<Text> {
   in_blocks(blocks[..at]) + List.filled(size, "aa") + in_blocks(blocks[at..])
 }
 
+// With a parent, the groups are that artist's albums. Group c may be another artist even so.
+fn in_parent(items: [Text], parent: Str, of_c: Str) -> List<Text> {
+  items.map(song => if song.starts_with("c") { of_c + song } else { parent + song })
+}
+
 test "in a longer queue they do too, and so do an artist's new albums" (
   blocks: Blocks,
   place: Few,
@@ -113,11 +118,9 @@ test "in a longer queue they do too, and so do an artist's new albums" (
   new: (Few, Few),
   seed: Int,
 ) {
-  // With a parent, the groups are that artist's albums. Group c may be another artist even so.
   (parent, of_c) = each(("", ""), ("p", "p"), ("p", ""))
   added = List.filled(new.0, "{parent}xx") + List.filled(new.1, "{parent}1")
-  queue = with_large_block(blocks, place, spare: played + added.size)
-  items = queue.map(song => if song.starts_with("c") { of_c + song } else { parent + song })
+  items = in_parent(with_large_block(blocks, place, spare: played + added.size), parent, of_c)
   order = woven(items, played, added, seed).items
   expect is_too_large(order, played, "{parent}a")
   expect longest_after(order, played, parent) == shortest_in_any_weave(items, played, added, parent)
@@ -130,9 +133,9 @@ test "whatever is added, no block is left longer than the queue's longest run ha
   new: Additions,
   seed: Int,
 ) {
-  parent = each("", "p")
+  (parent, of_c) = each(("", ""), ("p", "p"), ("p", ""))
   added = new.flat_map(((keys, count)) => List.filled(count, parent + song_with(keys)))
-  items = with_large_block(blocks, place, spare: played + added.size).map(song => parent + song)
+  items = in_parent(with_large_block(blocks, place, spare: played + added.size), parent, of_c)
   order = woven(items, played, added, seed).items
   expect collisions_by_level(order) == fewest_in_any_weave(items, played, added)
 
@@ -140,4 +143,27 @@ test "whatever is added, no block is left longer than the queue's longest run ha
   for at, run in run_lengths(order, parent) {
     if at >= played and not order[at].starts_with("{parent}a") { expect run <= limit }
   }
+}
+
+test "the random numbers choose among blocks that need a song equally" {
+  var cut = Set<Text>()
+  for seed in 0..100 {
+    order = woven(library([("a", 16), ("b", 4), ("d", 4)]), 0, library([("c", 4)]), seed).items
+    expect longest_after(order, 0) == 4
+    cut.add(order.last_items(9).map(song => song[..1]).join(""))
+  }
+
+  expect cut.has("bbcbbdddd") and cut.has("bbbbddcdd")
+}
+
+test "each new artist is spread over all of the blocks" (seed: Int) {
+  items = library([("a", 80), ("b", 20), ("d", 20)])
+  order = woven(items, 1, library([("m", 9), ("n", 9)]), seed).items
+  expect order.chunks(46).all(third => 2 <= third.count(song => song.starts_with("m")) <= 4)
+}
+
+test "a block whose own artist gives most of the new songs takes all of the others" (seed: Int) {
+  // Two cuts would suit b's block, but only one song can go there.
+  order = woven(library([("a", 26), ("b", 15)]), 0, library([("by", 6), ("c", 1)]), seed).items
+  expect collisions_by_level(order)[0] == 32 and longest_after(order, 0) == 8
 }

@@ -1,0 +1,58 @@
+// Shares the new items between a group that's too large to separate and the queue's other blocks,
+// so that the longest run is as short as it can be, whichever group it's in.
+
+part of separate
+
+// Whether it's left open how many of the other groups' pairs get a separator. It isn't if the large
+// group's own new members are enough for them all, since those can separate no others.
+fn has_blocks_to_cut(queue: Queue, large: Group) -> Bool {
+  others = queue.pairs().filter(gap => queue.group_at(gap) != large)
+  others.any(gap => queue.group_at(gap) != queue.outside)
+    and others.size > queue.new_items().count(item => queue.group_of(item) == large)
+}
+
+// Chooses a pair for every new item to separate, and returns their gaps.
+fn share_out(grouping: Grouping, queue: Queue, draft: [F64], edit rng: Rng) -> Set<Place> {
+  proved require draft.size == queue.groups.size
+
+  items = queue.new_items()
+  cuts = cuts_among(grouping, queue, _ => true, items.map(item => draft[item]), edit rng)
+  (largest, size) = largest_group(queue, queue.pairs().filter(gap => cuts.has(gap)), items)
+  if size <= items.size { return cuts }
+
+  // That group got more cuts than there are items outside it, which only one can. So it takes all
+  // of those, and its own items cut the others.
+  own = items.filter(item => queue.group_of(item) == largest).map(item => draft[item])
+  others = items.filter(item => queue.group_of(item) != largest).map(item => draft[item])
+  inside = cuts_among(grouping, queue, group => group == largest, others, edit rng)
+  inside.union(cuts_among(grouping, queue, group => group != largest, own, edit rng))
+}
+
+// Returns a gap for each drafted time, in the runs of the groups that are `to_cut`.
+fn cuts_among(
+  grouping: Grouping,
+  queue: Queue,
+  to_cut: pure fn(Group?) -> Bool,
+  drafted: [F64],
+  edit rng: Rng,
+) -> Set<Place> {
+  ranks = queue.gaps().map(gap => {
+    is_offered = queue.is_in_pair(gap) and to_cut(queue.group_at(gap))
+    if is_offered { rank_of(grouping, queue, gap) } else { 0 }
+  })
+
+  // One new group's draft is so even that it would break a tie the same way for every seed.
+  cuts = choose_cuts(ranks, queue.playing_run(), drafted.sorted(), :at_random, edit rng)
+  Set.of(cuts.map(cut => cut + queue.parts.played))
+}
+
+// Evening out the large group's runs put nearly all of the new items among its members. That's
+// right for the parent's outsiders, whose runs come first, but the others have every block to
+// spread over.
+fn restore_draft(queue: Queue, draft: [F64], edit times: [F64]) {
+  proved require draft.size == queue.groups.size and times.size == draft.size
+
+  for item in queue.new_items() {
+    if not are_alike(queue.group_of(item), queue.outside) { times[item] = draft[item] }
+  }
+}
