@@ -167,3 +167,12 @@ test "a block whose own artist gives most of the new songs takes all of the othe
   order = woven(library([("a", 26), ("b", 15)]), 0, library([("by", 6), ("c", 1)]), seed).items
   expect collisions_by_level(order)[0] == 32 and longest_after(order, 0) == 8
 }
+
+test "a new artist who's too large has the shortest runs too, though its albums are kept apart" {
+  items = songs("ax1 ax2 bx1 bx2 bx3")
+  added = library([("cx", 2), ("cy", 6)])
+  for seed in 0..200 {
+    order = woven(items, 0, added, seed).items
+    expect collisions_by_level(order) == [2, 0, 0] and longest_after(order, 0) == 2
+  }
+}
