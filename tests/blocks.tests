@@ -1,10 +1,10 @@
 // Weaves into a queue that has a group too large to separate, and other groups' blocks too.
 
 import ./best {
-  Remainder, collisions_by_level, fewest_in_any_weave, is_too_large, longest_after, run_lengths,
-  sequences, shortest_runs,
+  Remainder, collections, collisions_by_level, fewest_in_any_weave, is_too_large, longest_after,
+  run_lengths, sequences, shortest_runs,
 }
-import ./helpers { Keys, library, loners, song_with, songs, woven }
+import ./helpers { Keys, copies, library, loners, song_with, songs, woven }
 
 fn three_albums() -> List<Text> { library([("ax", 12), ("ay", 12), ("bx", 12)]) }
 
@@ -174,5 +174,19 @@ test "a new artist who's too large has the shortest runs too, though its albums 
   for seed in 0..200 {
     order = woven(items, 0, added, seed).items
     expect collisions_by_level(order) == [2, 0, 0] and longest_after(order, 0) == 2
+  }
+}
+
+test "that holds in every short queue, whatever the new artist's albums are" {
+  set_time_limit(120s)
+  items = copies([("ax", each(0..=2)), ("bx", each(1..=3))])
+  played = each(0, 1)
+  for added in collections(songs("cx cy cz"), items.size + each(2..=4)) {
+    fewest = fewest_in_any_weave(items, played, added)
+    shortest = shortest_in_any_weave(items, played, added)
+    for seed in 0..5 {
+      order = woven(items, played, added, seed).items
+      expect collisions_by_level(order) == fewest and longest_after(order, played) == shortest
+    }
   }
 }

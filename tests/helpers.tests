@@ -44,6 +44,11 @@ pub fn library(sizes: [(Str, Int)]) -> List<Text> {
   sizes.flat_map(((keys, count)) => List.filled_by(count, i => "{keys}{i}"))
 }
 
+// Makes equal songs, which a search of every order needn't tell apart.
+pub fn copies(sizes: [(Str, Int)]) -> List<Text> {
+  sizes.flat_map(((song, count)) => List.filled(count, "{song}"))
+}
+
 // Makes songs that are in no group.
 pub fn loners(count: Int) -> List<Text> { List.filled_by(count, i => "{i}") }
 

@@ -5,7 +5,8 @@ import ./best {
   Remainder, collections, collisions_by_level, is_too_large, longest_after, shortest_runs,
 }
 import ./helpers {
-  Keys, song_with, gap_range, library, loners, reshuffled, round_after, shuffled, songs, woven,
+  Keys, copies, song_with, gap_range, library, loners, reshuffled, round_after, shuffled, songs,
+  woven,
 }
 
 // Lists the lengths of a group's runs, from first to last.
@@ -90,10 +91,6 @@ test "in every short shuffle, no order with as few collisions has shorter runs" 
 
 type Many = Int where 0 <= it <= 16
 type Few = Int where 0 <= it <= 5
-
-fn copies(sizes: [(Str, Int)]) -> List<Text> {
-  sizes.flat_map(((song, count)) => List.filled(count, "{song}"))
-}
 
 test "in a longer shuffle, none has either" (large: Many, small: [Few; 3], seed: Int) {
   items = copies([("axp", large), ("axq", small[0]), ("ay", small[1]), ("b", small[2])])
