@@ -21,7 +21,7 @@ pub fn plan(grouping: Grouping, parts: Parts, edit rng: Rng) -> List<Size> {
   claim is_merge(result, parts, parts.count)
   claim if was_spread(grouping, parts) { is_spread_after(grouping, result, parts.played) }
 
-  is_spread = is_well_spread(grouping, parts)
+  is_spread = is_well_spread(grouping, parts) or is_parted_anyway(grouping, parts)
   draft = draft_times(grouping, parts, edit rng, evenly: not is_spread)
   order = if is_spread {
     repair(grouping, parts, even_runs(grouping, parts, draft, edit rng))
@@ -37,6 +37,16 @@ pub fn plan(grouping: Grouping, parts: Parts, edit rng: Rng) -> List<Size> {
   // The repair could spoil a best order of an edited queue. With no keys, it just follows the
   // times.
   repair(group_by_keys(List.filled(parts.count, List<Size>())).0, parts, even)
+}
+
+// Whether a top-level group is too large to separate, and has no queued member. It then goes
+// between every two queued items, so their own collisions don't matter.
+fn is_parted_anyway(grouping: Grouping, parts: Parts) -> Bool {
+  proved require parts.count == grouping.paths.size
+
+  unplayed = parts.unplayed()
+  large = grouping.too_large(Size.of(parts.played - 1), unplayed).first() else return false
+  unplayed.all(item => item >= parts.first_new or not grouping.is_in(item, large))
 }
 
 fn plan_edited(grouping: Grouping, parts: Parts, draft: [F64], edit rng: Rng) -> List<Size> {
