@@ -88,6 +88,29 @@ fn check_blocks_of_ten(edit rng: random.Rng) {
   if took > 10s { panic("far too slow") }
 }
 
+// Adds 100,000 songs to one block of 600,000 and 3,000 blocks of 100. The blocks are artists, or
+// else one artist's albums.
+fn check_large_block_and_others(edit rng: random.Rng, are_albums: Bool) {
+  all = List.filled_by(1_000_000, id => {
+    block = if id < 600_000 { 0 } else if id < 900_000 { id / 100 } else { id }
+    if are_albums {
+      Song { id, artist: 0, album: block }
+    } else {
+      Song { id, artist: block, album: 0 }
+    }
+  })
+
+  (order, took) = timed_weave(all[..900_000], all[900_000..], edit rng)
+  Console.print("a large block and others: weave {took}")
+
+  // Runs of 9 take 99,666 cuts, and runs of 8 would take 110,999.
+  if order.items.chunks_by(song => keys(song)).map(run => run.size).max() != 9 {
+    panic("a long run")
+  }
+
+  if took > 30s { panic("far too slow") }
+}
+
 fn timed_round(items: [Song], rest: Int, edit rng: random.Rng) -> (Round<Song, Int>, Duration) {
   started = Clock.monotonic()
   round = spread.next_round(items, rest, keys, edit rng)
@@ -177,6 +200,7 @@ fn main() {
   }
 
   check_blocks_of_ten(edit rng)
+  for are_albums in [false, true] { check_large_block_and_others(edit rng, are_albums) }
   check_reshuffle_of_blocks(edit rng, played: 10)
   check_reshuffle_of_blocks(edit rng, played: 999_998)  // This is likeliest to be drafted again.
   check_round_after_blocks(edit rng, artists: 100_000, block: 10, rest: 500_000, collisions: 0)
