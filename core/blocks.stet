@@ -3,19 +3,48 @@
 
 part of separate
 
+// Lists the gaps of the pairs that may be separated. That's all of them, unless the `large` group
+// has to share. Then it's one for each new item, and `times` is changed to suit.
+fn pairs_to_offer(
+  grouping: Grouping,
+  queue: Queue,
+  large: Group?,
+  draft: [F64],
+  edit times: [F64],
+  edit rng: Rng,
+) -> List<Size> {
+  proved require draft.size == queue.groups.size and times.size == draft.size
+  claim never panics
+  claim terminates
+  claim every gap in result { queue.parts.played <= gap <= queue.parts.first_new }
+
+  if large is none or not has_blocks_to_cut(queue, large) { return queue.pairs() }
+
+  // Evening out the large group's runs put nearly all of the new items among its members. That's
+  // right for the parent's outsiders, whose runs come first, but the others have every block to
+  // spread over.
+  for item in queue.new_items() {
+    if not are_alike(queue.group_of(item), queue.outside) { times[item] = draft[item] }
+  }
+
+  cuts = share_out(grouping, queue, draft, edit rng)
+  queue.pairs().filter(gap => cuts.has(gap))
+}
+
 // Whether it's left open how many of the other groups' pairs get a separator. It isn't if the large
 // group's own new members are enough for them all, since those can separate no others.
-fn has_blocks_to_cut(queue: Queue, large: Group) -> Bool {
+fn has_blocks_to_cut(queue: Queue, large: Group?) -> Bool {
   others = queue.pairs().filter(gap => queue.group_at(gap) != large)
   others.any(gap => queue.group_at(gap) != queue.outside)
     and others.size > queue.new_items().count(item => queue.group_of(item) == large)
 }
 
 // Chooses a pair for every new item to separate, and returns their gaps.
-fn share_out(grouping: Grouping, queue: Queue, draft: [F64], edit rng: Rng) -> Set<Place> {
+fn share_out(grouping: Grouping, queue: Queue, draft: [F64], edit rng: Rng) -> Set<Int> {
   proved require draft.size == queue.groups.size
 
   items = queue.new_items()
+  prove are_below(items, draft.size)
   cuts = cuts_among(grouping, queue, _ => true, items.map(item => draft[item]), edit rng)
   (largest, size) = largest_group(queue, queue.pairs().filter(gap => cuts.has(gap)), items)
   if size <= items.size { return cuts }
@@ -35,7 +64,7 @@ fn cuts_among(
   to_cut: pure fn(Group?) -> Bool,
   drafted: [F64],
   edit rng: Rng,
-) -> Set<Place> {
+) -> Set<Int> {
   ranks = queue.gaps().map(gap => {
     is_offered = queue.is_in_pair(gap) and to_cut(queue.group_at(gap))
     if is_offered { rank_of(grouping, queue, gap) } else { 0 }
@@ -44,15 +73,4 @@ fn cuts_among(
   // One new group's draft is so even that it would break a tie the same way for every seed.
   cuts = choose_cuts(ranks, queue.playing_run(), drafted.sorted(), :at_random, edit rng)
   Set.of(cuts.map(cut => cut + queue.parts.played))
-}
-
-// Evening out the large group's runs put nearly all of the new items among its members. That's
-// right for the parent's outsiders, whose runs come first, but the others have every block to
-// spread over.
-fn restore_draft(queue: Queue, draft: [F64], edit times: [F64]) {
-  proved require draft.size == queue.groups.size and times.size == draft.size
-
-  for item in queue.new_items() {
-    if not are_alike(queue.group_of(item), queue.outside) { times[item] = draft[item] }
-  }
 }

@@ -13,7 +13,7 @@
 part blocks
 
 import random { Rng }
-import ./cuts { Place, choose_cuts }
+import ./cuts { choose_cuts }
 import ./grouping { Group, Grouping }
 import ./lemmas { is_merge }
 import ./pairing { are_below, largest_group, move_to_front, pair_up, propose_separators }
@@ -34,16 +34,10 @@ pub fn separate(
   claim terminates
   claim is_merge(result.0 + result.1, parts, result.0.size)
 
-  too_large = grouping.too_large(Size.of(parts.played - 1), parts.unplayed())
-  level = (too_large.find_last_where(group => overflows(grouping, group, parts)) else -1) + 1
-  queue = Queue(grouping, too_large.get(level - 1), parts)
-  var pairs = queue.pairs(), times = even_runs(grouping, parts, draft, edit rng)
-  if too_large.get(level) is some(large) and has_blocks_to_cut(queue, large) {
-    cuts = share_out(grouping, queue, draft, edit rng)
-    pairs.retain(gap => cuts.has(gap))
-    restore_draft(queue, draft, edit times)
-  }
-
+  (parent, large) = level_to_look_at(grouping, parts)
+  queue = Queue(grouping, parent, parts)
+  var times = even_runs(grouping, parts, draft, edit rng)
+  pairs = pairs_to_offer(grouping, queue, large, draft, edit times, edit rng)
   (gaps, items, crowded) = match_up(grouping, queue, times, pairs, edit rng)
   var in_gap = List<Size?>.filled(queue.parts.first_new + 1, none)
   var left_over = queue.fill(edit in_gap, gaps, items)
@@ -59,13 +53,20 @@ pub fn separate(
   (longer_queue(queue, in_gap, left_over), left_over)
 }
 
-// Whether a group that's too large to separate has a new member for every gap with none beside it.
-fn overflows(grouping: Grouping, group: Group, parts: Parts) -> Bool {
+// Returns the narrowest group that overflows, and the too large one at the level inside that.
+fn level_to_look_at(grouping: Grouping, parts: Parts) -> (Group?, Group?) {
   proved require parts.count == grouping.paths.size
 
-  queue = Queue(grouping, group, parts)
-  free_gaps = queue.pairs().count(gap => queue.group_at(gap) == group)
-  queue.new_items().count(item => queue.group_of(item) != group) >= free_gaps
+  too_large = grouping.too_large(Size.of(parts.played - 1), parts.unplayed())
+  for level, group in reverse too_large {
+    queue = Queue(grouping, group, parts)
+    free_gaps = queue.pairs().count(gap => queue.group_at(gap) == group)
+    if queue.new_items().count(item => queue.group_of(item) != group) >= free_gaps {
+      return (group, too_large.get(level + 1))
+    }
+  }
+
+  (none, too_large.first())
 }
 
 fn longer_queue(queue: Queue, in_gap: [Size?], left_over: [Size]) -> List<Size> {
