@@ -79,9 +79,9 @@ pub fn Queue.pairs(self) -> List<Size> {
 // Counts the played items in the run that the played part ends with.
 pub fn Queue.playing_run(self) -> Size {
   heard = @groups[..@parts.played]
-  heard.size
-    - 1
-    - (heard.find_last_where(group => not are_alike(group, heard[heard.size - 1])) else -1)
+  last = heard.last() else return 0
+  before = heard.find_last_where(group => not are_alike(group, last)) else -1
+  heard.size - 1 - before
 }
 
 pub fn Queue.new_items(self) -> List<Size> {
