@@ -1,9 +1,10 @@
 # Notes
 
 ## Open questions about the spec
-- When an edited queue has a too large artist's pairs and other artists' too, and the new songs are
-  too few for all, should that artist have first claim? For now it doesn't, so that a block by
-  another artist is cut too. It gets its share of the new songs, and those cut it evenly.
+- When other artists' songs split a too large album's artist into several runs, should the artist's
+  new albums shorten the longest album run, or go to the artist's shortest runs? For now the albums
+  share them if another of its albums has a block, which can lengthen the artist's longest run.
+  Otherwise they go to the shortest runs.
 
 ## Rules that must always hold
 1. Every item that I put in comes out exactly once.
@@ -37,6 +38,8 @@
     change it.
 14. In a fresh shuffle, an artist who's too large to separate has no run longer than need be, unless
     that keeps an album apart.
+15. When one artist is too large to separate, and I add only songs by artists who aren't in the
+    queue, no order with as few alike neighbors has a shorter longest run, by any artist.
 
 ## Other rules that a user would notice
 - Items that are equal are still separate items, so weaving in a song that's there already adds a
@@ -49,13 +52,18 @@
 - After a weave or a reshuffle, the figures and the collisions cover the whole order, including the
   played part. A new round's cover that round alone, without the join.
 - An order doesn't wrap around, so its last item and its first aren't neighbors.
+- A group is too large to separate if no order of the unplayed songs could keep it apart. In a weave
+  that counts the new songs, so adding enough others leaves no group too large.
 - When a group is too large to separate, a fresh shuffle begins and ends with it. The other songs cut
   it into runs as even as can be, and the random numbers choose which are the longer. The fewest
   collisions come first, then an artist's runs, and then an album's.
 - A reshuffle, a new round and a weave even out such runs too. The run that's playing counts with its
   played songs, and so does one that crosses the join. Changing the next song comes before even runs.
-- In a weave, even runs come before spreading the new songs, so a too large artist's new songs go to
-  its shortest runs.
+- A too large artist has no first claim on new songs. Other artists' blocks get their share, even if
+  some of the new songs are by queued artists, and a short block takes nothing that a long one
+  needs. A too large album and its artist's other albums share in the same way.
+- In a weave, even runs come before spreading the new songs. So a too large artist's new songs go to
+  its shortest runs, unless they're needed to separate a pair.
 - Queued songs are spread evenly over the room that new ones make.
 - A new or reshuffled song is drafted away from one by its artist that was just played, and an
   artist who closed a round is kept from the next one's opening where there's room.
@@ -65,4 +73,5 @@
 - Where the queue's pairs need more separators than are due there, each new group gives one, and then
   more in proportion to its new songs.
 - When there are too few new songs to separate every pair, those that share the most keys have first
-  claim. Among equals, the songs are spread over the pairs, and placed by the random numbers.
+  claim. Among equals, the longest runs are cut first if a group is too large. Otherwise the songs
+  are spread over the pairs. The random numbers choose among equally good places.

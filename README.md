@@ -93,7 +93,7 @@ First each subgroup, and then each group, is spaced evenly from a random offset,
 
 If a group is too large to separate, the draft is laid out again before that pass (core/runs.stet). The other items cut the group into runs, and its members are dealt to the shortest (core/layout.stet). A weave ends by cutting the new outsiders in again, where they leave the runs most even (core/cuts.stet).
 
-If the queue has a collision that it could have avoided, because you edited it or lowered `played`, or because it's a new round, a weave first uses new items to separate as many of its pairs as it can, beginning with those that share the most keys (core/separate.stet). It picks pairs near the items' drafted times, and shares any others among the new groups (core/pairing.stet). Those items then count as queued, and the others are woven in as usual (core/plan.stet).
+If the queue has a collision that it could have avoided, because you edited it or lowered `played`, or because it's a new round, a weave first uses new items to separate as many of its pairs as it can, beginning with those that share the most keys (core/separate.stet). It picks pairs near the items' drafted times, and shares any others among the new groups (core/pairing.stet). If a too large group has to share them with other groups' blocks, the pairs are chosen first, to leave the longest run as short as can be (core/blocks.stet). Those items then count as queued, and the others are woven in as usual (core/plan.stet).
 
 A reshuffle treats all of the unplayed items as new. If its draft would leave the same one next, it drafts again, and after ten drafts it puts another item ahead of that one (core/up_next.stet).
 
@@ -136,7 +136,8 @@ The compiler also checks that the calls can't read a clock, or any random number
 ## What's only tested
 - That in any queue, however it was edited, a weave has as few neighbors that share their widest key as any order that keeps the played part and the queue's order. Of those orders, it has the fewest that share two keys, then three, and so on. So moving an added item never leaves fewer.
 - That in a fresh shuffle, a top-level group that's too large to separate has no run longer than the fewest collisions allow. Where no subgroup is in the way, its runs differ by one at most.
-- That such a group's longest run is as short as the played part, the rest and the queue's order allow, if it has no subgroups, or if a weave adds only outsiders. But changing the next song comes first, and other groups' pairs in an edited queue get their share of the new items. With subgroups to keep apart too, a run can be longer than need be. That's rare in a reshuffle or a round. It's commonest when a weave adds more of that artist's songs, and most of all if one album has half of them or more.
+- That such a group's longest run is as short as the played part, the rest and the queue's order allow, if it has no subgroups, or if a weave adds only outsiders. But changing the next song comes first, and in an edited queue it shares the new items with other groups' blocks. With subgroups to keep apart too, a run can be longer than need be. That's rare in a reshuffle or a round. It's commonest when a weave adds more of that artist's songs, and most of all if one album has half of them or more.
+- That when an artist is too large to separate, and a weave adds only songs by artists who aren't in the queue, no order with as few collisions has a shorter longest run, by any artist. The run that's playing counts with its played songs. If some of the new songs are by queued artists, the other artists' blocks still get their share. When a weave adds only an artist's own songs, its too large album and its other albums' blocks share them in the same way. If it adds other artists' too, those cut the artist's runs evenly, and an album's can be longer than need be.
 - That queued items are spread over the room that new ones make.
 - That in an edited queue, new items are spread over the pairs that they separate, and the others over the unplayed part. Having the fewest comes first, so if all of the pairs are in one album, the items that they need go there, and the new groups share that job.
 - That groups are spread evenly from a random offset, that albums take turns, and that a weave puts new items in the spaces that their group has. The proofs count only neighbors, so an order that wasn't random at all could meet them.
