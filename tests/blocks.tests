@@ -190,3 +190,23 @@ test "that holds in every short queue, whatever the new artist's albums are" {
     }
   }
 }
+
+test "a too large album gets its share of a new one, even if that lengthens its artist's run" {
+  items = library([("ax", 8)]) + songs("bx1 ay1 ay2 ay3")
+  for seed in 0..1000 {
+    order = woven(items, 1, songs("az1"), seed).items
+    expect order == items[..4] + songs("az1") + items[4..] and longest_after(order, 1) == 9
+  }
+}
+
+test "a weave evens out runs only while a group is too large, counting the new songs" {
+  // Pairs from one album have first claim, so no song goes where the first artist's albums meet.
+  (items, longest) = each((three_albums(), 4), (library([("ax", 24), ("bx", 12)]), 3))
+  var long = 0
+  for seed in 0..1000 {
+    expect longest_after(woven(items, 0, loners(10), seed).items, 0) == longest
+    if 6 <= longest_after(woven(items, 0, loners(11), seed).items, 0) <= 10 { long += 1 }
+  }
+
+  expect long >= 700
+}

@@ -91,3 +91,10 @@ pub fn gap_range(order: Order<Text, Char>, name: Str) -> (Int, Int) {
   gaps = group?.gaps else panic("the group has at least two members")
   (gaps.smallest, gaps.largest)
 }
+
+// Lists the different orders that seeds 0 to 999 give, each as one text.
+pub fn orders_from(order_for: fn(Int) -> Order<Text, Char>) -> List<Text> {
+  var seen = Set<Text>()
+  for seed in 0..1000 { seen.add(order_for(seed).items.join(" ")) }
+  seen.keys().sorted()
+}

@@ -1,3 +1,4 @@
+import spread { Collision }
 import ./best { collections, collisions_by_level, fewest_by_level }
 import ./helpers { Keys, gap_range, group_names, library, pairs_in, shuffled, songs, songs_with }
 
@@ -44,4 +45,14 @@ test "one artist's albums are kept apart" {
 test "two albums take turns even when there's no other artist" (seed: Int) {
   order = shuffled(library([("ax", 2), ("ay", 2)]), seed)
   expect order.collisions.map(pair => pair.keys) == [['a'], ['a'], ['a']]
+}
+
+test "a shuffle separates two songs that share five keys with one that shares four" {
+  shared = "abcd".char_list()
+  for seed in 0..1000 {
+    order = shuffled(songs("abcdx1 abcdx2 abcdy1"), seed)
+    expect order.items[1] == "abcdy1"
+    expect order.collisions
+      == [Collision { position: 0, keys: shared }, Collision { position: 1, keys: shared }]
+  }
 }

@@ -1,8 +1,8 @@
 import spread { PlayedOutOfRange, measure }
 import ./best { collisions_by_level, fewest_by_level, sequences }
 import ./helpers {
-  Keys, comes_straight_back, gap_range, letters, library, reshuffled, shuffled, songs, songs_with,
-  ten_artists, woven,
+  Keys, comes_straight_back, gap_range, letters, library, orders_from, reshuffled, shuffled, songs,
+  songs_with, ten_artists, woven,
 }
 
 test "a reshuffle gives each of the best orders, and no other" {
@@ -81,4 +81,15 @@ test "a reshuffle keeps away from the artists that were just played" {
 
   // Fresh shuffles of the unplayed part would give about 195.
   expect early <= 50
+}
+
+test "a reshuffle of two songs with three played fails with both numbers" {
+  for seed in 0..1000 {
+    expect reshuffled(songs("a1 b1"), 3, seed) fails PlayedOutOfRange { played: 3, size: 2 }
+  }
+}
+
+test "a reshuffle changes the next song even if that lengthens the run that's playing" {
+  expect orders_from(seed => reshuffled(songs("a1 a2 b1 a3 a4"), 2, seed))
+    == ["a1 a2 a3 b1 a4", "a1 a2 a4 b1 a3"]
 }

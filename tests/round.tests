@@ -1,6 +1,8 @@
 import spread { NegativeRest, measure }
 import ./best { collections, fewest_in_any_round }
-import ./helpers { Keys, group_names, letters, pairs_in, round_after, songs, songs_with }
+import ./helpers {
+  Keys, group_names, letters, library, pairs_in, reshuffled, round_after, songs, songs_with,
+}
 
 test "a rest above half of the round counts as that half" (seed: Int) {
   round = round_after(songs("a1 b1 b2 a2"), each(2, 99, Int.max_value()), seed)
@@ -93,5 +95,17 @@ test "no longer round has either, at any rest, and a seed repeats it" (blocks: B
   for rest in 0..=finished.size / 2 + 1 {
     check_round(finished, rest, seed)
     expect round_after(finished, rest, seed) == round_after(finished, rest, seed)
+  }
+}
+
+test "reshuffling a round's opening, and then what follows it, keeps the rest" {
+  finished = library([("a", 5), ("b", 5), ("c", 5), ("d", 5)])
+  for seed in 0..1000 {
+    // A rest of 15 counts as 10.
+    round = round_after(finished, 15, seed).order.items
+    opening = reshuffled(round[..10], 1, seed).items
+    items = reshuffled(opening + round[10..], 10, seed).items
+    expect items[1] != round[1]
+    expect not items[..10].any(song => finished.last_items(10).has(song))
   }
 }

@@ -1,9 +1,9 @@
 import random
-import spread { PlayedOutOfRange, measure }
+import spread { Collision, PlayedOutOfRange, measure }
 import ./best { collections, collisions_by_level, fewest_by_level }
 import ./helpers {
-  Keys, gap_range, group_names, letters, library, loners, pairs_in, position_of_first, shuffled,
-  song_with, songs, songs_with, woven,
+  Keys, gap_range, group_names, letters, library, loners, orders_from, pairs_in, position_of_first,
+  shuffled, song_with, songs, songs_with, woven,
 }
 
 test "in any order, the played part stays and the queue keeps its order" (
@@ -220,4 +220,40 @@ test "a whole number that's woven in separates the only collision" (seed: Int) {
 
   longer = spread.weave(order.items, 1, [301], hundreds_and_tens, edit rng)
   expect longer.items[0] == order.items[0] and longer.collisions.is_empty()
+}
+
+test "a weave's error says how many were played, and how many there are" {
+  for seed in 0..1000 {
+    expect woven(songs("a1 b1"), 3, [], seed) fails PlayedOutOfRange { played: 3, size: 2 }
+  }
+
+  error = PlayedOutOfRange { played: 3, size: 2 }
+  expect "{error}" == "can't have played 3 items of an order that has 2"
+}
+
+test "weaving in nothing leaves an order as it is, and reports its collisions" {
+  items = songs("ax1 ax2 ay1 bx1 bx2")
+  played = each(0..=5)
+  for seed in 0..1000 {
+    order = woven(items, played, [], seed)
+    expect order.items == items
+    expect order.collisions == [
+      Collision { position: 0, keys: ['a', 'x'] },
+      Collision { position: 1, keys: ['a'] },
+      Collision { position: 3, keys: ['b', 'x'] },
+    ]
+  }
+}
+
+test "with every song played, a weave gives each of the best endings, and no other" {
+  expect orders_from(seed => woven(songs("bx1 ax1"), 2, songs("ax2 ax3 cx1"), seed))
+    == ["bx1 ax1 ax2 cx1 ax3", "bx1 ax1 ax3 cx1 ax2", "bx1 ax1 cx1 ax2 ax3", "bx1 ax1 cx1 ax3 ax2"]
+}
+
+test "an order doesn't wrap around, so a weave may begin and end with one artist" {
+  items = songs("a1 b1 c1")
+  expect orders_from(seed => woven(items, 0, songs("c2"), seed)) == ["a1 c2 b1 c1", "c2 a1 b1 c1"]
+  for seed in 0..1000 {
+    expect woven(items, 0, songs("c2"), seed).collisions.is_empty()
+  }
 }
