@@ -2,7 +2,9 @@
 // after it.
 
 import random { Rng }
-import ./deal { Ties, deal, left_after, lowest }
+import ./deal { Ties, deal, lowest }
+import ./nearest { left_after }
+import ./numbers { numbers_below }
 
 // A gap's number. Those in the played part are below 0.
 pub type Place = Int where -(1 << 56) <= it <= 1 << 56
@@ -23,7 +25,7 @@ pub fn choose_cuts(
 
   // The last cut goes to a pair that shares this many keys, so all that share more are cut.
   least = shared.sorted_by(keys => -keys).get(drafted.size - 1) else 0
-  all = List<Size>.filled_by(shared.size, gap => gap)
+  all = numbers_below(shared.size)
   certain = all.filter(gap => shared[gap] > least)
   size = F64(shared.size)
   left = left_after(drafted, certain.map(gap => (F64(gap) + 0.5) / size))

@@ -2,7 +2,8 @@
 
 import random { Rng }
 import ./draft { even_slots, max_jitter }
-import ./pairing { are_below, choose }
+import ./nearest { choose, left_after }
+import ./numbers { are_below }
 
 // How full the bins are. There's room to add a few sizes to one without overflow.
 pub type Level = Int where 0 <= it <= 1 << 60
@@ -72,12 +73,4 @@ fn takes_more_than(count: Size, bins: Size, share: pure fn(Size) -> Int) -> Bool
   }
 
   false
-}
-
-// Returns the drafted times that are left when each of `taken` has used up one that's near it.
-pub fn left_after(drafted: [F64], taken: [F64]) -> List<F64> {
-  var items = List<Size>.filled_by(drafted.size, item => item)
-  used = taken.first_items(drafted.size)
-  choose(edit items, drafted, used)
-  items[used.size..].sorted().map(item => drafted[item])
 }

@@ -1,6 +1,7 @@
 // Turns the caller's nested keys into numbered groups, so that nothing else has to compare keys.
 
 import ./names { group_names, with_groups_of }
+import ./numbers { numbers_below }
 
 // A group's or a subgroup's number. A subgroup's is always higher than its parent's.
 pub type Group = Size
@@ -108,7 +109,7 @@ pub fn Grouping.too_large(self, previous: Size?, items: [Size]) -> List<Group> {
     }
   }
 
-  List<Group>.filled_by(counts.size, group => group).filter(group => {
+  numbers_below(counts.size).filter(group => {
     follows = previous is some(item) and @is_in(item, group)
     2 * counts[group] + Int(follows) > items.size + 1
   })

@@ -12,6 +12,7 @@ import random { Rng }
 import ./cuts { Place, choose_cuts }
 import ./deal { Level, Ties, deal }
 import ./grouping { Group, Grouping, group_by_keys }
+import ./numbers { numbers_below }
 import ./parts { Parts }
 import ./repair { repair }
 
@@ -341,8 +342,7 @@ pub fn Layout.put_first(edit self, count: Size, passes: pure fn(Size) -> Bool) {
 fn Layout.places_of(self, depth: Size) -> List<Size> {
   claim every place in result { place < @entries.size }
 
-  all = List<Size>.filled_by(@entries.size, place => place)
-  all.filter(place => @entries[place].depth == depth)
+  numbers_below(@entries.size).filter(place => @entries[place].depth == depth)
 }
 
 pub fn Layout.items(self) -> List<Size> {

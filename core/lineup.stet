@@ -1,6 +1,7 @@
 // Keeps items in the order of the draft, and finds the earliest one that a rule allows.
 
 import ./grouping { Grouping }
+import ./numbers { numbers_in }
 import ./pool { Pool, Rule }
 
 pub type Lineup {
@@ -18,7 +19,7 @@ pub fn Lineup.new(times: [F64], from: Size, to: Size) -> Lineup {
   claim every item in from..to { result.items.has(item) }
   claim result.is_unsearched()
 
-  var items = List<Size>.filled_by(to - from, i => from + i)
+  var items = numbers_in(from, to)
   prove every item in from..to { items[item - from] == item }
   items.sort_by(item => times[item])
   Lineup { items }

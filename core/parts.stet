@@ -1,3 +1,5 @@
+import ./numbers { numbers_in }
+
 // Items are numbered in three runs: `0..played` have been played, `played..first_new` are queued in
 // that order, and `first_new..count` are new. In a fresh shuffle, they're all new, and in a
 // reshuffle none is queued.
@@ -6,5 +8,5 @@ pub data Parts { played: Size, first_new: Size, count: Size } where played <= fi
 pub fn Parts.unplayed(self) -> List<Size> {
   claim result == range_list(@played, @count)
 
-  List.filled_by(@count - @played, i => @played + i)
+  numbers_in(@played, @count)
 }

@@ -9,6 +9,7 @@ part proofs/pool
 
 import ./fewest { is_safe_step }
 import ./grouping { Group, Grouping, lies_inside }
+import ./numbers { numbers_below }
 
 // Which items may take the next place.
 pub type Rule = anything | inside(Group) | outside(Group)
@@ -128,7 +129,7 @@ fn add_to_counts(edit counts: [Size], grouping: Grouping, item: Size, change: In
 fn by_size(counts: [Size]) -> List<Group> {
   claim is_largest_first(result, counts)
 
-  var groups = List<Group>.filled_by(counts.size, group => group)
+  var groups = numbers_below(counts.size)
   groups.sort_by_int(group => -counts[group])
   groups
 }

@@ -6,6 +6,7 @@
 // parent's members beside it is a pair to separate.
 
 import ./grouping { Group, Grouping }
+import ./numbers { numbers_in }
 import ./parts { Parts }
 
 pub type Queue {
@@ -66,7 +67,7 @@ pub fn Queue.has_room(self, gap: Size, group: Group?) -> Bool {
 pub fn Queue.gaps(self) -> List<Size> {
   claim every gap in result { @parts.played <= gap <= @parts.first_new }
 
-  List.filled_by(@parts.first_new - @parts.played + 1, i => @parts.played + i)
+  numbers_in(@parts.played, @parts.first_new + 1)
 }
 
 // Lists the gaps that are between alike neighbors.
@@ -87,7 +88,7 @@ pub fn Queue.playing_run(self) -> Size {
 pub fn Queue.new_items(self) -> List<Size> {
   claim result == range_list(@parts.first_new, @parts.count)
 
-  List.filled_by(@parts.count - @parts.first_new, i => @parts.first_new + i)
+  numbers_in(@parts.first_new, @parts.count)
 }
 
 // Puts each item in the gap that's listed at the same position, if that has room for it. Returns

@@ -7,6 +7,7 @@ import ./fewest { is_spread_after }
 import ./grouping { Group, Grouping }
 import ./lemmas
 import ./lineup { Lineup }
+import ./numbers { numbers_below }
 import ./parts { Parts }
 import ./pool {
   Pool, Rule, beyond_a_part, compare_groups, count_apart, follows, members_waiting, overlap,
@@ -29,7 +30,7 @@ pub fn repair(grouping: Grouping, parts: Parts, times: [F64], first: Size? = non
   claim if was_spread(grouping, parts) { is_spread_after(grouping, result, parts.played) }
   claim if first is some(item) { result[parts.played] == item }
 
-  var order = List<Size>.filled_by(parts.played, item => item)
+  var order = numbers_below(parts.played)
   var pool = Pool(grouping, parts.played, parts.count)
   var queue = Pool(grouping, parts.played, parts.first_new)
   var lineup = Lineup(times, parts.first_new, parts.count)

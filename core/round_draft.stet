@@ -7,6 +7,7 @@
 import random { Rng }
 import ./draft { even_slots, jitter_for }
 import ./grouping { Group, Grouping }
+import ./numbers { numbers_below }
 
 // Returns each item's drafted place. The last `rest` items get none of the first `rest` places.
 pub fn draft_round(grouping: Grouping, rest: Size, edit rng: Rng) -> List<F64> {
@@ -14,7 +15,7 @@ pub fn draft_round(grouping: Grouping, rest: Size, edit rng: Rng) -> List<F64> {
   claim terminates
   claim result.size == grouping.paths.size
 
-  all = List<Size>.filled_by(grouping.paths.size, item => item)
+  all = numbers_below(grouping.paths.size)
   var places = copy all
   share_out(grouping, all, 0, rest, edit places, edit rng)
   for group, members in grouping.members() {
@@ -49,7 +50,7 @@ fn share_out(
   free = items.count(item => item < places.size - rest)
   keep_rest(strands, free, shared.count(place => place < rest), edit times)
 
-  turns = List<Size>.filled_by(items.size, i => i).sorted_by(i => times[i])
+  turns = numbers_below(items.size).sorted_by(i => times[i])
   for turn, i in turns { places[items[i]] = shared[turn] }
 }
 

@@ -5,7 +5,7 @@
 import random { Rng }
 import ./grouping { Group, Grouping }
 import ./layout { Layout }
-import ./pairing { are_below }
+import ./numbers { are_below, numbers_below }
 import ./parts { Parts }
 import ./round { repair_round }
 
@@ -21,7 +21,7 @@ pub fn even_runs(
   claim terminates
   claim result.size == parts.count
 
-  played = List<Size>.filled_by(parts.played, item => item)
+  played = numbers_below(parts.played)
   times_of(
     evened(grouping, played, parts.unplayed(), parts.first_new, times, edit rng) else return times,
     parts.count,
@@ -57,7 +57,7 @@ pub fn even_round(
   claim result.size == grouping.paths.size
 
   count = places.size
-  all = List<Size>.filled_by(count, item => item)
+  all = numbers_below(count)
   var layout = Layout.of(grouping, all, all, 0, places) else {
     // The rest may still leave a group too few separators, on one side of the opening's end.
     opening = all.filter(item => places[item] < F64(rest))
@@ -108,7 +108,7 @@ fn even_each_side(
   }
 
   times = times_of(order, order.size)
-  var heard = List<Size>.filled_by(order.size, item => item)
+  var heard = numbers_below(order.size)
   heard.append(evened(grouping, heard, opening, 0, times, edit rng) else opening)
   heard.append(closer)
   heard.append(evened(grouping, heard, order[rest..], 0, times, edit rng) else order[rest..].list())

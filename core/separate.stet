@@ -16,7 +16,8 @@ import random { Rng }
 import ./cuts { choose_cuts }
 import ./grouping { Group, Grouping }
 import ./lemmas { is_merge }
-import ./pairing { are_below, largest_group, move_to_front, pair_up, propose_separators }
+import ./numbers { are_below, move_to_front }
+import ./pairing { largest_group, pair_up, propose_separators }
 import ./parts { Parts }
 import ./queue { Queue, are_alike }
 import ./runs { even_runs }

@@ -32,7 +32,7 @@ fn Layout.avoid_queued(edit self, grouping: Grouping) {
     }
   }
 
-  all = List<Size>.filled_by(@entries.size, place => place)
+  all = numbers_below(@entries.size)
   new = all.filter(place => @entries[place].depth >= @too_large and not @entries[place].is_queued)
   for i, place in new {
     for distance in 1..=swap_reach {
