@@ -9,6 +9,7 @@ import ./numbers { are_below, move_to_front }
 import ./queue { Queue, are_alike }
 
 // Proposes separators for the pairs that have these gaps. Some may be in their pair's own group.
+// The items choose in three turns, each among the gaps that the turns before have left.
 pub fn propose_separators(
   grouping: Grouping,
   queue: Queue,
@@ -20,50 +21,50 @@ pub fn propose_separators(
   proved require times.size == queue.groups.size and are_below(items, times.size)
   claim is_permutation(gaps, old gaps) and is_permutation(items, old items)
 
-  placed = pair_up_outsiders(queue, times, edit gaps, edit items)
-  pair_up_groups(grouping, queue, times, edit gaps[placed..], edit items[placed..], edit rng)
+  // First go the parent's outsiders that its pairs can't do without. They cut it into runs, and
+  // would otherwise get the gaps that were left, however close together.
+  needed = needed_outsiders(queue, times, gaps, edit items)
+  var paired = pair_up_group(queue, queue.outside, times, edit gaps, edit items[..needed])
+
+  // Next goes the largest group, if it would compete for other groups' pairs.
+  competing = competing_group(queue, gaps[paired..], items[paired..])
+  paired += pair_up_group(queue, competing, times, edit gaps[paired..], edit items[paired..])
+
+  // Without this step the search is too long for `stet add`.
+  prove is_permutation(gaps, old gaps)
+
+  // Last go the items that aren't in that group.
+  others =
+    move_to_front(edit items[paired..], item => not are_alike(queue.group_of(item), competing))
+  pair_up_willing(
+    grouping,
+    queue,
+    times,
+    edit gaps[paired..],
+    edit items[paired..paired + others],
+    edit rng,
+  )
 }
 
-// The parent's outsiders cut it into runs. So those that its pairs can't do without choose first,
-// or they'd get the ones that were left, however close together. Returns how many pairs that is.
-fn pair_up_outsiders(queue: Queue, times: [F64], edit gaps: [Size], edit items: [Size]) -> Size {
+// Brings forward the parent's outsiders, with those nearest to a gap first. Returns how many of
+// them the gaps need, on top of all the other items.
+fn needed_outsiders(queue: Queue, times: [F64], gaps: [Size], edit items: [Size]) -> Size {
   proved require are_below(items, times.size)
-  claim is_permutation(gaps, old gaps) and is_permutation(items, old items)
-  claim result <= min(gaps.size, items.size)
+  claim is_permutation(items, old items) and result <= items.size
 
   if queue.outside is none { return 0 }
 
   places = gaps.sorted().map(gap => queue.time_of(gap, times))
   items.sort_by(item => distance_to(places, times[item]))
   outsiders = move_to_front(edit items, item => queue.group_of(item) == queue.outside)
-  needed = (gaps.size - (items.size - outsiders)).clamp(0, outsiders)
-  pair_up_group(queue, queue.outside, times, edit gaps, edit items[..needed])
+  (gaps.size - (items.size - outsiders)).clamp(0, outsiders)
 }
 
-fn pair_up_groups(
-  grouping: Grouping,
-  queue: Queue,
-  times: [F64],
-  edit gaps: [Size],
-  edit items: [Size],
-  edit rng: Rng,
-) {
-  proved require are_below(items, times.size)
-  claim is_permutation(gaps, old gaps) and is_permutation(items, old items)
-
-  // If the largest group would compete for other groups' pairs, then it chooses among those first.
+// Returns the largest group, unless there are items to spare, and enough that aren't in it to
+// separate all of its pairs.
+fn competing_group(queue: Queue, gaps: [Size], items: [Size]) -> Group? {
   (largest, size) = largest_group(queue, gaps, items)
-  goes_first = if size > items.size or gaps.size >= items.size { largest } else { none }
-  paired = pair_up_group(queue, goes_first, times, edit gaps, edit items)
-  pair_up_others(
-    grouping,
-    queue,
-    goes_first,
-    times,
-    edit gaps[paired..],
-    edit items[paired..],
-    edit rng,
-  )
+  if size > items.size or gaps.size >= items.size { largest } else { none }
 }
 
 // Pairs a group's items with gaps that aren't its own. Returns how many pairs that is.
@@ -78,28 +79,14 @@ fn pair_up_group(
   claim is_permutation(gaps, old gaps) and is_permutation(items, old items)
   claim result <= min(gaps.size, items.size)
 
-  usable = move_to_front(edit gaps, gap => not are_alike(queue.group_at(gap), group))
-  members = move_to_front(edit items, item => are_alike(queue.group_of(item), group))
+  if group is none { return 0 }
+
+  usable = move_to_front(edit gaps, gap => queue.group_at(gap) != group)
+  members = move_to_front(edit items, item => queue.group_of(item) == group)
   pair_up(queue, times, edit gaps[..usable], edit items[..members])
 }
 
-// Pairs the items that aren't in a group with any of the gaps.
-fn pair_up_others(
-  grouping: Grouping,
-  queue: Queue,
-  group: Group?,
-  times: [F64],
-  edit gaps: [Size],
-  edit items: [Size],
-  edit rng: Rng,
-) {
-  proved require are_below(items, times.size)
-  claim is_permutation(gaps, old gaps) and is_permutation(items, old items)
-
-  others = move_to_front(edit items, item => not are_alike(queue.group_of(item), group))
-  pair_up_willing(grouping, queue, times, edit gaps, edit items[..others], edit rng)
-}
-
+// Pairs the gaps with the items that are most willing to move to them.
 fn pair_up_willing(
   grouping: Grouping,
   queue: Queue,
