@@ -24,23 +24,23 @@ fn pairs_to_offer(
   // right for the parent's outsiders, whose runs come first, but the others have every block to
   // spread over.
   for item in queue.new_items() {
-    if not are_alike(queue.group_of(item), queue.outside) { times[item] = draft[item] }
+    if not is_same_group(queue.group_of(item), queue.outside) { times[item] = draft[item] }
   }
 
-  cuts = share_out(grouping, queue, draft, edit rng)
+  cuts = choose_shared_cuts(grouping, queue, draft, edit rng)
   queue.pairs().filter(gap => cuts.has(gap))
 }
 
 // Whether it's left open how many of the other groups' pairs get a separator. It isn't if the large
 // group's own new members are enough for them all, since those can separate no others.
 fn has_blocks_to_cut(queue: Queue, large: Group?) -> Bool {
-  others = queue.pairs().filter(gap => queue.group_at(gap) != large)
-  others.any(gap => queue.group_at(gap) != queue.outside)
+  others = queue.pairs().filter(gap => queue.group_of_pair(gap) != large)
+  others.any(gap => queue.group_of_pair(gap) != queue.outside)
     and others.size > queue.new_items().count(item => queue.group_of(item) == large)
 }
 
 // Chooses a pair for every new item to separate, and returns their gaps.
-fn share_out(grouping: Grouping, queue: Queue, draft: [F64], edit rng: Rng) -> Set<Int> {
+fn choose_shared_cuts(grouping: Grouping, queue: Queue, draft: [F64], edit rng: Rng) -> Set<Int> {
   proved require draft.size == queue.groups.size
 
   items = queue.new_items()
@@ -66,7 +66,7 @@ fn cuts_among(
   edit rng: Rng,
 ) -> Set<Int> {
   ranks = queue.gaps().map(gap => {
-    is_offered = queue.is_in_pair(gap) and to_cut(queue.group_at(gap))
+    is_offered = queue.is_in_pair(gap) and to_cut(queue.group_of_pair(gap))
     if is_offered { rank_of(grouping, queue, gap) } else { 0 }
   })
 

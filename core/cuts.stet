@@ -33,7 +33,7 @@ pub fn choose_cuts(
   // Once every pair is cut, the others make room for new members, so any gap will do.
   if least == 0 {
     centers = all.map(gap => (F64(gap) + 0.5) / size)
-    others = deal(left, centers, left.size, (_, level) => level, ties, edit rng)
+    others = deal(left, centers, left.size, (_, height) => height, ties, edit rng)
     return (certain + others).sorted().map(gap => Place(gap))
   }
 
@@ -44,7 +44,7 @@ pub fn choose_cuts(
     left,
     centers,
     longest,
-    (i, level) => runs[i].cuts_for(longest - level).size,
+    (i, height) => runs[i].cuts_for(longest - height).size,
     ties,
     edit rng,
   )
@@ -57,27 +57,27 @@ pub fn choose_cuts(
   chosen.sorted()
 }
 
-// The members from one gap to another, and the gaps between that may be cut.
-data Run { start: Place, end: Place, offers: List<Place> }
+// Where a run lies, from one gap to another, and the gaps between that may be cut.
+data Span { start: Place, end: Place, offers: List<Place> }
 
 // Lists the runs that are left when the pairs that share more than `least` keys have been cut.
-fn runs_between(shared: [Size], least: Size, lead: Size) -> List<Run> {
-  var runs = List<Run>(), start: Place = -lead, offers = List<Place>()
+fn runs_between(shared: [Size], least: Size, lead: Size) -> List<Span> {
+  var runs = List<Span>(), start: Place = -lead, offers = List<Place>()
   for gap, keys in shared {
     if keys == least { offers.push(gap) }
     if keys == 0 or keys > least {
-      runs.push(Run { start, end: gap, offers: replace(edit offers, []) })
+      runs.push(Span { start, end: gap, offers: replace(edit offers, []) })
       start = gap
     }
   }
 
-  runs.push(Run { start, end: shared.size, offers })
+  runs.push(Span { start, end: shared.size, offers })
   runs.filter(run => not run.offers.is_empty())
 }
 
 // Returns the fewest cuts that leave no piece longer than `limit`, each as late as it can be. If
 // two offers are further apart than that, both are cut.
-fn Run.cuts_for(self, limit: Int) -> List<Place> {
+fn Span.cuts_for(self, limit: Int) -> List<Place> {
   var cuts = List<Place>(), from = @start
   for i, offer in @offers {
     if (@offers.get(i + 1) else @end) - from > limit {
@@ -90,11 +90,11 @@ fn Run.cuts_for(self, limit: Int) -> List<Place> {
 }
 
 // Returns `count` cuts. Each is near an even share of what's left, which is rounded at random.
-fn Run.cut(self, count: Size, edit rng: Rng) -> List<Place> {
+fn Span.cut(self, count: Size, edit rng: Rng) -> List<Place> {
   limit = lowest((@end - @start).abs(), limit => @cuts_for(limit).size <= count)
 
   // Cutting from the other end finds how early the last cut can be, and the one before, and so on.
-  mirrored = Run { start: -@end, end: -@start, offers: @offers.reversed().map(offer => -offer) }
+  mirrored = Span { start: -@end, end: -@start, offers: @offers.reversed().map(offer => -offer) }
   earliest = mirrored.cuts_for(limit).map(offer => -offer)
 
   var cuts = List<Place>(), from = @start, at: Size = 0

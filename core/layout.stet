@@ -10,7 +10,7 @@ part want, subgroups
 
 import random { Rng }
 import ./cuts { Place, choose_cuts }
-import ./deal { Level, Ties, deal }
+import ./deal { Height, Ties, deal }
 import ./grouping { Group, Grouping, group_by_keys }
 import ./numbers { numbers_below }
 import ./parts { Parts }
@@ -33,7 +33,8 @@ pub type Layout {
   too_large: Size,  // How many of those groups are. That's all of them, or all but the last.
   pub readonly count: Size,  // How many items there are, in the layout or not.
 }
-  claim are_below(@entries, @count) and if @previous is some(item) { item < @count } else { true }
+  claim has_items_below(@entries, @count)
+    and if @previous is some(item) { item < @count } else { true }
   claim @too_large <= @leads.size
 
 // Returns none if no group is too large to separate, or there's nothing to cut one with. The items
@@ -146,27 +147,27 @@ fn Layout.cut(
   lead: Lead,
   edit rng: Rng,
 ) -> List<Entry> {
-  proved require moves.size == stretch.size and are_below(stretch, @count)
-  claim are_below(result, @count)
+  proved require moves.size == stretch.size and has_items_below(stretch, @count)
+  claim has_items_below(result, @count)
 
   var fixed = List<Entry>()
   for i, entry in stretch {
-    invariant are_below(fixed, @count)
+    invariant has_items_below(fixed, @count)
 
     if not moves[i] { fixed.push(entry) }
   }
 
   (cuts, cut_times) = moving_at(stretch, moves, level)
   gaps = choose_cuts(
-    @keys_shared(grouping, fixed, level, lead),
+    @gap_ranks(grouping, fixed, level, lead),
     lead.size,
     cut_times,
     :near_draft,
     edit rng,
   )
-  prove are_below(fixed, @count) and are_below(cuts, @count)
+  prove has_items_below(fixed, @count) and has_items_below(cuts, @count)
   frame = with_cuts(fixed, cuts, gaps)
-  prove are_below(frame, @count)
+  prove has_items_below(frame, @count)
   var runs = split_runs(frame, level)
   ties: Ties = if fixed.is_empty() { :at_random } else { :near_draft }
   full = 2 * (lead.size + stretch.size + 1)
@@ -197,7 +198,7 @@ data Run {
 
 fn split_runs(entries: [Entry], level: Size) -> List<Run> {
   claim every count: Int {
-    if are_below(entries, count) {
+    if has_items_below(entries, count) {
       every run in result { run.is_below(count) }
     }
   }
@@ -218,7 +219,7 @@ fn split_runs(entries: [Entry], level: Size) -> List<Run> {
 // `step` is the usual time from one queued entry to the next.
 fn joined(runs: [Run], step: F64) -> List<Entry> {
   claim every count: Int {
-    if every run in runs { run.is_below(count) } { are_below(result, count) }
+    if every run in runs { run.is_below(count) } { has_items_below(result, count) }
   }
 
   var entries = List<Entry>()
@@ -240,7 +241,7 @@ fn moving_at(stretch: [Entry], moves: [Bool], depth: Size) -> (List<Entry>, List
   proved require moves.size == stretch.size
   claim result.0.size == result.1.size
   claim every count: Int {
-    if are_below(stretch, count) { are_below(result.0, count) }
+    if has_items_below(stretch, count) { has_items_below(result.0, count) }
   }
 
   var entries = List<Entry>(), parts = List<F64>()
@@ -253,8 +254,8 @@ fn moving_at(stretch: [Entry], moves: [Bool], depth: Size) -> (List<Entry>, List
   (entries, parts)
 }
 
-// Says for each gap between two members how many keys they share, and has 0 for the other gaps.
-fn Layout.keys_shared(
+// Ranks each gap between two members by how many keys they share. The other gaps rank 0.
+fn Layout.gap_ranks(
   self,
   grouping: Grouping,
   fixed: [Entry],
@@ -272,7 +273,9 @@ fn Layout.keys_shared(
 // Puts each cut before the fixed entry that its gap gives the position of.
 fn with_cuts(fixed: [Entry], cuts: [Entry], gaps: [Place]) -> List<Entry> {
   claim every count: Int {
-    if are_below(fixed, count) and are_below(cuts, count) { are_below(result, count) }
+    if has_items_below(fixed, count) and has_items_below(cuts, count) {
+      has_items_below(result, count)
+    }
   }
 
   var entries = List<Entry>(), done: Size = 0
@@ -294,7 +297,7 @@ fn with_cuts(fixed: [Entry], cuts: [Entry], gaps: [Place]) -> List<Entry> {
 // lie within half a step of the queued ones'.
 fn in_order(take run: List<Entry>, step: F64) -> List<Entry> {
   claim every count: Int {
-    if are_below(old run, count) { are_below(result, count) }
+    if has_items_below(old run, count) { has_items_below(result, count) }
   }
 
   queued = run.filter(entry => entry.is_queued).map(entry => entry.time)
@@ -353,10 +356,11 @@ pub fn Layout.items(self) -> List<Size> {
 
 // The rest of this file is only for proofs.
 
-spec fn are_below(entries: [Entry], count: Int) -> Bool {
+spec fn has_items_below(entries: [Entry], count: Int) -> Bool {
   every entry in entries { entry.item < count }
 }
 
 spec fn Run.is_below(self, count: Int) -> Bool {
-  are_below(@members, count) and if @outsider is some(entry) { entry.item < count } else { true }
+  has_items_below(@members, count)
+    and if @outsider is some(entry) { entry.item < count } else { true }
 }

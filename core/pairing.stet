@@ -6,7 +6,7 @@ import random { Rng }
 import ./grouping { Group, Grouping }
 import ./nearest { choose }
 import ./numbers { are_below, move_to_front }
-import ./queue { Queue, are_alike }
+import ./queue { Queue, is_same_group }
 
 // Proposes separators for the pairs that have these gaps. Some may be in their pair's own group.
 // The items choose in three turns, each among the gaps that the turns before have left.
@@ -35,7 +35,7 @@ pub fn propose_separators(
 
   // Last go the items that aren't in that group.
   others =
-    move_to_front(edit items[paired..], item => not are_alike(queue.group_of(item), competing))
+    move_to_front(edit items[paired..], item => not is_same_group(queue.group_of(item), competing))
   pair_up_willing(
     grouping,
     queue,
@@ -81,7 +81,7 @@ fn pair_up_group(
 
   if group is none { return 0 }
 
-  usable = move_to_front(edit gaps, gap => queue.group_at(gap) != group)
+  usable = move_to_front(edit gaps, gap => queue.group_of_pair(gap) != group)
   members = move_to_front(edit items, item => queue.group_of(item) == group)
   pair_up(queue, times, edit gaps[..usable], edit items[..members])
 }
@@ -108,7 +108,7 @@ fn pair_up_willing(
 
 // Returns the group of new items that has the most items and pairs together, and that number.
 pub fn largest_group(queue: Queue, gaps: [Size], items: [Size]) -> (Group?, Int) {
-  pairs = gaps.filter_map(gap => queue.group_at(gap)).sorted()
+  pairs = gaps.filter_map(gap => queue.group_of_pair(gap)).sorted()
   var largest: Group? = none, most = 0
   new = items.filter_map(item => queue.group_of(item)).sorted()
   for group in new {
@@ -200,7 +200,7 @@ pub fn pair_up(queue: Queue, times: [F64], edit gaps: [Size], edit items: [Size]
 
   // Squeezing could only bring a single item nearer to its like, or make the parent's runs uneven.
   is_single = items.size == 1 and queue.has_old_member(queue.group_of(items[0]))
-  are_outsiders = items.all(item => are_alike(queue.group_of(item), queue.outside))
+  are_outsiders = items.all(item => is_same_group(queue.group_of(item), queue.outside))
   if items.size <= gaps.size and (is_single or are_outsiders) {
     choose(edit gaps, places, drafted)
   } else if items.size <= gaps.size {

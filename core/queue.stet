@@ -28,14 +28,14 @@ pub fn Queue.new(grouping: Grouping, parent: Group?, parts: Parts) -> Queue {
   Queue { parts, groups, outside: parent }
 }
 
-pub fn are_alike(a: Group?, b: Group?) -> Bool { a is not none and a == b }
+pub fn is_same_group(a: Group?, b: Group?) -> Bool { a is not none and a == b }
 
 pub fn Queue.group_of(self, item: Size) -> Group? {
   if item < @groups.size { @groups[item] } else { none }
 }
 
 pub fn Queue.has_old_member(self, group: Group?) -> Bool {
-  @groups[..@parts.first_new].any(other => are_alike(other, group))
+  @groups[..@parts.first_new].any(other => is_same_group(other, group))
 }
 
 // Returns a gap's time in the draft, from 0 to 1.
@@ -54,14 +54,14 @@ pub fn Queue.around(self, gap: Size) -> (Group?, Group?) {
 }
 
 // Whether a gap is between alike neighbors.
-pub fn Queue.is_in_pair(self, gap: Size) -> Bool { are_alike(@around(gap).0, @around(gap).1) }
+pub fn Queue.is_in_pair(self, gap: Size) -> Bool { is_same_group(@around(gap).0, @around(gap).1) }
 
 // Returns the group of the pair that has this gap.
-pub fn Queue.group_at(self, gap: Size) -> Group? { @around(gap).0 }
+pub fn Queue.group_of_pair(self, gap: Size) -> Group? { @around(gap).0 }
 
 // Whether a member of a group could go in a gap without being next to another.
 pub fn Queue.has_room(self, gap: Size, group: Group?) -> Bool {
-  not are_alike(@around(gap).0, group) and not are_alike(@around(gap).1, group)
+  not is_same_group(@around(gap).0, group) and not is_same_group(@around(gap).1, group)
 }
 
 pub fn Queue.gaps(self) -> List<Size> {
@@ -81,7 +81,7 @@ pub fn Queue.pairs(self) -> List<Size> {
 pub fn Queue.playing_run(self) -> Size {
   heard = @groups[..@parts.played]
   last = heard.last() else return 0
-  before = heard.find_last_where(group => not are_alike(group, last)) else -1
+  before = heard.find_last_where(group => not is_same_group(group, last)) else -1
   heard.size - 1 - before
 }
 

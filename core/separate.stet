@@ -19,7 +19,7 @@ import ./lemmas { is_merge }
 import ./numbers { are_below, move_to_front }
 import ./pairing { largest_group, pair_up, propose_separators }
 import ./parts { Parts }
-import ./queue { Queue, are_alike }
+import ./queue { Queue, is_same_group }
 import ./runs { even_runs }
 
 // Returns the longer queue, and the items that aren't in it yet. If there are any, then the longer
@@ -61,7 +61,7 @@ fn level_to_look_at(grouping: Grouping, parts: Parts) -> (Group?, Group?) {
   too_large = grouping.too_large(Size.of(parts.played - 1), parts.unplayed())
   for level, group in reverse too_large {
     queue = Queue(grouping, group, parts)
-    free_gaps = queue.pairs().count(gap => queue.group_at(gap) == group)
+    free_gaps = queue.pairs().count(gap => queue.group_of_pair(gap) == group)
     if queue.new_items().count(item => queue.group_of(item) != group) >= free_gaps {
       return (group, too_large.get(level + 1))
     }
@@ -104,7 +104,12 @@ fn match_up(
   var items = queue.new_items()
   chosen = choose_pairs(grouping, queue, times, edit gaps, edit items, edit rng)
   prove every gap in gaps { queue.parts.played <= gap <= queue.parts.first_new }
-  crowded = if chosen < min(gaps.size, items.size) { queue.group_at(gaps[chosen]) } else { none }
+  crowded = if chosen < min(gaps.size, items.size) {
+    queue.group_of_pair(gaps[chosen])
+  } else {
+    none
+  }
+
   gaps.truncate(chosen)
   untangle(queue, gaps, edit items)
   proof lemmas.has_each_once(items, queue.parts.first_new, queue.parts.count)
@@ -134,7 +139,7 @@ fn choose_pairs(
 
     from = tally.chosen
     to = from + move_to_front(edit gaps[from..], gap => {
-      rank_of(grouping, queue, gap) == rank and tally.has_separator(queue.group_at(gap))
+      rank_of(grouping, queue, gap) == rank and tally.has_separator(queue.group_of_pair(gap))
     })
 
     propose_separators(grouping, queue, times, edit gaps[from..to], edit items[from..], edit rng)
@@ -142,7 +147,7 @@ fn choose_pairs(
       invariant is_permutation(gaps, old gaps)
       invariant tally.chosen <= min(at, items.size) and tally.items == items.size
 
-      group = queue.group_at(gaps[at])
+      group = queue.group_of_pair(gaps[at])
       if tally.has_separator(group) {
         gaps.swap(tally.chosen, at)
         tally.add(group)
@@ -155,7 +160,7 @@ fn choose_pairs(
 
 // A gap outside the parent ranks highest, since leaving it empty would cost the parent a collision.
 fn rank_of(grouping: Grouping, queue: Queue, gap: Size) -> Size {
-  if gap == 0 or queue.group_at(gap) == queue.outside { return Size.largest() }
+  if gap == 0 or queue.group_of_pair(gap) == queue.outside { return Size.largest() }
   grouping.keys_shared(gap - 1, gap)
 }
 
@@ -221,10 +226,10 @@ fn untangle(queue: Queue, gaps: [Size], edit items: [Size]) {
       invariant is_permutation(items, old items) and are_below(clashes, items.size)
 
       here = queue.group_of(items[at])
-      opposite = if at < gaps.size { queue.group_at(gaps[at]) } else { none }
+      opposite = if at < gaps.size { queue.group_of_pair(gaps[at]) } else { none }
       if here != group and opposite != group and clashes.pop() is some(clash) {
         items.swap(at, clash)
-      } else if lap == 0 and are_alike(here, opposite) {
+      } else if lap == 0 and is_same_group(here, opposite) {
         clashes.push(at)
         group = here
       }

@@ -5,19 +5,19 @@ part of layout
 
 type Amount = Int where -(1 << 59) <= it <= 1 << 59
 
-// How many entries of one depth a run takes, as all of the runs are filled to a level.
+// How many entries of one depth a run takes, as all of the runs are filled to a height.
 data Want {
   length: Amount,     // How long the run is without any.
   first: Amount = 0,  // It takes this many before any run takes more than its own first ones.
-  delay: Amount = 0,  // How many more levels it waits, as for deeper entries that it's sure to get.
-  cost: Int = 1,      // How many levels each one takes. One that brings a deeper one takes two.
+  delay: Amount = 0,  // How much longer it waits, as for deeper entries that it's sure to get.
+  cost: Int = 1,      // How much height each one takes. One that brings a deeper one takes two.
   most: Amount = 1 << 59,
 } where 1 <= cost <= 2
 
-// All runs have had their first ones by the level `full`.
-fn Want.share(self, level: Level, full: Amount) -> Int {
-  early = min(level - @length, @first)
-  min(max(early, (level - full - @length - @delay) / @cost), @most)
+// All runs have had their first ones by the height `full`.
+fn Want.share(self, height: Height, full: Amount) -> Int {
+  early = min(height - @length, @first)
+  min(max(early, (height - full - @length - @delay) / @cost), @most)
 }
 
 fn Layout.wants_of(self, runs: [Run], lead: Lead, level: Size, depth: Size) -> List<Want> {
@@ -57,7 +57,8 @@ fn Layout.want_of(
     return Want { length, first: -missing, delay: missing, cost: 2 }
   }
 
-  // Doubling the levels lets a tie go to a run with the most outsiders to cut the group's own runs.
+  // Doubling the heights lets a tie go to a run with the most outsiders to cut the group's own
+  // runs.
   if deepest == @too_large {
     return Want { length, first: missing, delay: length + Int(outsiders < fullest), cost: 2 }
   }
