@@ -24,7 +24,7 @@ fn pairs_to_offer(
   // right for the parent's outsiders, whose runs come first, but the others have every block to
   // spread over.
   for item in queue.new_items() {
-    if not is_same_group(queue.group_of(item), queue.outside) { times[item] = draft[item] }
+    if queue.group_of(item) != outside { times[item] = draft[item] }
   }
 
   cuts = choose_shared_cuts(grouping, queue, draft, edit rng)
@@ -35,7 +35,7 @@ fn pairs_to_offer(
 // group's own new members are enough for them all, since those can separate no others.
 fn has_blocks_to_cut(queue: Queue, large: Group?) -> Bool {
   others = queue.pairs().filter(gap => queue.group_of_pair(gap) != large)
-  others.any(gap => queue.group_of_pair(gap) != queue.outside)
+  others.any(gap => queue.group_of_pair(gap) != outside)
     and others.size > queue.new_items().count(item => queue.group_of(item) == large)
 }
 
@@ -61,7 +61,7 @@ fn choose_shared_cuts(grouping: Grouping, queue: Queue, draft: [F64], edit rng: 
 fn cuts_among(
   grouping: Grouping,
   queue: Queue,
-  to_cut: pure fn(Group?) -> Bool,
+  to_cut: pure fn(Label?) -> Bool,
   drafted: [F64],
   edit rng: Rng,
 ) -> Set<Int> {

@@ -3,10 +3,10 @@
 // position. The number of collisions doesn't depend on how well it does.
 
 import random { Rng }
-import ./grouping { Group, Grouping }
+import ./grouping { Grouping }
 import ./nearest { choose }
 import ./numbers { are_below, move_to_front }
-import ./queue { Queue, is_same_group }
+import ./queue { Label, Queue, is_same_group, outside }
 
 // Proposes separators for the pairs that have these gaps. Some may be in their pair's own group.
 // The items choose in three turns, each among the gaps that the turns before have left.
@@ -23,8 +23,11 @@ pub fn propose_separators(
 
   // First go the parent's outsiders that its pairs can't do without. They cut it into runs, and
   // would otherwise get the gaps that were left, however close together.
-  needed = needed_outsiders(queue, times, gaps, edit items)
-  var paired = pair_up_group(queue, queue.outside, times, edit gaps, edit items[..needed])
+  var paired: Size = 0
+  if queue.has_parent {
+    needed = needed_outsiders(queue, times, gaps, edit items)
+    paired = pair_up_group(queue, outside, times, edit gaps, edit items[..needed])
+  }
 
   // Next goes the largest group, if it would compete for other groups' pairs.
   competing = competing_group(queue, gaps[paired..], items[paired..])
@@ -52,17 +55,15 @@ fn needed_outsiders(queue: Queue, times: [F64], gaps: [Size], edit items: [Size]
   proved require are_below(items, times.size)
   claim is_permutation(items, old items) and result <= items.size
 
-  if queue.outside is none { return 0 }
-
   places = gaps.sorted().map(gap => queue.time_of(gap, times))
   items.sort_by(item => distance_to(places, times[item]))
-  outsiders = move_to_front(edit items, item => queue.group_of(item) == queue.outside)
+  outsiders = move_to_front(edit items, item => queue.group_of(item) == outside)
   (gaps.size - (items.size - outsiders)).clamp(0, outsiders)
 }
 
 // Returns the largest group, unless there are items to spare, and enough that aren't in it to
 // separate all of its pairs.
-fn competing_group(queue: Queue, gaps: [Size], items: [Size]) -> Group? {
+fn competing_group(queue: Queue, gaps: [Size], items: [Size]) -> Label? {
   (largest, size) = largest_group(queue, gaps, items)
   if size > items.size or gaps.size >= items.size { largest } else { none }
 }
@@ -70,7 +71,7 @@ fn competing_group(queue: Queue, gaps: [Size], items: [Size]) -> Group? {
 // Pairs a group's items with gaps that aren't its own. Returns how many pairs that is.
 fn pair_up_group(
   queue: Queue,
-  group: Group?,
+  group: Label?,
   times: [F64],
   edit gaps: [Size],
   edit items: [Size],
@@ -107,9 +108,9 @@ fn pair_up_willing(
 }
 
 // Returns the group of new items that has the most items and pairs together, and that number.
-pub fn largest_group(queue: Queue, gaps: [Size], items: [Size]) -> (Group?, Int) {
+pub fn largest_group(queue: Queue, gaps: [Size], items: [Size]) -> (Label?, Int) {
   pairs = gaps.filter_map(gap => queue.group_of_pair(gap)).sorted()
-  var largest: Group? = none, most = 0
+  var largest: Label? = none, most = 0
   new = items.filter_map(item => queue.group_of(item)).sorted()
   for group in new {
     size = copies_in(new, group) + copies_in(pairs, group)
@@ -122,7 +123,7 @@ pub fn largest_group(queue: Queue, gaps: [Size], items: [Size]) -> (Group?, Int)
   (largest, most)
 }
 
-fn copies_in(sorted: [Group], group: Group) -> Int {
+fn copies_in(sorted: [Label], group: Label) -> Int {
   sorted.partition_point(other => other <= group) - sorted.partition_point(other => other < group)
 }
 
@@ -148,7 +149,7 @@ fn most_willing(
     group = queue.group_of(item) else return true
 
     // The parent's outsiders are needed to cut it into even runs.
-    group != queue.outside and distances[item] * (F64(copies_in(groups, group)) - 1.0) <= 0.5
+    group != outside and distances[item] * (F64(copies_in(groups, group)) - 1.0) <= 0.5
   }))
 
   items.sort_by(item => distances[item])
@@ -168,7 +169,7 @@ fn most_willing(
 
 // Reorders items so that every group gives one, and then each gives more at a rate that suits its
 // number of them. A group's own items keep their order.
-fn take_turns(edit items: [Size], group_of: pure fn(Size) -> Group?) {
+fn take_turns(edit items: [Size], group_of: pure fn(Size) -> Label?) {
   claim is_permutation(items, old items)
 
   var turns = Map<Size, F64>()
@@ -200,7 +201,7 @@ pub fn pair_up(queue: Queue, times: [F64], edit gaps: [Size], edit items: [Size]
 
   // Squeezing could only bring a single item nearer to its like, or make the parent's runs uneven.
   is_single = items.size == 1 and queue.has_old_member(queue.group_of(items[0]))
-  are_outsiders = items.all(item => is_same_group(queue.group_of(item), queue.outside))
+  are_outsiders = items.all(item => queue.group_of(item) == outside)
   if items.size <= gaps.size and (is_single or are_outsiders) {
     choose(edit gaps, places, drafted)
   } else if items.size <= gaps.size {

@@ -9,32 +9,39 @@ import ./grouping { Group, Grouping }
 import ./numbers { numbers_in }
 import ./parts { Parts }
 
+// The number of a group at the queue's level, or else `outside`.
+pub type Label = Int where outside <= it <= 1 << 56
+
+// The label of all that's outside the parent.
+pub const outside = -1
+
 pub type Queue {
   pub readonly parts: Parts,
-  pub readonly groups: List<Group?>,  // For each item, old or new, its group at this level.
-  pub readonly outside: Group?,       // The parent's own number stands for what's outside it.
+  pub readonly groups: List<Label?>,  // For each item, old or new, its group at this level.
+  pub readonly has_parent: Bool,
 } where groups.size == parts.count
 
 pub fn Queue.new(grouping: Grouping, parent: Group?, parts: Parts) -> Queue {
   require parts.count == grouping.paths.size
   claim result.parts == parts
 
-  groups = grouping.paths.map(path => {
-    group = parent else return copy path.first()
-    level = path.find(group) else return parent
-    copy path.get(level + 1)
-  })
-
-  Queue { parts, groups, outside: parent }
+  groups = grouping.paths.map(path => label_of(path, parent))
+  Queue { parts, groups, has_parent: parent is not none }
 }
 
-pub fn is_same_group(a: Group?, b: Group?) -> Bool { a is not none and a == b }
+fn label_of(path: [Group], parent: Group?) -> Label? {
+  group = parent else return Label(try path.first())
+  level = path.find(group) else return outside
+  Label(try path.get(level + 1))
+}
 
-pub fn Queue.group_of(self, item: Size) -> Group? {
+pub fn is_same_group(a: Label?, b: Label?) -> Bool { a is not none and a == b }
+
+pub fn Queue.group_of(self, item: Size) -> Label? {
   if item < @groups.size { @groups[item] } else { none }
 }
 
-pub fn Queue.has_old_member(self, group: Group?) -> Bool {
+pub fn Queue.has_old_member(self, group: Label?) -> Bool {
   @groups[..@parts.first_new].any(other => is_same_group(other, group))
 }
 
@@ -46,10 +53,11 @@ pub fn Queue.time_of(self, gap: Size, times: [F64]) -> F64 {
 }
 
 // Returns the groups of the old items on each side of a gap.
-pub fn Queue.around(self, gap: Size) -> (Group?, Group?) {
+pub fn Queue.around(self, gap: Size) -> (Label?, Label?) {
+  end: Label? = if @has_parent { outside } else { none }
   (
-    if 0 < gap <= @parts.first_new { @groups[gap - 1] } else { @outside },
-    if gap < @parts.first_new { @groups[gap] } else { @outside },
+    if 0 < gap <= @parts.first_new { @groups[gap - 1] } else { end },
+    if gap < @parts.first_new { @groups[gap] } else { end },
   )
 }
 
@@ -57,10 +65,10 @@ pub fn Queue.around(self, gap: Size) -> (Group?, Group?) {
 pub fn Queue.is_in_pair(self, gap: Size) -> Bool { is_same_group(@around(gap).0, @around(gap).1) }
 
 // Returns the group of the pair that has this gap.
-pub fn Queue.group_of_pair(self, gap: Size) -> Group? { @around(gap).0 }
+pub fn Queue.group_of_pair(self, gap: Size) -> Label? { @around(gap).0 }
 
 // Whether a member of a group could go in a gap without being next to another.
-pub fn Queue.has_room(self, gap: Size, group: Group?) -> Bool {
+pub fn Queue.has_room(self, gap: Size, group: Label?) -> Bool {
   not is_same_group(@around(gap).0, group) and not is_same_group(@around(gap).1, group)
 }
 

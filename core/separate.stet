@@ -19,7 +19,7 @@ import ./lemmas { is_merge }
 import ./numbers { are_below, move_to_front }
 import ./pairing { largest_group, pair_up, propose_separators }
 import ./parts { Parts }
-import ./queue { Queue, is_same_group }
+import ./queue { Label, Queue, is_same_group, outside }
 import ./runs { even_runs }
 
 // Returns the longer queue, and the items that aren't in it yet. If there are any, then the longer
@@ -61,8 +61,8 @@ fn level_to_look_at(grouping: Grouping, parts: Parts) -> (Group?, Group?) {
   too_large = grouping.too_large(Size.of(parts.played - 1), parts.unplayed())
   for level, group in reverse too_large {
     queue = Queue(grouping, group, parts)
-    free_gaps = queue.pairs().count(gap => queue.group_of_pair(gap) == group)
-    if queue.new_items().count(item => queue.group_of(item) != group) >= free_gaps {
+    free_gaps = queue.pairs().count(gap => queue.group_of_pair(gap) == outside)
+    if queue.new_items().count(item => queue.group_of(item) != outside) >= free_gaps {
       return (group, too_large.get(level + 1))
     }
   }
@@ -92,7 +92,7 @@ fn match_up(
   times: [F64],
   take gaps: List<Size>,
   edit rng: Rng,
-) -> (List<Size>, List<Size>, Group?) {
+) -> (List<Size>, List<Size>, Label?) {
   proved require times.size == queue.groups.size and times.size == grouping.paths.size
   proved require every gap in gaps { queue.parts.played <= gap <= queue.parts.first_new }
   claim every gap in result.0 { queue.parts.played <= gap <= queue.parts.first_new }
@@ -160,7 +160,7 @@ fn choose_pairs(
 
 // A gap outside the parent ranks highest, since leaving it empty would cost the parent a collision.
 fn rank_of(grouping: Grouping, queue: Queue, gap: Size) -> Size {
-  if gap == 0 or queue.group_of_pair(gap) == queue.outside { return Size.largest() }
+  if gap == 0 or queue.group_of_pair(gap) == outside { return Size.largest() }
   grouping.keys_shared(gap - 1, gap)
 }
 
@@ -169,7 +169,7 @@ fn rank_of(grouping: Grouping, queue: Queue, gap: Size) -> Size {
 type Tally {
   items: Size,
   chosen: Size = 0,
-  taken: Map<Group?, Int> = Map(),  // For each group, its new items and its chosen pairs.
+  taken: Map<Label?, Int> = Map(),  // For each group, its new items and its chosen pairs.
 }
 
 fn Tally.new(queue: Queue, items: [Size]) -> Tally {
@@ -178,11 +178,11 @@ fn Tally.new(queue: Queue, items: [Size]) -> Tally {
   tally
 }
 
-fn Tally.has_separator(self, group: Group?) -> Bool {
+fn Tally.has_separator(self, group: Label?) -> Bool {
   max(@chosen, @taken.get(group) else 0) < @items
 }
 
-fn Tally.add(edit self, group: Group?) {
+fn Tally.add(edit self, group: Label?) {
   require @has_separator(group)
 
   @chosen += 1
@@ -192,7 +192,7 @@ fn Tally.add(edit self, group: Group?) {
 // Puts a group's items in gaps that aren't next to a member. Returns those that are left over.
 fn fill_free_gaps(
   queue: Queue,
-  group: Group,
+  group: Label,
   times: [F64],
   edit in_gap: [Size?],
   take items: List<Size>,
@@ -218,7 +218,7 @@ fn untangle(queue: Queue, gaps: [Size], edit items: [Size]) {
 
   // A swap with any position that lacks the group mends a clash. So those that wait are all of one
   // group, and the second lap is for any that the first couldn't mend.
-  var clashes = List<Size>(), group: Group? = none
+  var clashes = List<Size>(), group: Label? = none
   for lap in 0..2 {
     invariant is_permutation(items, old items) and are_below(clashes, items.size)
 
