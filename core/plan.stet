@@ -1,12 +1,16 @@
-// Works out an order for numbered items. Drafting and repairing is enough, unless the queue has a
-// collision that it could have avoided. Then some new items go in first, as separators, and count
-// as queued ones from there on.
+// Works out an order for numbered items, in a shuffle or a weave. Drafting and repairing is enough,
+// unless the queue has pairs that need separators. Then some new items go in first, as those
+// separators, and count as queued ones from there on.
+//
+// Either way, the queue may send some new items elsewhere than they were drafted, and leave uneven
+// runs. So both paths end by cutting those runs again.
 
 import random { Rng }
 import ./draft { draft_times }
 import ./fewest { is_spread_after }
-import ./grouping { Grouping, group_by_keys }
+import ./grouping { Grouping }
 import ./lemmas { is_merge }
+import ./numbers { numbers_below, numbers_in }
 import ./parts { Parts }
 import ./repair { is_well_spread, repair, was_spread }
 import ./runs { even_runs, recut }
@@ -21,22 +25,23 @@ pub fn plan(grouping: Grouping, parts: Parts, edit rng: Rng) -> List<Size> {
   claim is_merge(result, parts, parts.count)
   claim if was_spread(grouping, parts) { is_spread_after(grouping, result, parts.played) }
 
-  is_spread = is_well_spread(grouping, parts) or is_parted_anyway(grouping, parts)
-  draft = draft_times(grouping, parts, edit rng, evenly: not is_spread)
-  order = if is_spread {
-    repair(grouping, parts, even_runs(grouping, parts, draft, edit rng))
+  if needs_separators(grouping, parts) {
+    order = separate_and_repair(grouping, parts, edit rng)
+
+    // Another repair could spoil a best order of such a queue, so this just follows the times.
+    merge_by_time(parts, recut(grouping, parts, order, edit rng) else return order)
   } else {
-    plan_edited(grouping, parts, draft, edit rng)
+    order = draft_and_repair(grouping, parts, edit rng, evenly: false)
+    repair(grouping, parts, recut(grouping, parts, order, edit rng) else return order)
   }
+}
 
-  // The queue may have sent some new items elsewhere than they were drafted, and left uneven runs.
-  if parts.played == parts.first_new { return order }
-  even = recut(grouping, parts, order, edit rng) else return order
-  if is_spread { return repair(grouping, parts, even) }
+// Whether the queue has a collision that it could have avoided, and that a repair might leave.
+fn needs_separators(grouping: Grouping, parts: Parts) -> Bool {
+  proved require parts.count == grouping.paths.size
+  claim if was_spread(grouping, parts) { not result }
 
-  // The repair could spoil a best order of an edited queue. With no keys, it just follows the
-  // times.
-  repair(group_by_keys(List.filled(parts.count, List<Size>())).0, parts, even)
+  not is_well_spread(grouping, parts) and not is_parted_anyway(grouping, parts)
 }
 
 // Whether a top-level group is too large to separate, and has no queued member. It then goes
@@ -49,21 +54,54 @@ fn is_parted_anyway(grouping: Grouping, parts: Parts) -> Bool {
   unplayed.all(item => item >= parts.first_new or not grouping.is_in(item, large))
 }
 
-fn plan_edited(grouping: Grouping, parts: Parts, draft: [F64], edit rng: Rng) -> List<Size> {
-  proved require parts.count == grouping.paths.size and parts.count == draft.size
+// `evenly` is as in `draft_times`.
+fn draft_and_repair(grouping: Grouping, parts: Parts, edit rng: Rng, evenly: Bool) -> List<Size> {
+  proved require parts.count == grouping.paths.size
+  claim is_merge(result, parts, parts.count)
+  claim if was_spread(grouping, parts) { is_spread_after(grouping, result, parts.played) }
+
+  draft = draft_times(grouping, parts, edit rng, evenly)
+  repair(grouping, parts, even_runs(grouping, parts, draft, edit rng))
+}
+
+fn separate_and_repair(grouping: Grouping, parts: Parts, edit rng: Rng) -> List<Size> {
+  proved require parts.count == grouping.paths.size
   claim every item in result { item < parts.count }
   claim is_merge(result, parts, parts.count)
 
-  // `numbered` and `now` know each item by its position in `order`.
+  draft = draft_times(grouping, parts, edit rng, evenly: true)
   (longer, left_over) = separate(grouping, parts, draft, edit rng)
   order = longer + left_over
-  numbered = grouping.renumbered(order)
-  now = Parts { ..parts, first_new: longer.size }
   if left_over.is_empty() { return order }
 
+  // These two know each item by its position in `order`.
+  numbered = grouping.renumbered(order)
+  now = Parts { ..parts, first_new: longer.size }
+
   // Separators that are bunched in one part of the queue leave their group many spaces elsewhere.
-  times = draft_times(numbered, now, edit rng, evenly: true)
-  last_step = repair(numbered, now, even_runs(numbered, now, times, edit rng))
+  last_step = draft_and_repair(numbered, now, edit rng, evenly: true)
   proof lemmas.merges_compose(order, parts, last_step, now, now.count)
   last_step.map(item => order[item])
+}
+
+// Puts each new item before the first queued one that has a later time.
+fn merge_by_time(parts: Parts, times: [F64]) -> List<Size> {
+  proved require times.size == parts.count
+  claim is_merge(result, parts, parts.count)
+
+  new = numbers_in(parts.first_new, parts.count).sorted_by(item => times[item])
+  var order = numbers_below(parts.played), head = parts.played, placed: Size = 0
+  while head < parts.first_new or placed < new.size {
+    decreases parts.first_new - head + new.size - placed
+
+    if placed == new.size or (head < parts.first_new and times[head] <= times[new[placed]]) {
+      order.push(head)
+      head += 1
+    } else {
+      order.push(new[placed])
+      placed += 1
+    }
+  }
+
+  order
 }

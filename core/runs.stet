@@ -29,13 +29,15 @@ pub fn even_runs(
 }
 
 // Returns times for a woven order in which the new items cut the runs more evenly, with as few
-// collisions. It's none if no group has runs to even out.
+// collisions. It's none if nothing is queued, or no group has runs to even out.
 pub fn recut(grouping: Grouping, parts: Parts, order: [Size], edit rng: Rng) -> List<F64>? {
   proved require parts.count == grouping.paths.size and parts.count == order.size
   proved require are_below(order, order.size)
   claim never panics
   claim terminates
   claim if result is some(times) { times.size == parts.count }
+
+  if parts.played == parts.first_new { return none }
 
   times = times_of(order[parts.played..], parts.count)
   var layout =
