@@ -3,40 +3,38 @@
 
 part of separate
 
-// Lists the gaps of the pairs that may be separated. That's all of them, unless the `large` group
-// has to share. Then it's one for each new item, and `times` is changed to suit.
-fn pairs_to_offer(
-  grouping: Grouping,
-  queue: Queue,
-  large: Group?,
-  draft: [F64],
-  edit times: [F64],
-  edit rng: Rng,
-) -> List<Size> {
-  proved require draft.size == queue.groups.size and times.size == draft.size
+// Whether there's a `large` group, and it's left open how many of the other groups' pairs get a
+// separator. It isn't if the large group's own new members are enough for them all, since those can
+// separate no others.
+fn has_to_share(queue: Queue, large: Group?) -> Bool {
+  group = large else return false
+  others = queue.pairs().filter(gap => queue.group_of_pair(gap) != group)
+  others.any(gap => queue.group_of_pair(gap) != outside)
+    and others.size > queue.new_items().count(item => queue.group_of(item) == group)
+}
+
+// Evening out the large group's runs put nearly all of the new items among its members. That's
+// right for the parent's outsiders, whose runs come first. But the others have every block to
+// spread over, so they go back to their times in the draft.
+fn times_for_sharing(queue: Queue, draft: [F64], even: [F64]) -> List<F64> {
+  proved require draft.size == queue.groups.size and even.size == draft.size
+  claim result.size == draft.size
+
+  List.filled_by(draft.size, item => {
+    is_new = item >= queue.parts.first_new
+    if is_new and queue.group_of(item) != outside { draft[item] } else { even[item] }
+  })
+}
+
+// Lists the gaps of just those pairs that should be separated, which is one for each new item.
+fn pairs_for_sharing(grouping: Grouping, queue: Queue, draft: [F64], edit rng: Rng) -> List<Size> {
+  proved require draft.size == queue.groups.size
   claim never panics
   claim terminates
   claim every gap in result { queue.parts.played <= gap <= queue.parts.first_new }
 
-  if large is none or not has_blocks_to_cut(queue, large) { return queue.pairs() }
-
-  // Evening out the large group's runs put nearly all of the new items among its members. That's
-  // right for the parent's outsiders, whose runs come first, but the others have every block to
-  // spread over.
-  for item in queue.new_items() {
-    if queue.group_of(item) != outside { times[item] = draft[item] }
-  }
-
   cuts = choose_shared_cuts(grouping, queue, draft, edit rng)
   queue.pairs().filter(gap => cuts.has(gap))
-}
-
-// Whether it's left open how many of the other groups' pairs get a separator. It isn't if the large
-// group's own new members are enough for them all, since those can separate no others.
-fn has_blocks_to_cut(queue: Queue, large: Group?) -> Bool {
-  others = queue.pairs().filter(gap => queue.group_of_pair(gap) != large)
-  others.any(gap => queue.group_of_pair(gap) != outside)
-    and others.size > queue.new_items().count(item => queue.group_of(item) == large)
 }
 
 // Chooses a pair for every new item to separate, and returns their gaps.

@@ -35,10 +35,14 @@ pub fn separate(
   claim terminates
   claim is_merge(result.0 + result.1, parts, result.0.size)
 
-  (parent, large) = level_to_look_at(grouping, parts)
-  queue = Queue(grouping, parent, parts)
-  var times = even_runs(grouping, parts, draft, edit rng)
-  pairs = pairs_to_offer(grouping, queue, large, draft, edit times, edit rng)
+  (queue, large) = queue_to_look_at(grouping, parts)
+  even = even_runs(grouping, parts, draft, edit rng)
+  (pairs, times) = if has_to_share(queue, large) {
+    (pairs_for_sharing(grouping, queue, draft, edit rng), times_for_sharing(queue, draft, even))
+  } else {
+    (queue.pairs(), even)
+  }
+
   (gaps, items, crowded) = match_up(grouping, queue, times, pairs, edit rng)
   var in_gap = List<Size?>.filled(queue.parts.first_new + 1, none)
   var left_over = queue.fill(edit in_gap, gaps, items)
@@ -54,20 +58,24 @@ pub fn separate(
   (longer_queue(queue, in_gap, left_over), left_over)
 }
 
-// Returns the narrowest group that overflows, and the too large one at the level inside that.
-fn level_to_look_at(grouping: Grouping, parts: Parts) -> (Group?, Group?) {
+// Returns the queue at the level inside the narrowest group that overflows, or else at the top.
+// Also returns the group at that level that's too large to separate, if there is one.
+fn queue_to_look_at(grouping: Grouping, parts: Parts) -> (Queue, Group?) {
   proved require parts.count == grouping.paths.size
+  claim result.0.parts == parts
 
   too_large = grouping.too_large(Size.of(parts.played - 1), parts.unplayed())
-  for level, group in reverse too_large {
-    queue = Queue(grouping, group, parts)
-    free_gaps = queue.pairs().count(gap => queue.group_of_pair(gap) == outside)
-    if queue.new_items().count(item => queue.group_of(item) != outside) >= free_gaps {
-      return (group, too_large.get(level + 1))
-    }
+  for level, parent in reverse too_large {
+    queue = Queue(grouping, parent, parts)
+    if parent_overflows(queue) { return (queue, copy too_large.get(level + 1)) }
   }
 
-  (none, too_large.first())
+  (Queue(grouping, none, parts), copy too_large.first())
+}
+
+fn parent_overflows(queue: Queue) -> Bool {
+  free_gaps = queue.pairs().count(gap => queue.group_of_pair(gap) == outside)
+  queue.new_items().count(item => queue.group_of(item) != outside) >= free_gaps
 }
 
 fn longer_queue(queue: Queue, in_gap: [Size?], left_over: [Size]) -> List<Size> {
