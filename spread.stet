@@ -155,9 +155,14 @@ pub fn reshuffle<T: Copy + Owned, K: Key + Copy + Owned>(
 
   if not (0 <= played <= items.size) { fail PlayedOutOfRange { played, size: items.size } }
 
-  proof fewest.holds_with_all_played(items[..played].map(item => keys_of(item)))
-  parts = Parts { played, first_new: played, count: items.size }
-  arrange(items, parts, keys_of, edit rng, is_reshuffle: true)
+  keys = items.map(item => keys_of(item))
+  (grouping, names) = group_by_keys(keys)
+  proof has_choice_by_name(grouping, names, keys, played)
+  order = plan_reshuffle(grouping, Parts { played, first_new: played, count: items.size }, edit rng)
+  proof fewest.holds_with_all_played(keys[..played])
+  proof lemmas.names_to_numbers(grouping, names, keys, played, played)
+  proof lemmas.numbers_to_names(grouping, names, keys, order, played)
+  measure(pick(items, order), keys_of)
 }
 
 // Makes the round that follows `finished`, for a list on repeat. None of that round's last `rest`
@@ -217,16 +222,14 @@ pub fn next_round<T: Copy + Owned, K: Key + Copy + Owned>(
   Round { order, join }
 }
 
-// Orders and measures items that are numbered as `parts` says.
+// Orders and measures the items of a shuffle or a weave, which are numbered as `parts` says.
 fn arrange<T: Copy + Owned, K: Key + Copy + Owned>(
   items: [T],
   parts: Parts,
   keys_of: pure fn(T) -> List<K>,
   edit rng: Rng,
-  is_reshuffle: Bool = false,
 ) -> Order<T, K> {
   require parts.count == items.size
-  proved require if is_reshuffle { parts.first_new == parts.played }
   claim is_permutation(result.items, items)
   claim identical(result.items[..parts.played], items[..parts.played])
   claim describes_groups(result.groups, result.items.map(item => keys_of(item)))
@@ -241,20 +244,10 @@ fn arrange<T: Copy + Owned, K: Key + Copy + Owned>(
     fewest.holds_for_every_group(result.items.map(item => keys_of(item)))
   }
 
-  claim if is_reshuffle and can_change_next(items.map(item => keys_of(item)), parts.played) {
-    has_new_next(items, parts.played, result.items)
-  }
-
   keys = items.map(item => keys_of(item))
   (grouping, names) = group_by_keys(keys)
   spec numbered = grouping
-  proof has_choice_by_name(grouping, names, keys, parts.played)
-  order = if is_reshuffle {
-    plan_reshuffle(grouping, parts, edit rng)
-  } else {
-    plan(grouping, parts, edit rng)
-  }
-
+  order = plan(grouping, parts, edit rng)
   picked = pick(items, order)
   proof lemmas.picks_in_order(order, items, parts.first_new)
   prove keys[..parts.first_new] == items[..parts.first_new].map(item => keys_of(item))

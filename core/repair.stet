@@ -5,22 +5,18 @@ part proofs/repair, proofs/queue
 
 import ./fewest { is_spread_after }
 import ./grouping { Group, Grouping }
-import ./lemmas
+import ./lemmas { is_merge }
 import ./lineup { Lineup }
 import ./numbers { numbers_below }
 import ./parts { Parts }
 import ./pool {
   Pool, Rule, beyond_a_part, compare_groups, count_apart, follows, members_waiting, overlap,
+  some_item_is_admitted,
 }
 
-// Returns the items in their final order. Only the new ones are free to move. If none is queued,
-// `first` may name the one that goes straight after the played part.
-pub fn repair(grouping: Grouping, parts: Parts, times: [F64], first: Size? = none) -> List<Size> {
+// Returns the items in their final order. Only the new ones are free to move.
+pub fn repair(grouping: Grouping, parts: Parts, times: [F64]) -> List<Size> {
   require parts.count == grouping.paths.size, parts.count == times.size
-  proved require if first is some(item) {
-    parts.first_new == parts.played and can_go_next(grouping, parts.played, item)
-  }
-
   claim never panics
   claim terminates
   claim is_permutation(result, range_list(0, parts.count))
@@ -28,7 +24,6 @@ pub fn repair(grouping: Grouping, parts: Parts, times: [F64], first: Size? = non
   claim result.size == parts.count and every i in 0..parts.played { result[i] == i }
   claim result.filter(item => item < parts.first_new) == range_list(0, parts.first_new)
   claim if was_spread(grouping, parts) { is_spread_after(grouping, result, parts.played) }
-  claim if first is some(item) { result[parts.played] == item }
 
   var order = numbers_below(parts.played)
   var pool = Pool(grouping, parts.played, parts.count)
@@ -41,11 +36,9 @@ pub fn repair(grouping: Grouping, parts: Parts, times: [F64], first: Size? = non
     follows_its_neighbor(grouping, parts, pool, queue, order.last(), parts.played)
   }
 
-  while pool.size > 0 {
+  while queue.size > 0 {
     // The played part stays. The prover can find this by itself, but only by a long search.
     invariant order.size >= parts.played and every i in 0..parts.played { order[i] == i }
-    invariant if first is some(item) and order.size > parts.played { order[parts.played] == item }
-    invariant if order.size == parts.played { pool.is_waiting == unplayed(grouping, parts.played) }
     invariant every item in order { item < parts.count }
     invariant every item in 0..parts.count {
       order.count_of(item) == Int(not pool.is_waiting[item])
@@ -75,26 +68,10 @@ pub fn repair(grouping: Grouping, parts: Parts, times: [F64], first: Size? = non
 
     rule = pool.rule_after(grouping, order.last())
     proof beyond_a_part(pool, queue, grouping, rule)
-    item = if order.size == parts.played and first is some(chosen) {
-      chosen
-    } else if queue.size == 0 {
-      lineup.first_allowed(grouping, pool, rule) else panic("some item meets the pool's rule")
-    } else {
-      head = parts.first_new - queue.size
-      new_item_before(head, rule, grouping, times, pool, queue, edit lineup) else head
-    }
-
+    head = parts.first_new - queue.size
+    item = new_item_before(head, rule, grouping, times, pool, queue, edit lineup) else head
     prove if was_spread(grouping, parts) { rule.admits(grouping, item) } by {
-      if queue.size > 0 {
-        some_item_meets_the_rule(
-          grouping,
-          pool,
-          queue,
-          order.last(),
-          parts.first_new - queue.size,
-          rule,
-        )
-      }
+      some_item_meets_the_rule(grouping, pool, queue, order.last(), head, rule)
     }
 
     if queue.has(item) { queue.remove(grouping, item) }
@@ -120,11 +97,96 @@ pub fn repair(grouping: Grouping, parts: Parts, times: [F64], first: Size? = non
     order.push(item)
   }
 
+  finish(grouping, parts, order, pool, lineup)
+}
+
+// Does as `repair` does where nothing is queued, but puts `next` straight after the played part.
+pub fn repair_starting_with(
+  next: Size,
+  grouping: Grouping,
+  parts: Parts,
+  times: [F64],
+) -> List<Size> {
+  require parts.count == grouping.paths.size, parts.count == times.size
+  proved require parts.first_new == parts.played and can_go_next(grouping, parts.played, next)
+  claim never panics
+  claim terminates
+  claim is_merge(result, parts, parts.count) and result[parts.played] == next
+  claim is_spread_after(grouping, result, parts.played)
+
+  played = numbers_below(parts.played)
+  var pool = Pool(grouping, parts.played, parts.count)
+  spec before = pool
+  prove pool.is_waiting == unplayed(grouping, parts.played)
+  pool.remove(grouping, next)
+  proof starts_on_course(grouping, played, before)
+  proof stays_on_course(grouping, played, parts.played, next, before, pool)
+  finish(grouping, parts, played + [next], pool, Lineup(times, parts.played, parts.count))
+}
+
+// Completes an order that has all of the old items. Each place gets the earliest new item in the
+// lineup that the pool's rule allows.
+fn finish(
+  grouping: Grouping,
+  parts: Parts,
+  start: [Size],
+  take pool: Pool,
+  take lineup: Lineup,
+) -> List<Size> {
+  proved require parts.count == grouping.paths.size and pool.has_right_counts(grouping)
+  proved require every item in start { item < parts.count }
+  proved require every item in 0..parts.count {
+    start.count_of(item) == Int(not pool.is_waiting[item])
+  }
+
+  proved require every item in 0..parts.first_new { not pool.is_waiting[item] }
+  proved require lineup.skips_no_candidate(grouping, pool.is_waiting)
+    and every item in parts.first_new..parts.count { lineup.items.has(item) }
+  claim never panics
+  claim terminates
+  claim is_permutation(result, range_list(0, parts.count))
+  claim every item in result { item < parts.count }
+  claim result.size >= start.size and every i in 0..start.size { result[i] == start[i] }
+  claim result.filter(item => item < parts.first_new)
+    == start.filter(item => item < parts.first_new)
+  claim if is_on_course(grouping, start, parts.played, old pool) {
+    is_spread_after(grouping, result, parts.played)
+  }
+
+  spec was_on_course = is_on_course(grouping, start, parts.played, pool)
+  var order = start.list()
+  while pool.size > 0 {
+    invariant order.size >= start.size and every i in 0..start.size { order[i] == start[i] }
+    invariant every item in order { item < parts.count }
+    invariant every item in 0..parts.count {
+      order.count_of(item) == Int(not pool.is_waiting[item])
+    }
+
+    invariant every item in 0..parts.first_new { not pool.is_waiting[item] }
+    invariant order.filter(item => item < parts.first_new)
+      == start.filter(item => item < parts.first_new)
+    invariant lineup.skips_no_candidate(grouping, pool.is_waiting)
+      and every item in parts.first_new..parts.count { lineup.items.has(item) }
+    invariant if was_on_course { is_on_course(grouping, order, parts.played, pool) }
+    decreases pool.size
+
+    rule = pool.rule_after(grouping, order.last())
+    proof some_item_is_admitted(grouping, rule, pool.is_waiting)
+    item = lineup.first_allowed(grouping, pool, rule) else panic("some item meets the pool's rule")
+    spec before = pool
+    pool.remove(grouping, item)
+    proof if was_on_course {
+      stays_on_course(grouping, order, parts.played, item, before, pool)
+    }
+
+    order.push(item)
+  }
+
   prove every item in 0..parts.count { not pool.is_waiting[item] } by {
     count_range(pool.is_waiting, is_waiting => is_waiting)
   }
 
-  proof if was_spread(grouping, parts) { ends_with_fewest(grouping, order, parts.played, pool) }
+  proof if was_on_course { ends_with_fewest(grouping, order, parts.played, pool) }
   proof lemmas.each_once_is_permutation(order, parts.count)
   order
 }

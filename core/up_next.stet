@@ -8,7 +8,7 @@ import ./grouping { Grouping }
 import ./lemmas { is_merge }
 import ./parts { Parts }
 import ./pool { Pool, Rule, another_is_admitted, some_item_is_admitted }
-import ./repair { can_go_next, repair, unplayed, was_spread }
+import ./repair { can_go_next, repair, repair_starting_with, unplayed, was_spread }
 import ./runs { even_runs }
 
 // At worst, with a few items left, about half of the drafts leave the same one next. If all of
@@ -37,7 +37,8 @@ pub fn plan_reshuffle(grouping: Grouping, parts: Parts, edit rng: Rng) -> List<S
     times = even_runs(grouping, parts, draft_times(grouping, parts, edit rng), edit rng)
   }
 
-  repair(grouping, parts, times, first: earliest_after(was_next, grouping, rule, times))
+  next = earliest_after(was_next, grouping, rule, times) else return repair(grouping, parts, times)
+  repair_starting_with(next, grouping, parts, times)
 }
 
 // Returns the rule for the first place after the played part.
