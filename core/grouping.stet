@@ -125,6 +125,15 @@ pub fn Grouping.renumbered(self, order: [Size]) -> Grouping {
   Grouping { paths: order.map(item => @paths[item]), levels: copy @levels }
 }
 
+// Returns the groups as they'd be with no other items than these, which are known by their
+// positions in this list.
+pub fn Grouping.restricted_to(self, items: [Size]) -> Grouping {
+  proved require every item in items { item < @paths.size }
+  claim result.paths.size == items.size
+
+  group_by_keys(items.map(item => copy @paths[item])).0
+}
+
 // Lists each group's items, in rising order.
 pub fn Grouping.members(self) -> List<List<Size>> {
   claim result.size == @levels.size

@@ -11,8 +11,8 @@ part want, subgroups
 import random { Rng }
 import ./cuts { Place, choose_cuts }
 import ./deal { Height, Ties, deal }
-import ./grouping { Group, Grouping, group_by_keys }
-import ./numbers { numbers_below }
+import ./grouping { Group, Grouping }
+import ./numbers { are_below, numbers_below }
 import ./parts { Parts }
 import ./repair { repair }
 

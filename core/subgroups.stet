@@ -13,13 +13,22 @@ fn Layout.part_subgroups(edit self, grouping: Grouping) {
   claim @count == old @count
 
   places = @places_of(@too_large)
-  var items = places.map(place => @entries[place].item)
-  if @previous is some(item) { items.insert(0, item) }
-  played = items.size - places.size
-  alone = group_by_keys(items.map(item => copy grouping.paths[item])).0
-  parts = Parts { played, first_new: played, count: items.size }
-  order = repair(alone, parts, List.filled_by(items.size, i => F64(i)))
-  for i, place in places { @entries[place].item = items[order[played + i]] }
+  members = parted(grouping, @previous, places.map(place => @entries[place].item))
+  for i, place in places { @entries[place].item = members[i] }
+}
+
+// Changes the order of these items no more than it takes to leave the fewest collisions, if they
+// were to play straight after `previous`.
+fn parted(grouping: Grouping, previous: Size?, items: [Size]) -> List<Size> {
+  proved require are_below(items, grouping.paths.size)
+  proved require if previous is some(item) { item < grouping.paths.size }
+  claim result.size == items.size and are_below(result, grouping.paths.size)
+
+  all = if previous is some(item) { [item] + items } else { items.list() }
+  played = all.size - items.size
+  parts = Parts { played, first_new: played, count: all.size }
+  order = repair(grouping.restricted_to(all), parts, List.filled_by(all.size, place => F64(place)))
+  order[played..].map(place => all[place])
 }
 
 // A new member may have been dealt a place beside a queued one from its subgroup. The repair would
@@ -32,8 +41,10 @@ fn Layout.avoid_queued(edit self, grouping: Grouping) {
     }
   }
 
-  all = numbers_below(@entries.size)
-  new = all.filter(place => @entries[place].depth >= @too_large and not @entries[place].is_queued)
+  new = numbers_below(@entries.size).filter(place => {
+    @entries[place].depth >= @too_large and not @entries[place].is_queued
+  })
+
   for i, place in new {
     for distance in 1..=swap_reach {
       if @clashes_at(grouping, place) == 0 { break }
