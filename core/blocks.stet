@@ -68,7 +68,10 @@ fn cuts_among(
     if is_offered { rank_of(grouping, queue, gap) } else { 0 }
   })
 
+  playing = queue.around(queue.parts.played).0
+  lead = playing_run(queue.groups[..queue.parts.played], group => is_same_group(group, playing))
+
   // One new group's draft is so even that it would break a tie the same way for every seed.
-  cuts = choose_cuts(ranks, queue.playing_run(), drafted.sorted(), :at_random, edit rng)
+  cuts = choose_cuts(ranks, lead, drafted.sorted(), :at_random, edit rng)
   Set.of(cuts.map(cut => cut + queue.parts.played))
 }

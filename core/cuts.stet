@@ -9,11 +9,17 @@ import ./numbers { numbers_below }
 // A gap's number. Those in the played part are below 0.
 pub type Place = Int where -(1 << 56) <= it <= 1 << 56
 
+// Counts the members that the played part ends with. They count toward the first run.
+pub fn playing_run<T>(played: [T], is_member: pure fn(T) -> Bool) -> Size {
+  before = played.find_last_where(item => not is_member(item)) else -1
+  played.size - 1 - before
+}
+
 // Returns a gap for each cut, in rising order. The pairs that share the most keys have first claim.
 // Among equals, the cuts leave the longest run as short as it can be, and the others about as long.
 //
 // `shared` says for each gap how many keys its two sides share, or 0 unless both are in one run.
-// `lead` members come before the first gap, and `drafted` has the cuts' times, from 0 to 1.
+// `lead` is the playing run's length, and `drafted` has the cuts' times, from 0 to 1.
 pub fn choose_cuts(
   shared: [Size],
   lead: Size,

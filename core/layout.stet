@@ -9,7 +9,7 @@
 part want, subgroups
 
 import random { Rng }
-import ./cuts { Place, choose_cuts }
+import ./cuts { Place, choose_cuts, playing_run }
 import ./deal { Height, Ties, deal }
 import ./grouping { Group, Grouping }
 import ./numbers { are_below, numbers_below }
@@ -67,10 +67,9 @@ pub fn Layout.of(
     is_queued: item < first_new,
   })
 
+  depth = if played.last() is some(last) { depth_of(grouping, groups, last) } else { 0 }
   leads = groups.map(group => {
-    before = played.find_last_where(item => not grouping.is_in(item, group)) else -1
-    depth = if played.last() is some(last) { depth_of(grouping, groups, last) } else { 0 }
-    Lead { size: played.size - 1 - before, depth }
+    Lead { size: playing_run(played, item => grouping.is_in(item, group)), depth }
   })
 
   Layout {

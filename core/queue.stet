@@ -85,14 +85,6 @@ pub fn Queue.pairs(self) -> List<Size> {
   @gaps().filter(gap => @is_in_pair(gap))
 }
 
-// Counts the played items in the run that the played part ends with.
-pub fn Queue.playing_run(self) -> Size {
-  heard = @groups[..@parts.played]
-  last = heard.last() else return 0
-  before = heard.find_last_where(group => not is_same_group(group, last)) else -1
-  heard.size - 1 - before
-}
-
 pub fn Queue.new_items(self) -> List<Size> {
   claim result == range_list(@parts.first_new, @parts.count)
 

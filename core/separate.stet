@@ -13,7 +13,7 @@
 part blocks
 
 import random { Rng }
-import ./cuts { choose_cuts }
+import ./cuts { choose_cuts, playing_run }
 import ./grouping { Group, Grouping }
 import ./lemmas { is_merge }
 import ./numbers { are_below, move_to_front }
