@@ -1,10 +1,6 @@
-// Lays out a draft again, so that each group that's too large to separate has even runs.
-//
-// Such groups lie one inside another, and the widest is cut first. Its outsiders make the runs, and
-// its members are dealt to those. Then each run is cut in the same way for the next group.
-//
-// The narrowest may have a subgroup that needs every other place in it. That one limits how long
-// each run can be, so it's dealt too, as a last group whose runs have one member at most.
+// Lays out a draft again, so that each group that's too large to separate has even runs. The widest
+// is cut first: its outsiders make the runs, and its members are dealt to those. Then each run is
+// cut in the same way for the next group. runs.stet explains the terms.
 
 part want, subgroups
 
@@ -30,7 +26,7 @@ pub type Layout {
   entries: List<Entry>,
   previous: Size?,  // The last played item.
   leads: List<Lead>,  // One for each group, from the widest to the narrowest.
-  too_large: Size,  // How many of those groups are. That's all of them, or all but the last.
+  too_large: Size,  // How many of those groups are. If there's one more, it's the tight subgroup.
   pub readonly count: Size,  // How many items there are, in the layout or not.
 }
   claim has_items_below(@entries, @count)
@@ -87,6 +83,9 @@ fn depth_of(grouping: Grouping, groups: [Group], item: Size) -> Size {
   grouping.paths[item].common_prefix(groups).size
 }
 
+fn Layout.has_tight_subgroup(self) -> Bool { @leads.size > @too_large }
+
+// Moves any of the new items, to make each too large group's runs even.
 pub fn Layout.even_out(edit self, grouping: Grouping, edit rng: Rng) {
   proved require @count == grouping.paths.size
   claim @count == old @count
@@ -95,7 +94,7 @@ pub fn Layout.even_out(edit self, grouping: Grouping, edit rng: Rng) {
 
   if @entries.any(entry => entry.is_queued and entry.depth >= @too_large) {
     @avoid_queued(grouping)
-  } else if @leads.size == @too_large {
+  } else if not @has_tight_subgroup() {
     @part_subgroups(grouping)
   }
 }
@@ -169,14 +168,12 @@ fn Layout.cut(
   prove has_items_below(frame, @count)
   var runs = split_runs(frame, level)
   ties: Ties = if fixed.is_empty() { :at_random } else { :near_draft }
-  full = 2 * (lead.size + stretch.size + 1)
   for depth in level + 1..=@leads.size {
     invariant every run in runs { run.is_below(@count) }
 
     (new, drafted) = moving_at(stretch, moves, depth)
     wants = @wants_of(runs, lead, level, depth)
-    bins =
-      deal(drafted, centers_of(runs), 4 * full, (i, at) => wants[i].share(at, full), ties, edit rng)
+    bins = deal_to_runs(drafted, runs, wants, lead.size + stretch.size, ties, edit rng)
     for i, bin in bins {
       invariant runs.size == wants.size and every run in runs { run.is_below(@count) }
 
@@ -312,19 +309,6 @@ fn in_order(take run: List<Entry>, step: F64) -> List<Entry> {
   }
 
   run.sorted_by(entry => entry.time)
-}
-
-// Returns the middle of each run, from 0 to 1.
-fn centers_of(runs: [Run]) -> List<F64> {
-  claim result.size == runs.size
-
-  var centers = List<F64>(), total = 0.0
-  for run in runs {
-    centers.push(total + (F64(run.members.size) + 1.0) / 2.0)
-    total += F64(run.members.size) + 1.0
-  }
-
-  centers.map(center => center / total)
 }
 
 // Reorders the items of each depth among their places, so that those in the first `count` places
