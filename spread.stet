@@ -18,7 +18,7 @@ import ./core/plan { plan }
 import ./core/rest { keeps_rest, picks_keep_rest }
 import ./core/round { is_best_by_name, repair_round }
 import ./core/round_draft { draft_round }
-import ./core/runs { even_round }
+import ./core/round_runs { even_round }
 import ./core/subsequence { is_subsequence }
 import ./core/up_next { can_change_next, has_choice_by_name, has_new_next, plan_reshuffle }
 
