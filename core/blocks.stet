@@ -1,5 +1,6 @@
 // Shares the new items between a group that's too large to separate and the queue's other blocks,
-// so that the longest run is as short as it can be, whichever group it's in.
+// so that the longest run is as short as it can be, whichever group it's in. runs.stet says how
+// this fits in.
 
 part of separate
 

@@ -1,5 +1,5 @@
 // Chooses where to cut runs whose members can't move. A gap has the number of the item that comes
-// after it.
+// after it. runs.stet says how this fits in.
 
 import random { Rng }
 import ./deal { Ties, deal, lowest }

@@ -1,4 +1,5 @@
-// Deals items to bins that lie along an order, so that the bins fill evenly.
+// Deals items to bins that lie along an order, so that the bins fill evenly. runs.stet says how
+// this fits in.
 
 import random { Rng }
 import ./draft { even_slots, max_jitter }

@@ -19,7 +19,7 @@ data Entry {
   is_queued: Bool,
 }
 
-// The run that the played part ends in.
+// The run that's playing.
 data Lead { size: Size = 0, depth: Size = 0 }  // `depth` is that of the last played item.
 
 pub type Layout {

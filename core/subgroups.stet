@@ -1,5 +1,5 @@
 // Keeps the narrowest too large group's subgroups apart in a layout, and leaves its runs as they
-// are.
+// are. runs.stet says how this fits in.
 
 part of layout
 
