@@ -63,18 +63,28 @@ pub fn Layout.of(
     is_queued: item < first_new,
   })
 
-  depth = if played.last() is some(last) { depth_of(grouping, groups, last) } else { 0 }
-  leads = groups.map(group => {
-    Lead { size: playing_run(played, item => grouping.is_in(item, group)), depth }
-  })
-
   Layout {
     entries: entries.sorted_by(entry => entry.time),
     previous: copy played.last(),
-    leads,
+    leads: leads_of(grouping, groups, played),
     too_large,
     count: times.size,
   }
+}
+
+fn leads_of(grouping: Grouping, groups: [Group], played: [Size]) -> List<Lead> {
+  proved require are_below(played, grouping.paths.size) and are_below(groups, grouping.levels.size)
+  claim result.size == groups.size
+
+  depth = if played.last() is some(last) { depth_of(grouping, groups, last) } else { 0 }
+
+  // With a `map` in place of this loop, the search is too long for `stet add`.
+  var leads = List<Lead>()
+  for group in groups {
+    leads.push(Lead { size: playing_run(played, item => grouping.is_in(item, group)), depth })
+  }
+
+  leads
 }
 
 fn depth_of(grouping: Grouping, groups: [Group], item: Size) -> Size {

@@ -10,7 +10,7 @@ import ./draft { draft_times }
 import ./fewest { is_spread_after }
 import ./grouping { Grouping }
 import ./lemmas { is_merge }
-import ./numbers { numbers_below, numbers_in }
+import ./numbers { are_below, numbers_below, numbers_in }
 import ./parts { Parts }
 import ./repair { is_well_spread, repair, was_spread }
 import ./runs { even_runs, recut }
@@ -89,9 +89,17 @@ fn merge_by_time(parts: Parts, times: [F64]) -> List<Size> {
   proved require times.size == parts.count
   claim is_merge(result, parts, parts.count)
 
-  new = numbers_in(parts.first_new, parts.count).sorted_by(item => times[item])
+  new = new_by_time(parts, times)
   var order = numbers_below(parts.played), head = parts.played, placed: Size = 0
   while head < parts.first_new or placed < new.size {
+    invariant parts.played <= head <= parts.first_new and placed <= new.size
+    invariant order.size == head + placed and every i in 0..parts.played { order[i] == i }
+    invariant are_below(order, parts.count)
+    invariant order.filter(item => item < parts.first_new) == range_list(0, head)
+    invariant every item in 0..parts.count {
+      order.count_of(item) == Int(item < head) + new[..placed].count_of(item)
+    }
+
     decreases parts.first_new - head + new.size - placed
 
     if placed == new.size or (head < parts.first_new and times[head] <= times[new[placed]]) {
@@ -103,5 +111,16 @@ fn merge_by_time(parts: Parts, times: [F64]) -> List<Size> {
     }
   }
 
+  proof lemmas.each_once_is_permutation(order, parts.count)
   order
+}
+
+fn new_by_time(parts: Parts, times: [F64]) -> List<Size> {
+  proved require times.size == parts.count
+  claim every item in result { parts.first_new <= item < parts.count }
+  claim every item in 0..parts.count { result.count_of(item) == Int(item >= parts.first_new) }
+
+  new = numbers_in(parts.first_new, parts.count).sorted_by(item => times[item])
+  proof lemmas.has_each_once(new, parts.first_new, parts.count)
+  new
 }

@@ -121,6 +121,9 @@ pub fn repair_starting_with(
   pool.remove(grouping, next)
   proof starts_on_course(grouping, played, before)
   proof stays_on_course(grouping, played, parts.played, next, before, pool)
+
+  // Without this step the search is too long for `stet add`.
+  prove (played + [next]).filter(item => item < parts.first_new) == played
   finish(grouping, parts, played + [next], pool, Lineup(times, parts.played, parts.count))
 }
 
