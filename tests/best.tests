@@ -84,6 +84,16 @@ fn fewest_in(ending: Ending, edit known: Map<Ending, List<Int>>) -> List<Int> {
   fewest
 }
 
+// Does the same for one song, by trying each place for it.
+pub fn fewest_in_any_place(items: [Text], played: Int, song: Text) -> List<Int> {
+  var totals = List<List<Int>>()
+  for at in played..=items.size {
+    totals.push(collisions_by_level(items[..at] + [song] + items[at..]))
+  }
+
+  totals.sorted()[0]
+}
+
 // Returns every list of `size` songs of these kinds, with repeats.
 pub fn sequences(kinds: [Text], size: Int) -> List<List<Text>> {
   if size == 0 { return [[]] }
@@ -165,6 +175,12 @@ pub fn shortest_runs(remainder: Remainder, parent: Str = "") -> Int {
   best_runs(remainder, parent, run, edit known).1
 }
 
+// Does the same for the orders that a weave may give.
+pub fn shortest_in_any_weave(items: [Text], played: Int, added: [Text], parent: Str = "") -> Int {
+  left = Remainder { played: copy items[..played], queue: copy items[played..], free: copy added }
+  shortest_runs(left, parent)
+}
+
 // Returns the longest run. One counts, with any songs of it that were played, unless all of them
 // were.
 pub fn longest_after(order: [Text], played: Int, parent: Str = "") -> Int {
@@ -180,6 +196,20 @@ pub fn run_lengths(order: [Text], parent: Str) -> List<Int> {
 
   lengths
 }
+
+// Lists the lengths of one group's runs, from first to last.
+pub fn runs_of(order: [Text], group: Str) -> List<Int> {
+  lengths = run_lengths(order, group[..group.size - 1])
+  var runs = List<Int>()
+  for i, song in order {
+    is_last_of_run = i + 1 == order.size or lengths[i + 1] == 1
+    if is_last_of_run and song.starts_with(group) { runs.push(lengths[i]) }
+  }
+
+  runs
+}
+
+pub fn longest_run(order: [Text], group: Str) -> Int { runs_of(order, group).max() else 0 }
 
 fn run_with(song: Str, previous: Str, run: Int, parent: Str) -> Int {
   if song.starts_with(parent) and common_keys(previous, song) > parent.size { run + 1 } else { 1 }
@@ -233,6 +263,8 @@ expect shortest_runs(Remainder { played: ["a", "a"], free: ["a", "a", "b"] }) ==
 expect shortest_runs(Remainder { played: [], queue: ["a", "a", "a", "b"], free: ["a"] }) == 3
 expect shortest_runs(Remainder { played: ["b"], queue: ["b", "b", "a", "a"], free: ["c"] }) == 2
 expect shortest_runs(Remainder { played: [], queue: ["ax", "ax", "ay", "b", "b", "b"] }, "a") == 2
+expect runs_of(["ax", "ax", "ay", "b", "b", "ax"], "a") == [3, 1]
+expect runs_of(["ax", "ax", "ay", "bx", "bx", "ax"], "ax") == [2, 1]
 expect longest_after(["a", "a", "a", "a", "b", "b", "b", "a"], 5) == 3
 
 expect shortest_runs(Remainder { played: ["b"], free: ["a", "a", "a"], resting: ["b"], rest: 3 })

@@ -1,10 +1,10 @@
 // Weaves into a queue that has a group too large to separate, and other groups' blocks too.
 
 import ./best {
-  Remainder, collections, collisions_by_level, fewest_in_any_weave, is_too_large, longest_after,
-  run_lengths, sequences, shortest_runs,
+  collections, collisions_by_level, fewest_in_any_weave, is_too_large, longest_after, run_lengths,
+  runs_of, sequences, shortest_in_any_weave,
 }
-import ./helpers { Keys, copies, library, loners, song_with, songs, woven }
+import ./helpers { Blocks, UpTo, copies, in_blocks, library, loners, songs, woven }
 
 fn three_albums() -> List<Text> { library([("ax", 12), ("ay", 12), ("bx", 12)]) }
 
@@ -40,8 +40,7 @@ test "every block gets the cuts that its length needs" {
 test "a short block takes nothing that a long one needs" {
   for seed in 0..1000 {
     order = woven(library([("ax", 30), ("bx", 2)]), 1, loners(5), seed).items
-    runs = order.split_where(song => not song.starts_with("a")).map(run => run.size)
-    expect runs.first_items(6) == [5, 5, 5, 5, 5, 5] and order.last_items(2) == songs("bx0 bx1")
+    expect runs_of(order, "a") == [5, 5, 5, 5, 5, 5] and order.last_items(2) == songs("bx0 bx1")
   }
 }
 
@@ -72,12 +71,6 @@ test "another artist's album gets its share when some new songs are by queued ar
   expect short >= 950
 }
 
-// What a search of every order says that the longest run can be cut to.
-fn shortest_in_any_weave(items: [Text], played: Int, added: [Text], parent: Str = "") -> Int {
-  left = Remainder { played: copy items[..played], queue: copy items[played..], free: copy added }
-  shortest_runs(left, parent)
-}
-
 test "in every short queue, new artists leave the longest run as short as can be" {
   set_time_limit(120s)
   played = each(0..=2)
@@ -89,17 +82,8 @@ test "in every short queue, new artists leave the longest run as short as can be
   }
 }
 
-type Few = Int where 0 <= it <= 4
-type Length = Int where 0 <= it <= 9
-type Blocks = List<(Keys, Length)> where it.size <= 5
-type Additions = List<(Keys, Few)> where it.size <= 3
-
-fn in_blocks(blocks: [(Keys, Length)]) -> List<Text> {
-  blocks.flat_map(((keys, count)) => List.filled(count, song_with(keys)))
-}
-
 // Queues the blocks, and one more among them that makes group a too large, with `spare` songs over.
-fn with_large_block(blocks: Blocks, place: Few, spare: Int) -> List<Text> {
+fn with_large_block(blocks: Blocks<5, 9>, place: UpTo<4>, spare: Int) -> List<Text> {
   items = in_blocks(blocks)
   size = max(items.size - 2 * items.count(song => song.starts_with("a")) + spare + 2, 0)
   at = min(place, blocks.size)
@@ -112,10 +96,10 @@ fn in_parent(items: [Text], parent: Str, of_c: Str) -> List<Text> {
 }
 
 test "in a longer queue they do too, and so do an artist's new albums" (
-  blocks: Blocks,
-  place: Few,
-  played: Length,
-  new: (Few, Few),
+  blocks: Blocks<5, 9>,
+  place: UpTo<4>,
+  played: UpTo<9>,
+  new: (UpTo<4>, UpTo<4>),
   seed: Int,
 ) {
   (parent, of_c) = each(("", ""), ("p", "p"), ("p", ""))
@@ -127,14 +111,14 @@ test "in a longer queue they do too, and so do an artist's new albums" (
 }
 
 test "whatever is added, no block is left longer than the queue's longest run has to be" (
-  blocks: Blocks,
-  place: Few,
-  played: Length,
-  new: Additions,
+  blocks: Blocks<5, 9>,
+  place: UpTo<4>,
+  played: UpTo<9>,
+  new: Blocks<3, 4>,
   seed: Int,
 ) {
   (parent, of_c) = each(("", ""), ("p", "p"), ("p", ""))
-  added = new.flat_map(((keys, count)) => List.filled(count, parent + song_with(keys)))
+  added = in_blocks(new).map(song => parent + song)
   items = in_parent(with_large_block(blocks, place, spare: played + added.size), parent, of_c)
   order = woven(items, played, added, seed).items
   expect collisions_by_level(order) == fewest_in_any_weave(items, played, added)

@@ -2,6 +2,7 @@ import random
 import ../core/draft { draft_times }
 import ../core/grouping { group_by_keys }
 import ../core/parts { Parts }
+import ./helpers { UpTo, repeated }
 
 // Drafts times for an order and some new items, which are all in the group that the flags mark.
 fn times_of_new_members(is_member: [Bool], played: Size, added: Size, seed: Int) -> List<F64> {
@@ -31,10 +32,12 @@ test "in every small order, the holes between a group's members have a slot for 
   }
 }
 
-type Length = Int where 0 <= it <= 300
-
-test "in a long order, they do too" (runs: List<(Bool, Length)>, played: Length, added: Length) {
-  is_member = runs.flat_map(((flag, length)) => List.filled(length, flag))
+test "in a long order, they do too" (
+  runs: List<(Bool, UpTo<300>)>,
+  played: UpTo<300>,
+  added: UpTo<300>,
+) {
+  is_member = repeated(runs)
   expect each_has_its_own_slot(
     times_of_new_members(is_member, min(played, is_member.size), added, 1)
   )

@@ -1,8 +1,10 @@
 // Weaves into queues that a listener has edited, so that they have collisions which a shuffle
 // wouldn't. An added song has a digit, to tell it from the queued ones.
 
-import ./best { collections, collisions_by_level, fewest_in_any_weave, sequences }
-import ./helpers { Keys, round_after, song_with, songs, songs_with, woven }
+import ./best {
+  collections, collisions_by_level, fewest_in_any_place, fewest_in_any_weave, sequences,
+}
+import ./helpers { Blocks, Keys, UpTo, in_blocks, numbered, round_after, song_with, songs, woven }
 
 test "a new song doesn't make a third in a row" (seed: Int) {
   expect woven(songs("a a b"), 0, songs("a1"), seed).items == songs("a a b a1")
@@ -75,18 +77,10 @@ test "nor has one fewer from one album, and so on, unless it has more by one art
   }
 }
 
-type Few = Int where 0 <= it <= 5
-type Blocks = List<(Keys, Few)> where it.size <= 8
-type Additions = List<(Keys, Few)> where it.size <= 3
-
-fn in_blocks(blocks: [(Keys, Few)]) -> List<Text> {
-  blocks.flat_map(((keys, count)) => List.filled(count, song_with(keys)))
-}
-
 test "in a longer queue with albums, none has either" (
-  history: Additions,
-  queue: Blocks,
-  new: Additions,
+  history: Blocks<3, 5>,
+  queue: Blocks<8, 5>,
+  new: Blocks<3, 5>,
   seed: Int,
 ) {
   // With a parent, the choice is all among subgroups.
@@ -102,16 +96,6 @@ test "one song separates a pair that shares an album before one that doesn't" (s
   expect woven(songs("ax ay bx bx"), 0, songs("cx1"), seed).items == songs("ax ay bx cx1 bx")
 }
 
-// Lists compare from the front, so this puts artists first, then albums, and then third keys.
-fn fewest_in_any_place(items: [Text], played: Int, song: Text) -> List<Int> {
-  var totals = List<List<Int>>()
-  for at in played..=items.size {
-    totals.push(collisions_by_level(items[..at] + [song] + items[at..]))
-  }
-
-  totals.sorted()[0]
-}
-
 test "in every short queue, one song takes a best place, from the widest key to the narrowest" {
   kinds = songs("axp axq ay a bx")
   song = each("axp", "ax", "az", "a", "bx", "1")
@@ -123,7 +107,12 @@ test "in every short queue, one song takes a best place, from the widest key to 
   }
 }
 
-test "in a longer queue, it does too" (history: Additions, queue: Blocks, new: Keys, seed: Int) {
+test "in a longer queue, it does too" (
+  history: Blocks<3, 5>,
+  queue: Blocks<8, 5>,
+  new: Keys,
+  seed: Int,
+) {
   // With a parent, the choice is all among subgroups.
   parent = each("", "p")
   items = in_blocks(history + queue).map(song => parent + song)
@@ -134,9 +123,9 @@ test "in a longer queue, it does too" (history: Additions, queue: Blocks, new: K
 }
 
 test "moving an added song never leaves fewer alike neighbors, in an edited queue or a new round" (
-  queue: Blocks,
-  new: Blocks,
-  plays: Few,
+  queue: Blocks<8, 5>,
+  new: Blocks<8, 5>,
+  plays: UpTo<5>,
   seed: Int,
 ) {
   blocks = in_blocks(queue)
@@ -147,7 +136,7 @@ test "moving an added song never leaves fewer alike neighbors, in an edited queu
   }
 
   played = min(plays, items.size)
-  added = songs_with(new.flat_map(((keys, count)) => List.filled(count, keys)))
+  added = numbered(in_blocks(new))
   order = woven(items, played, added, seed).items
   for song in added {
     others = order.filter(other => other != song)

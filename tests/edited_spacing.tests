@@ -1,13 +1,11 @@
 // Where new songs go in an edited queue, among the orders that have the fewest collisions.
 
-import ./helpers { gap_range, library, loners, position_of_first, shuffled, songs, woven }
-
-fn ten_blocks() -> List<Text> {
-  library(songs("a b c d e f g h i j").map(artist => (artist, 10)))
+import ./helpers {
+  gap_range, library, loners, position_of_first, shuffled, songs, ten_artists, woven,
 }
 
 test "a new artist is spread over a queue that's all in blocks" (seed: Int) {
-  order = woven(ten_blocks(), 0, library([("n", 5)]), seed)
+  order = woven(ten_artists(), 0, library([("n", 5)]), seed)
   expect order.collisions.size == 85
   expect order.items.chunks(35).all(third => third.any(song => song.starts_with("n")))
 }

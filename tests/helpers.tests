@@ -14,9 +14,29 @@ pub type Keys = List<Letter> where it.size <= 3
 
 pub fn song_with(keys: Keys) -> Text { keys.map(key => "{key.name}").join("") }
 
+// Gives each song a number of its own.
+pub fn numbered(kinds: [Text], first_number: Int = 0) -> List<Text> {
+  List.filled_by(kinds.size, i => "{kinds[i]}{first_number + i}")
+}
+
 // Makes a different song for each list of keys.
 pub fn songs_with(keys: [Keys], first_number: Int = 0) -> List<Text> {
-  List.filled_by(keys.size, i => "{song_with(keys[i])}{first_number + i}")
+  numbered(keys.map(item_keys => song_with(item_keys)), first_number)
+}
+
+pub type UpTo<most> = Int where 0 <= it <= most
+
+// Up to `count` blocks, each of up to `length` songs that have the same keys.
+pub type Blocks<count, length> = List<(Keys, UpTo<length>)> where it.size <= count
+
+// Lists each value as many times as it says.
+pub fn repeated<T: Copy, length>(blocks: [(T, UpTo<length>)]) -> List<T> {
+  blocks.flat_map(((value, count)) => List.filled(count, value))
+}
+
+// Makes the songs of each block, which are equal unless they're then `numbered`.
+pub fn in_blocks<length>(blocks: [(Keys, UpTo<length>)]) -> List<Text> {
+  repeated(blocks).map(keys => song_with(keys))
 }
 
 // Names each group and subgroup of these songs, in the order that they first appear.
@@ -81,6 +101,7 @@ pub fn comes_straight_back(before: [Text], after: [Text]) -> Bool {
   after[..2].any(song => before.last_items(2).any(heard => heard[0] == song[0]))
 }
 
+// Queues a block of ten songs by each of ten artists.
 pub fn ten_artists() -> List<Text> {
   library("a b c d e f g h i j".words().map(artist => (artist, 10)))
 }
@@ -97,4 +118,11 @@ pub fn orders_from(order_for: fn(Int) -> Order<Text, Char>) -> List<Text> {
   var seen = Set<Text>()
   for seed in 0..1000 { seen.add(order_for(seed).items.join(" ")) }
   seen.keys().sorted()
+}
+
+// Some runs of artist a, with a song that has no keys between each and the next.
+pub type Runs = List<UpTo<5>> where 1 <= it.size <= 6
+
+pub fn in_runs(runs: Runs) -> List<Text> {
+  runs.map(size => copies([("a", size)])).join(songs("1"))
 }

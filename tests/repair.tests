@@ -1,6 +1,8 @@
 import spread { Collision }
 import ./best { collections, collisions_by_level, fewest_by_level }
-import ./helpers { Keys, gap_range, group_names, library, pairs_in, shuffled, songs, songs_with }
+import ./helpers {
+  Keys, UpTo, gap_range, group_names, in_blocks, library, numbered, pairs_in, shuffled, songs,
+}
 
 test "no order of a few songs has fewer collisions, at any level" {
   for items in collections(songs("axp axq ay a bx by 1"), each(0..=6)) {
@@ -11,13 +13,11 @@ test "no order of a few songs has fewer collisions, at any level" {
   }
 }
 
-type Copies = Int where 0 <= it <= 30
-
 test "a group collides only when the other items can't separate it" (
-  kinds: List<(Keys, Copies)>,
+  kinds: List<(Keys, UpTo<30>)>,
   seed: Int,
 ) {
-  items = songs_with(kinds.flat_map(((keys, copies)) => List.filled(copies, keys)))
+  items = numbered(in_blocks(kinds))
   order = shuffled(items, seed).items
   for name in group_names(items) {
     members = items.count(song => song.starts_with(name))

@@ -4,7 +4,9 @@ import ../core/grouping { group_by_keys }
 import ../core/parts { Parts }
 import ../core/repair { repair }
 import ./best { collections, collisions_by_level, fewest_by_level, merges }
-import ./helpers { Keys, gap_range, letters, library, loners, shuffled, songs, songs_with, woven }
+import ./helpers {
+  Blocks, UpTo, gap_range, in_blocks, letters, library, loners, numbered, shuffled, songs, woven,
+}
 
 test "a library parts an artist's four queued songs, though three are from one album" {
   items = songs("ax1 ay1 ax2 ax3")
@@ -29,25 +31,19 @@ test "a library parts the songs of two shuffled albums of different sizes" {
   expect bunched <= 50
 }
 
-type Few = Int where 0 <= it <= 6
-type Blocks = List<(Keys, Few)> where it.size <= 4
-
-fn in_blocks(blocks: Blocks, first_number: Int = 0) -> List<Text> {
-  songs_with(blocks.flat_map(((keys, count)) => List.filled(count, keys)), first_number)
-}
-
 test "whatever their albums, queued songs share the room that new ones make" (
-  albums: (Few, Few),
-  queue: Blocks,
-  alike: Blocks,
-  played: Few,
+  albums: (UpTo<6>, UpTo<6>),
+  queue: Blocks<4, 6>,
+  alike: Blocks<4, 6>,
+  played: UpTo<6>,
   seed: Int,
 ) {
-  blocks = library([("aa", albums.0), ("ab", albums.1)]) + in_blocks(queue, first_number: 10)
+  blocks =
+    library([("aa", albums.0), ("ab", albums.1)]) + numbered(in_blocks(queue), first_number: 10)
   items = if each(false, true) { blocks } else { shuffled(blocks, seed).items }
   others = library(songs("n o p q").map(artist => (artist, 10 * items.size)))
   start = min(played, items.size)
-  order = woven(items, start, in_blocks(alike, first_number: 100) + others, seed).items
+  order = woven(items, start, numbered(in_blocks(alike), first_number: 100) + others, seed).items
 
   // Even gaps would be at least 41, or half of that where the queue had a pair to separate.
   places = items[start..].filter_map(song => order.find(song))

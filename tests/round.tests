@@ -1,7 +1,8 @@
 import spread { NegativeRest, measure }
 import ./best { collections, fewest_in_any_round }
 import ./helpers {
-  Keys, group_names, letters, library, pairs_in, reshuffled, round_after, songs, songs_with,
+  Blocks, group_names, in_blocks, letters, library, numbered, pairs_in, reshuffled, round_after,
+  songs,
 }
 
 test "a rest above half of the round counts as that half" (seed: Int) {
@@ -79,19 +80,16 @@ test "no short round that keeps the rest has fewer collisions, in any group" {
   rest = each(1..=size / 2)
   for free in collections(kinds, size - rest) {
     for seed, resting in collections(kinds, rest - 1) {
-      for last in kinds {
-        finished = free + resting + [last]
-        check_round(List.filled_by(size, i => "{finished[i]}{i}"), rest, seed)
-      }
+      for last in kinds { check_round(numbered(free + resting + [last]), rest, seed) }
     }
   }
 }
 
-type Copies = Int where 0 <= it <= 12
-type Blocks = List<(Keys, Copies)> where it.size <= 8
-
-test "no longer round has either, at any rest, and a seed repeats it" (blocks: Blocks, seed: Int) {
-  finished = songs_with(blocks.flat_map(((keys, copies)) => List.filled(copies, keys)))
+test "no longer round has either, at any rest, and a seed repeats it" (
+  blocks: Blocks<8, 12>,
+  seed: Int,
+) {
+  finished = numbered(in_blocks(blocks))
   for rest in 0..=finished.size / 2 + 1 {
     check_round(finished, rest, seed)
     expect round_after(finished, rest, seed) == round_after(finished, rest, seed)

@@ -2,8 +2,8 @@ import random
 import ../core/grouping { group_by_keys }
 import ../core/round_draft { draft_round }
 import ./helpers {
-  Keys, letters, songs_with, comes_straight_back, gap_range, library, loners, position_of_first,
-  round_after, shuffled, songs, ten_artists,
+  Keys, comes_straight_back, gap_range, letters, library, loners, position_of_first, round_after,
+  shuffled, songs, songs_with, ten_artists,
 }
 
 test "on repeat, artists stay spread, and those who close a round seldom open the next" {

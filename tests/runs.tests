@@ -2,20 +2,13 @@
 
 import random
 import ./best {
-  Remainder, collections, collisions_by_level, is_too_large, longest_after, shortest_runs,
+  Remainder, collections, collisions_by_level, is_too_large, longest_after, longest_run, runs_of,
+  shortest_in_any_weave, shortest_runs,
 }
 import ./helpers {
-  Keys, copies, song_with, gap_range, library, loners, reshuffled, round_after, shuffled, songs,
-  woven,
+  Blocks, Runs, UpTo, copies, gap_range, in_blocks, in_runs, library, loners, reshuffled,
+  round_after, shuffled, songs, woven,
 }
-
-// Lists the lengths of a group's runs, from first to last.
-fn runs_of(order: [Text], group: Str) -> List<Int> {
-  runs = order.split_where(song => not song.starts_with(group))
-  runs.filter(run => not run.is_empty()).map(run => run.size)
-}
-
-fn longest_run(order: [Text], group: Str) -> Int { runs_of(order, group).max() else 0 }
 
 test "forty songs cut sixty into runs of one or two, and the random numbers choose which" {
   var patterns = Set<List<Int>>()
@@ -89,21 +82,16 @@ test "in every short shuffle, no order with as few collisions has shorter runs" 
   }
 }
 
-type Many = Int where 0 <= it <= 16
-type Few = Int where 0 <= it <= 5
-
-test "in a longer shuffle, none has either" (large: Many, small: [Few; 3], seed: Int) {
+test "in a longer shuffle, none has either" (large: UpTo<16>, small: [UpTo<5>; 3], seed: Int) {
   items = copies([("axp", large), ("axq", small[0]), ("ay", small[1]), ("b", small[2])])
   if not is_too_large(items, 0) { return }
   expect longest_run(shuffled(items, seed).items, "a")
     == shortest_runs(Remainder { played: [], free: items })
 }
 
-type Hundreds = Int where 0 <= it <= 300
-
 test "where no album is in the way, a group's runs differ by one at most" (
-  extra: Hundreds,
-  others: Hundreds,
+  extra: UpTo<300>,
+  others: UpTo<300>,
   seed: Int,
 ) {
   size = others + 2 + extra
@@ -117,14 +105,9 @@ test "where no album is in the way, a group's runs differ by one at most" (
   expect runs.size == others + 1 and runs[others] - runs[0] <= 1
 }
 
-// Some runs of artist a, with a song that has no keys between each and the next.
-type Runs = List<Few> where 1 <= it.size <= 6
-
-fn in_runs(runs: Runs) -> List<Text> { runs.map(size => copies([("a", size)])).join(songs("1")) }
-
 test "a reshuffle's runs are as short as the played part allows" (
   runs: Runs,
-  plays: Many,
+  plays: UpTo<16>,
   seed: Int,
 ) {
   items = in_runs(runs)
@@ -156,8 +139,8 @@ test "a group that only the rest makes too large has even runs too" (seed: Int) 
 
 test "a weave's runs are as short as the queue's order allows" (
   runs: Runs,
-  plays: Few,
-  new: (Many, Few),
+  plays: UpTo<5>,
+  new: (UpTo<16>, UpTo<5>),
   seed: Int,
 ) {
   items = in_runs(runs)
@@ -166,29 +149,22 @@ test "a weave's runs are as short as the queue's order allows" (
   order = woven(items, played, added, seed).items
   if not is_too_large(order, played) { return }
 
-  expect longest_after(order, played) == shortest_runs(Remainder {
-    played: copy items[..played],
-    queue: copy items[played..],
-    free: added,
-  })
+  expect longest_after(order, played) == shortest_in_any_weave(items, played, added)
 }
 
-type Albums = List<(Keys, Few)> where it.size <= 8
-
 test "if only other artists are added, that holds whatever albums the queue has" (
-  albums: Albums,
-  plays: Few,
-  count: Few,
+  albums: Blocks<8, 5>,
+  plays: UpTo<5>,
+  count: UpTo<5>,
   seed: Int,
 ) {
-  items = albums.flat_map(((keys, size)) => List.filled(size, "a{song_with(keys)}"))
+  items = in_blocks(albums).map(song => "a{song}")
   played = min(plays, items.size)
   added = copies([("1", count)])
   order = woven(items, played, added, seed).items
   if not is_too_large(order, played) { return }
 
-  left = Remainder { played: copy items[..played], queue: copy items[played..], free: added }
-  expect longest_after(order, played) == shortest_runs(left)
+  expect longest_after(order, played) == shortest_in_any_weave(items, played, added)
 }
 
 test "when more of a large artist's albums are added, its runs are seldom much longer than need be" {

@@ -1,7 +1,7 @@
 import random
 import spread { PlayedOutOfRange }
 import ./best { collisions_by_level, fewest_by_level, sequences }
-import ./helpers { Keys, gap_range, library, reshuffled, songs, songs_with }
+import ./helpers { Keys, gap_range, library, numbered, reshuffled, songs, songs_with }
 
 test "of two unplayed songs, the other comes next" (seed: Int) {
   expect reshuffled(songs("a1 b1 c1"), 1, seed).items == songs("a1 c1 b1")
@@ -55,7 +55,7 @@ test "the next song stays if the only other would cost a collision" (seed: Int) 
 
 test "the next song changes exactly when one of the best endings begins with another" {
   for seed, kinds in sequences(["axp", "axq", "ay", "b", ""], each(1..=5)) {
-    items = List.filled_by(kinds.size, i => "{kinds[i]}{i}")
+    items = numbered(kinds)
     for played in 0..items.size {
       fewest = fewest_by_level(kinds[..played], kinds[played..])
       var can_change = false

@@ -2,8 +2,8 @@ import random
 import spread { Collision, PlayedOutOfRange, measure }
 import ./best { collections, collisions_by_level, fewest_by_level }
 import ./helpers {
-  Keys, gap_range, group_names, letters, library, loners, orders_from, pairs_in, position_of_first,
-  shuffled, song_with, songs, songs_with, woven,
+  Blocks, Keys, UpTo, gap_range, group_names, in_blocks, letters, library, loners, numbered,
+  orders_from, pairs_in, position_of_first, shuffled, song_with, songs, songs_with, woven,
 }
 
 test "in any order, the played part stays and the queue keeps its order" (
@@ -75,15 +75,14 @@ test "not even reordering the queue would leave fewer collisions, at any level" 
   }
 }
 
-type Few = Int where 0 <= it <= 12
-data Visit { plays: Few, adds: List<(Keys, Few)>, seed: Int } where adds.size <= 5
+data Visit { plays: UpTo<12>, adds: Blocks<5, 12>, seed: Int }
 
 test "however often songs are added, a group collides only when it has to" (visits: List<Visit>) {
   var items = List<Text>(), played = 0
   for visit in visits {
     played = min(played + visit.plays, items.size)
-    keys = visit.adds.flat_map(((kind, copies)) => List.filled(copies, kind))
-    items = woven(items, played, songs_with(keys, first_number: items.size), visit.seed).items
+    added = numbered(in_blocks(visit.adds), first_number: items.size)
+    items = woven(items, played, added, visit.seed).items
 
     // The last played song counts as a member. If it isn't one, it's too early to separate any.
     for name in group_names(items) {
@@ -142,15 +141,13 @@ test "a new album isn't held back when the songs that could separate it are runn
 }
 
 type Many = Int where 30 <= it <= 100
-type Extra = Int where 1 <= it <= 100
 type Percent = Int where 0 <= it <= 50
-type Extras = List<(Keys, Extra)> where it.size <= 3
 
 test "whatever else is added, each of a new group's songs stays near its own part of the queue" (
   sizes: (Many, Many),
   room_to_spare: Percent,
   percent_played: Percent,
-  extras: Extras,
+  extras: Blocks<3, 100>,
   seed: Int,
 ) {
   // With a parent, the artists are subgroups.
@@ -159,7 +156,7 @@ test "whatever else is added, each of a new group's songs stays near its own par
   // No artist is too large to separate, or the new songs would be needed where the queue collides.
   largest = (sizes.0 + sizes.1 + 1) * (100 - room_to_spare) / 100
   first = library([("aa", largest), ("ba", sizes.0), ("ca", sizes.1)]).map(song => parent + song)
-  others = songs_with(extras.flat_map(((keys, count)) => List.filled(count, keys)))
+  others = numbered(in_blocks(extras))
   added = (others + library([("ab", each(0, 7, 25, 60)), ("d", 8)])).map(song => parent + song)
   played = first.size * percent_played / 100
   queue = copy woven(shuffled(first, seed).items, played, added, seed).items[played..]
