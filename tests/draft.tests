@@ -1,8 +1,11 @@
+// The drafts by themselves, apart from the calls that use them.
+
 import random
 import ../core/draft { draft_times }
 import ../core/grouping { group_by_keys }
 import ../core/parts { Parts }
-import ./helpers { UpTo, repeated }
+import ../core/round_draft { draft_round }
+import ./helpers { Keys, UpTo, letters, repeated, songs_with }
 
 // Drafts times for an order and some new items, which are all in the group that the flags mark.
 fn times_of_new_members(is_member: [Bool], played: Size, added: Size, seed: Int) -> List<F64> {
@@ -32,7 +35,7 @@ test "in every small order, the holes between a group's members have a slot for 
   }
 }
 
-test "in a long order, they do too" (
+test "in a long order, the holes between a group's members have a slot for each new one" (
   runs: List<(Bool, UpTo<300>)>,
   played: UpTo<300>,
   added: UpTo<300>,
@@ -43,7 +46,7 @@ test "in a long order, they do too" (
   )
 }
 
-test "a group's times are as likely to be in one part of their steps as in another" {
+test "a group's drafted times are as likely to be in one part of their steps as in another" {
   // The group is a small part of the order, so it gets nearly the most jitter.
   keys = List.filled(4, List.filled(1, 0)) + List.filled(36, List<Int>())
   grouping = group_by_keys(keys).0
@@ -59,4 +62,18 @@ test "a group's times are as likely to be in one part of their steps as in anoth
 
   // Each count should be near 2,000, with a standard deviation of about 60.
   expect counts.all(count => 1750 <= count <= 2250)
+}
+
+// The repair would hide a draft that broke the rest, by bringing those songs back as it ends.
+test "a round's draft keeps the rest by itself, and gives each song a place of its own" (
+  keys: List<Keys>,
+  seed: Int,
+) {
+  grouping = group_by_keys(songs_with(keys).map(song => letters(song))).0
+  var rng = random.new(seed)
+  for rest in 0..=keys.size / 2 {
+    places = draft_round(grouping, rest, edit rng)
+    expect places.sorted() == List.filled_by(keys.size, place => F64(place))
+    expect places.last_items(rest).all(place => place >= F64(rest))
+  }
 }

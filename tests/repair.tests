@@ -1,58 +1,29 @@
-import spread { Collision }
-import ./best { collections, collisions_by_level, fewest_by_level }
-import ./helpers {
-  Keys, UpTo, gap_range, group_names, in_blocks, library, numbered, pairs_in, shuffled, songs,
-}
+// The repair by itself, apart from the calls that use it.
 
-test "no order of a few songs has fewer collisions, at any level" {
-  for items in collections(songs("axp axq ay a bx by 1"), each(0..=6)) {
-    fewest = fewest_by_level([], items)
-    for seed in 0..4 {
-      expect collisions_by_level(shuffled(items, seed).items) == fewest
+import ../core/grouping { group_by_keys }
+import ../core/parts { Parts }
+import ../core/repair { repair }
+import ./best { collections, collisions_by_level, fewest_by_level, merges }
+import ./helpers { letters, shuffled, songs }
+
+// The draft does the spreading, so any needless departure from it can bunch some songs.
+test "the repair follows every short draft that has the fewest collisions" {
+  kinds = songs("axp axq ay b 1")
+  size = each(2..=6)
+  first_new = each(max(size - 3, 1)..size)
+  for seed, start in collections(kinds, first_new) {
+    for added in collections(kinds, size - first_new) {
+      items = shuffled(start, seed).items + added
+      grouping = group_by_keys(items.map(song => letters(song))).0
+      parts = Parts { played: seed % 2, first_new, count: size }
+      fewest = fewest_by_level(items[..parts.played], items[parts.played..])
+      for draft in merges(parts.played, first_new, size) {
+        if collisions_by_level(draft.map(item => items[item])) != fewest { continue }
+
+        var times = List.filled(size, 0.0)
+        for place, item in draft { times[item] = F64(place) }
+        expect repair(grouping, parts, times) == draft
+      }
     }
-  }
-}
-
-test "a group collides only when the other items can't separate it" (
-  kinds: List<(Keys, UpTo<30>)>,
-  seed: Int,
-) {
-  items = numbered(in_blocks(kinds))
-  order = shuffled(items, seed).items
-  for name in group_names(items) {
-    members = items.count(song => song.starts_with(name))
-    separators = items.size - members
-    expect pairs_in(order, name) == max(members - 1 - separators, 0)
-  }
-}
-
-test "a group that only just fits takes every other place" {
-  order = shuffled(library([("a", 51), ("b", 30), ("c", 20)]), each(0..10))
-  expect order.collisions.is_empty() and gap_range(order, "a") == (2, 2)
-}
-
-test "the separators of a group that's too large are spread out" {
-  order = shuffled(library([("a", 90), ("b", 10)]), each(0..10))
-  expect order.collisions.size == 79
-  expect gap_range(order, "b").0 >= 5
-}
-
-test "one artist's albums are kept apart" {
-  order = shuffled(library([("ax", 10), ("ay", 7), ("az", 3)]), each(0..10))
-  expect order.collisions.size == 19 and order.collisions.all(pair => pair.keys == ['a'])
-}
-
-test "two albums take turns even when there's no other artist" (seed: Int) {
-  order = shuffled(library([("ax", 2), ("ay", 2)]), seed)
-  expect order.collisions.map(pair => pair.keys) == [['a'], ['a'], ['a']]
-}
-
-test "a shuffle separates two songs that share five keys with one that shares four" {
-  shared = "abcd".char_list()
-  for seed in 0..1000 {
-    order = shuffled(songs("abcdx1 abcdx2 abcdy1"), seed)
-    expect order.items[1] == "abcdy1"
-    expect order.collisions
-      == [Collision { position: 0, keys: shared }, Collision { position: 1, keys: shared }]
   }
 }

@@ -1,3 +1,5 @@
+// The figures and the collisions that describe an order.
+
 import spread { Collision, Gaps, Spacing, measure }
 import ./helpers { Keys, group_names, letters, pairs_in, songs, songs_with }
 

@@ -1,9 +1,6 @@
-import random
-import ../core/grouping { group_by_keys }
-import ../core/round_draft { draft_round }
 import ./helpers {
-  Keys, comes_straight_back, gap_range, letters, library, loners, position_of_first, round_after,
-  shuffled, songs, songs_with, ten_artists,
+  comes_straight_back, gap_range, library, loners, position_of_first, round_after, shuffled, songs,
+  ten_artists,
 }
 
 test "on repeat, artists stay spread, and those who close a round seldom open the next" {
@@ -90,18 +87,4 @@ test "a long rest doesn't draw a large artist toward one end, round after round"
   }
 
   expect 1850 <= in_first_half <= 2150
-}
-
-// The repair would hide a draft that broke the rest, by bringing those songs back as it ends.
-test "a draft keeps the rest by itself, and gives each song a place of its own" (
-  keys: List<Keys>,
-  seed: Int,
-) {
-  grouping = group_by_keys(songs_with(keys).map(song => letters(song))).0
-  var rng = random.new(seed)
-  for rest in 0..=keys.size / 2 {
-    places = draft_round(grouping, rest, edit rng)
-    expect places.sorted() == List.filled_by(keys.size, place => F64(place))
-    expect places.last_items(rest).all(place => place >= F64(rest))
-  }
 }

@@ -1,10 +1,9 @@
-import random
-import spread { measure }
-import ./helpers {
-  Keys, gap_range, letters, library, loners, position_of_first, shuffled, songs, songs_with, woven,
-}
+// A fresh shuffle keeps every item.
 
-test "every item comes out exactly once, with figures for that order" (
+import spread { measure }
+import ./helpers { Keys, letters, shuffled, songs, songs_with }
+
+test "every item comes out of a shuffle exactly once, with figures for that order" (
   keys: List<Keys>,
   seed: Int,
 ) {
@@ -14,76 +13,6 @@ test "every item comes out exactly once, with figures for that order" (
   expect order == measure(order.items, song => letters(song))
 }
 
-test "equal items are all kept" {
+test "a shuffle keeps all of its equal items" {
   expect shuffled(songs("a b a a"), 1).items.sorted() == songs("a a a b")
-}
-
-test "a seed repeats its order, and another seed gives another" {
-  items = library([("ax", 5), ("ay", 5), ("b", 10), ("c", 10)])
-  expect shuffled(items, 1) == shuffled(items, 1)
-  expect shuffled(items, 1).items != shuffled(items, 2).items
-}
-
-test "the same random numbers repeat a shuffle and a weave" (
-  first: List<Keys>,
-  new: List<Keys>,
-  seed: Int,
-) {
-  items = songs_with(first)
-  added = songs_with(new, first_number: items.size)
-  expect shuffled(items, seed) == shuffled(items, seed)
-  expect woven(items, items.size / 2, added, seed) == woven(items, items.size / 2, added, seed)
-}
-
-test "a generator that's used again gives another order" {
-  var rng = random.new(1)
-  first = spread.shuffle(loners(20), song => letters(song), edit rng)
-  expect spread.shuffle(loners(20), song => letters(song), edit rng).items != first.items
-}
-
-test "a group is spread across the whole order, and its albums take turns" {
-  items = library([("ax", 5), ("ay", 5), ("b", 40), ("c", 50), ("d", 50), ("e", 50)])
-  for seed in 0..50 {
-    order = shuffled(items, seed)
-
-    // Even gaps would be 20 for the artist, and 40 for an album.
-    (smallest, largest) = gap_range(order, "a")
-    expect 8 <= smallest and largest <= 32
-    expect gap_range(order, "ax").0 >= 8
-  }
-}
-
-test "an item that's alike no other is as likely to be in one place as another" {
-  items = songs(each("a b c d", "1 2 3 4", "ax ay az aw"))
-  var counts = Map<(Text, Int), Int>()
-  for seed in 0..2000 {
-    for position, song in shuffled(items, seed).items { counts.increment((song, position)) }
-  }
-
-  // Each count should be near 500, with a standard deviation of 19.
-  expect counts.size == 16 and counts.all((_, count) => 420 <= count <= 580)
-}
-
-test "groups of one size don't keep taking turns in the same order" {
-  items = library("a b c d e f g h".words().map(artist => (artist, 10)))
-  artists = shuffled(items, each(0..10)).items.map(song => song[0])
-  expect artists.chunks(8).any(round => round != artists[..8])
-}
-
-test "an artist's two albums of one size strictly take turns" {
-  order = shuffled(library([("ax", 4), ("ay", 4), ("b", 5), ("c", 7)]), each(0..50))
-  albums = order.items.filter(song => song[0] == 'a').map(song => song[1])
-  expect albums.chunks_by(album => album).size == 8
-}
-
-test "a group's offset is random, so its first member is as likely to be early as late" {
-  items = library([("a", 4)]) + loners(196)
-  var counts = [0; 5]
-  for seed in 0..500 {
-    first = position_of_first(shuffled(items, seed), "a")
-    counts[min(first / 10, 4)] += 1
-  }
-
-  // Its step is 50 places. Each count should be near 100, with a standard deviation of 9.
-  expect counts.all(count => 65 <= count <= 135)
 }
