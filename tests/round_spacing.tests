@@ -1,3 +1,5 @@
+// A new round spreads each group, and the songs that have rested.
+
 import ./helpers {
   comes_straight_back, gap_range, library, loners, position_of_first, round_after, shuffled, songs,
   ten_artists,

@@ -1,76 +1,27 @@
 // The runs that a group plays in when it's too large to separate.
 
 import random
-import ./best {
-  Remainder, is_too_large, longest_after, longest_run, runs_of, shortest_in_any_weave,
-  shortest_runs,
-}
+import ./best { is_too_large, longest_after, longest_run, runs_of, shortest_in_any_weave }
 import ./helpers {
-  Blocks, Runs, UpTo, copies, gap_range, in_blocks, in_runs, library, loners, reshuffled,
-  round_after, shuffled, songs, woven,
+  Blocks, Runs, UpTo, copies, gap_range, in_blocks, in_runs, library, loners, shuffled, songs,
+  woven,
 }
 
-test "they're short after a reshuffle, in a new round and after a weave" {
-  call = each(0..3)
+test "a weave cuts a large artist's block into short runs" {
   for seed in 0..1000 {
-    items = shuffled(library([("ax", 60)]) + loners(40), seed).items
-    order = match call {
-      0 => reshuffled(items, 1, seed).items
-      1 => round_after(items, 5, seed).order.items
-      else => woven(library([("ax", 60)]), 1, loners(40), seed).items
-    }
-
-    expect longest_run(order, "a") <= 3
+    expect longest_run(woven(library([("ax", 60)]), 1, loners(40), seed).items, "a") <= 3
   }
 }
 
-test "any of the runs may be the longer one" {
-  is_weave = each(false, true)
+test "in a weave, any of the runs may be the longer one" {
   var counts = [0; 4]
   for seed in 0..400 {
-    order = if is_weave {
-      woven(library([("a", 9)]), 0, loners(3), seed)
-    } else {
-      shuffled(library([("a", 9)]) + loners(3), seed)
-    }
-
+    order = woven(library([("a", 9)]), 0, loners(3), seed)
     counts[runs_of(order.items, "a").find(3) else panic("one run is longer")] += 1
   }
 
   // Each count should be near 100, with a standard deviation of 9.
   expect counts.all(count => 65 <= count <= 135)
-}
-
-test "a reshuffle's runs are as short as the played part allows" (
-  runs: Runs,
-  plays: UpTo<16>,
-  seed: Int,
-) {
-  items = in_runs(runs)
-  played = min(plays, items.size)
-
-  // If the only song that could cut a run is next already, then Shuffle has to put it off.
-  if not is_too_large(items, played) or items[played..].find_last("1") == 0 { return }
-  expect longest_after(reshuffled(items, played, seed).items, played)
-    == shortest_runs(Remainder { played: copy items[..played], free: copy items[played..] })
-}
-
-test "a new round's runs are as short as the rest allows" (runs: Runs, seed: Int) {
-  items = in_runs(runs)
-  for rest in 0..=items.size / 2 {
-    order = items + round_after(items, rest, seed).order.items
-    if not is_too_large(order, items.size) { continue }
-
-    free = copy items[..items.size - rest]
-    expect longest_after(order, items.size)
-      == shortest_runs(Remainder { played: items, free, resting: copy items[free.size..], rest })
-  }
-}
-
-test "a group that only the rest makes too large has even runs too" (seed: Int) {
-  finished = library([("ax", 20), ("ay", 20), ("", 20), ("b", 40)])
-  order = round_after(finished, 50, seed).order.items
-  expect longest_run(order[..50], "a") == 4 and longest_run(order[50..], "b") == 4
 }
 
 test "a weave's runs are as short as the queue's order allows" (

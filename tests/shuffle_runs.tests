@@ -74,3 +74,14 @@ test "in a shuffle with no album in the way, a group's runs differ by one at mos
   runs = runs_of(shuffled(library(sizes), seed).items, group).sorted()
   expect runs.size == others + 1 and runs[others] - runs[0] <= 1
 }
+
+test "in a shuffle, any of the runs may be the longer one" {
+  var counts = [0; 4]
+  for seed in 0..400 {
+    order = shuffled(library([("a", 9)]) + loners(3), seed)
+    counts[runs_of(order.items, "a").find(3) else panic("one run is longer")] += 1
+  }
+
+  // Each count should be near 100, with a standard deviation of 9.
+  expect counts.all(count => 65 <= count <= 135)
+}

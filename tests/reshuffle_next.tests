@@ -1,15 +1,17 @@
+// A reshuffle changes the next song whenever that costs no collision, and spreads the old one.
+
 import random
 import spread { PlayedOutOfRange }
 import ./best { collisions_by_level, fewest_by_level, sequences }
-import ./helpers { Keys, gap_range, library, numbered, reshuffled, songs, songs_with }
+import ./helpers { Keys, gap_range, library, numbered, orders_from, reshuffled, songs, songs_with }
 
-test "of two unplayed songs, the other comes next" (seed: Int) {
+test "when two unplayed songs are reshuffled, the other comes next" (seed: Int) {
   expect reshuffled(songs("a1 b1 c1"), 1, seed).items == songs("a1 c1 b1")
   expect reshuffled(songs("a1 b1"), 0, seed).items == songs("b1 a1")
 }
 
 // For about one seed in a thousand here, every draft leaves the same song next.
-test "the next song changes however the drafts fall" {
+test "a reshuffle changes the next song however its drafts fall" {
   for seed in 0..10_000 {
     expect reshuffled(songs("a1 b1"), 0, seed).items == songs("b1 a1")
   }
@@ -24,12 +26,12 @@ test "a reshuffle gives each order that has another song next, and no other" {
   expect seen.keys().sorted() == ["a1 c1 b1 d1", "a1 c1 d1 b1", "a1 d1 b1 c1", "a1 d1 c1 b1"]
 }
 
-test "the new next song may be from the old one's artist or album" (seed: Int) {
+test "a reshuffle's next song may be from the old one's artist or album" (seed: Int) {
   expect reshuffled(songs("a1 b1 a2 b2"), 1, seed).items == songs("a1 b2 a2 b1")
   expect reshuffled(songs("ax1 ay1 ax2 ay2"), 1, seed).items == songs("ax1 ay2 ax2 ay1")
 }
 
-test "with one unplayed song or none, the order stays as it is" (seed: Int) {
+test "with one unplayed song or none, a reshuffle leaves the order as it is" (seed: Int) {
   items = songs("a1 b1 c1")
   expect reshuffled(items, 2, seed).items == items
   expect reshuffled(items, 3, seed).items == items
@@ -38,7 +40,7 @@ test "with one unplayed song or none, the order stays as it is" (seed: Int) {
   expect reshuffled([], 0, seed).items.is_empty()
 }
 
-test "an equal copy counts as a different song" {
+test "in a reshuffle, an equal copy counts as a different next song" {
   var next = Set<Text>()
   for seed in 0..200 {
     expect reshuffled(songs("a1 b1 b1"), 1, seed).items == songs("a1 b1 b1")
@@ -48,12 +50,12 @@ test "an equal copy counts as a different song" {
   expect next.keys().sorted() == ["b1", "c1", "c2"]
 }
 
-test "the next song stays if the only other would cost a collision" (seed: Int) {
+test "a reshuffle keeps the next song if the only other would cost a collision" (seed: Int) {
   items = songs(each("a1 b1 a2", "ax1 ay1 ax2"))
   expect reshuffled(items, 1, seed).items == items
 }
 
-test "the next song changes exactly when one of the best endings begins with another" {
+test "a reshuffle changes the next song exactly when one of the best endings begins with another" {
   for seed, kinds in sequences(["axp", "axq", "ay", "b", ""], each(1..=5)) {
     items = numbered(kinds)
     for played in 0..items.size {
@@ -72,7 +74,7 @@ test "the next song changes exactly when one of the best endings begins with ano
   }
 }
 
-test "with three or more unplayed, the next song always changes" (
+test "with three or more unplayed, a reshuffle always changes the next song" (
   history: List<Keys>,
   three: [Keys; 3],
   more: List<Keys>,
@@ -82,7 +84,7 @@ test "with three or more unplayed, the next song always changes" (
   expect reshuffled(items, history.size, seed).items[history.size] != items[history.size]
 }
 
-test "the song that was next is spread over a long queue" {
+test "a reshuffle spreads the song that was next over a long queue" {
   items = List<Int>.filled_by(100, artist => artist)
   var places = List<Int>()
   for seed in 0..1000 {
@@ -99,7 +101,7 @@ test "the song that was next is spread over a long queue" {
 
 fn own_artist(song: Int) -> List<Int> { [song] }
 
-test "the song that was next favors no place in a short queue" {
+test "a reshuffle favors no place in a short queue for the song that was next" {
   var landings = [0; 4]
   for seed in 0..1200 {
     order = reshuffled(songs("a1 b1 c1 d1"), 0, seed).items
@@ -110,11 +112,16 @@ test "the song that was next favors no place in a short queue" {
   expect landings[0] == 0 and landings[1..].all(count => 340 <= count <= 460)
 }
 
-test "the artist of the song that was next is still evenly spread" {
+test "a reshuffle still spreads the artist of the song that was next evenly" {
   items = library([("a", 5), ("b", 5), ("c", 5), ("d", 5)])
   for seed in 0..500 {
     // Even gaps would be 4.
     (smallest, largest) = gap_range(reshuffled(items, 0, seed), "a")
     expect 2 <= smallest and largest <= 7
   }
+}
+
+test "a reshuffle changes the next song even if that lengthens the run that's playing" {
+  expect orders_from(seed => reshuffled(songs("a1 a2 b1 a3 a4"), 2, seed))
+    == ["a1 a2 a3 b1 a4", "a1 a2 a4 b1 a3"]
 }
