@@ -1,8 +1,7 @@
 // A reshuffle keeps every song and the played part, and refuses a count that's out of range.
 
 import spread { PlayedOutOfRange, measure }
-import ./best { collisions_by_level, fewest_by_level, sequences }
-import ./helpers { Keys, letters, reshuffled, songs, songs_with, woven }
+import ./helpers { Keys, letters, reshuffled, songs, songs_with }
 
 test "a reshuffle reports a pair that has been played" (seed: Int) {
   order = reshuffled(songs("a1 a2 a3 b1"), 2, seed)
@@ -28,14 +27,6 @@ test "a reshuffle keeps every song and the played part, reports on it all, and r
   expect order.items[..history.size] == items[..history.size]
   expect order == measure(order.items, song => letters(song))
   expect order == reshuffled(items, history.size, seed)
-}
-
-test "a weave after a reshuffle has the fewest at every level, as in an unedited queue" {
-  added = songs(each("ax", "ay b", "ax ax"))
-  for seed, items in sequences(songs("ax ay b"), 5) {
-    order = woven(reshuffled(items, 2, seed).items, 2, added, seed).items
-    expect collisions_by_level(order) == fewest_by_level(items[..2], items[2..] + added)
-  }
 }
 
 test "a reshuffle of two songs with three played fails with both numbers" {

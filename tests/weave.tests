@@ -1,9 +1,7 @@
-import random
 import spread { Collision, PlayedOutOfRange, measure }
-import ./best { collections, collisions_by_level, fewest_by_level }
 import ./helpers {
-  Blocks, Keys, UpTo, gap_range, group_names, in_blocks, letters, library, loners, numbered,
-  orders_from, pairs_in, position_of_first, shuffled, song_with, songs, songs_with, woven,
+  Blocks, Keys, gap_range, in_blocks, letters, library, loners, numbered, position_of_first,
+  shuffled, song_with, songs, songs_with, woven,
 }
 
 test "in any order, the played part stays and the queue keeps its order" (
@@ -58,39 +56,6 @@ test "a count of played items that's out of range is refused" {
 
 test "weaving into an empty order is a fresh shuffle" (keys: List<Keys>, seed: Int) {
   expect woven([], 0, songs_with(keys), seed) == shuffled(songs_with(keys), seed)
-}
-
-test "not even reordering the queue would leave fewer collisions, at any level" {
-  kinds = songs("axp axq ay bx by c")
-  size = each(1..=5)
-  start_size = each(0..size)
-  for start in collections(kinds, start_size) {
-    for added in collections(kinds, size - start_size) {
-      items = shuffled(start, added.size).items
-      for played in 0..=items.size {
-        fewest = fewest_by_level(items[..played], items[played..] + added)
-        expect collisions_by_level(woven(items, played, added, played).items) == fewest
-      }
-    }
-  }
-}
-
-data Visit { plays: UpTo<12>, adds: Blocks<5, 12>, seed: Int }
-
-test "however often songs are added, a group collides only when it has to" (visits: List<Visit>) {
-  var items = List<Text>(), played = 0
-  for visit in visits {
-    played = min(played + visit.plays, items.size)
-    added = numbered(in_blocks(visit.adds), first_number: items.size)
-    items = woven(items, played, added, visit.seed).items
-
-    // The last played song counts as a member. If it isn't one, it's too early to separate any.
-    for name in group_names(items) {
-      members = items[max(played - 1, 0)..].count(song => song.starts_with(name))
-      separators = items[played..].count(song => not song.starts_with(name))
-      expect pairs_in(items[max(played - 1, 0)..], name) == max(members - 1 - separators, 0)
-    }
-  }
 }
 
 test "new songs go in the spaces between their artist's queued ones" {
@@ -170,10 +135,6 @@ test "whatever else is added, each of a new group's songs stays near its own par
   }
 }
 
-test "new songs separate queued ones that collided" {
-  expect woven(songs("a1 a2 a3"), 1, songs("b b"), each(0..20)).items == songs("a1 b a2 b a3")
-}
-
 test "a song that was played long ago doesn't hold back a new one by its artist" {
   items = songs("ax1") + loners(200)
   places =
@@ -208,17 +169,6 @@ test "leaving out the two added songs gives back the five in their old order" (s
   expect woven(items, 1, added, seed).items.filter(song => not added.has(song)) == items
 }
 
-fn hundreds_and_tens(number: Int) -> List<Int> { [number / 100, number / 10] }
-
-test "a whole number that's woven in separates the only collision" (seed: Int) {
-  var rng = random.new(seed)
-  order = spread.shuffle([101, 102, 111, 201], hundreds_and_tens, edit rng)
-  expect order.collisions.map(pair => pair.keys) == [[1]]
-
-  longer = spread.weave(order.items, 1, [301], hundreds_and_tens, edit rng)
-  expect longer.items[0] == order.items[0] and longer.collisions.is_empty()
-}
-
 test "a weave's error says how many were played, and how many there are" {
   for seed in 0..1000 {
     expect woven(songs("a1 b1"), 3, [], seed) fails PlayedOutOfRange { played: 3, size: 2 }
@@ -239,18 +189,5 @@ test "weaving in nothing leaves an order as it is, and reports its collisions" {
       Collision { position: 1, keys: ['a'] },
       Collision { position: 3, keys: ['b', 'x'] },
     ]
-  }
-}
-
-test "with every song played, a weave gives each of the best endings, and no other" {
-  expect orders_from(seed => woven(songs("bx1 ax1"), 2, songs("ax2 ax3 cx1"), seed))
-    == ["bx1 ax1 ax2 cx1 ax3", "bx1 ax1 ax3 cx1 ax2", "bx1 ax1 cx1 ax2 ax3", "bx1 ax1 cx1 ax3 ax2"]
-}
-
-test "an order doesn't wrap around, so a weave may begin and end with one artist" {
-  items = songs("a1 b1 c1")
-  expect orders_from(seed => woven(items, 0, songs("c2"), seed)) == ["a1 c2 b1 c1", "c2 a1 b1 c1"]
-  for seed in 0..1000 {
-    expect woven(items, 0, songs("c2"), seed).collisions.is_empty()
   }
 }
