@@ -1,7 +1,8 @@
-// Where new songs go in an edited queue, among the orders that have the fewest collisions.
+// Which new songs separate which of an edited queue's pairs, among the orders that have the fewest
+// collisions, and where the others go.
 
 import ./helpers {
-  gap_range, library, loners, position_of_first, shuffled, songs, ten_artists, woven,
+  UpTo, gap_range, library, loners, position_of_first, shuffled, songs, ten_artists, woven,
 }
 
 test "a new artist is spread over a queue that's all in blocks" (seed: Int) {
@@ -10,7 +11,7 @@ test "a new artist is spread over a queue that's all in blocks" (seed: Int) {
   expect order.items.chunks(35).all(third => third.any(song => song.starts_with("n")))
 }
 
-test "neither of two pairs has first claim on a song" {
+test "neither of two equal pairs has first claim on a new song" {
   orders = List.filled_by(100, seed => woven(songs("a a b b"), 0, songs("c"), seed).items)
   expect Set.of(orders) == Set.of([songs("a c a b b"), songs("a a b c b")])
 }
@@ -21,12 +22,11 @@ fn is_in_each_third(run: [Text], group: Str) -> Bool {
 }
 
 type BlockSize = Int where 2 <= it <= 10
-type Percent = Int where 0 <= it <= 50
 type Others = Int where 0 <= it <= 150
 
 test "with pairs all through the queue, a new group is in every third, whatever else is added" (
   block_size: BlockSize,
-  percent_played: Percent,
+  percent_played: UpTo<50>,
   others: (Others, Others),
   seed: Int,
 ) {
@@ -47,14 +47,17 @@ fn with_album_at(place: Place) -> List<Text> {
   loners(200)[..place] + library([("a", 31)]) + loners(200)[place..]
 }
 
-test "songs that are all needed in one album are spread over it" (place: Place, seed: Int) {
+test "new songs that are all needed in one album are spread over it" (place: Place, seed: Int) {
   order = woven(with_album_at(place), 0, library([("n", 5), ("a", each(0, 3, 60))]), seed)
 
   // Even gaps would be 7.
   expect order.collisions.size == 25 and gap_range(order, "n").0 >= 3
 }
 
-test "songs that the album doesn't need are spread over the rest" (place: Place, seed: Int) {
+test "new songs that an album doesn't need are spread over the rest of the queue" (
+  place: Place,
+  seed: Int,
+) {
   order = woven(with_album_at(place), 0, library([("n", 40)]), seed)
 
   // Even gaps would be 21 outside of the album.
@@ -120,7 +123,9 @@ test "an artist's new songs are spread over the pairs that they can separate" (s
   expect order.collisions.size == 92 and is_in_each_third(order.items[50..], "ay")
 }
 
-test "new songs still go in the spaces between their artist's queued ones" (place: Place) {
+test "in an edited queue, new songs still go in the spaces between their artist's queued ones" (
+  place: Place,
+) {
   items = shuffled(library([("ax", 5)]) + loners(195), 1).items
   edited = items[..place] + songs("b b") + items[place..]
   order = woven(edited, 0, library([("ay", 5), ("n", 20)]), place)
@@ -129,20 +134,26 @@ test "new songs still go in the spaces between their artist's queued ones" (plac
   expect order.collisions.is_empty() and gap_range(order, "a").0 >= 8
 }
 
-test "a song separates a pair that's far from the one by its artist that was just played" {
+test "a new song separates a pair that's far from the one by its artist that was just played" {
   items = songs("a b b") + loners(40) + songs("c c") + loners(60)
   expect gap_range(woven(items, 1, songs("a"), each(0..50)), "a").0 == 44
 }
 
-test "any pair may be the one that a song separates, even if they're all at the start" {
+test "any pair may be the one that a new song separates, even if they're all at the start" {
   items = library([("a", 6)]) + loners(200)
   orders = List.filled_by(100, seed => woven(items, 0, songs("n"), seed).items)
   expect Set.of(orders).size == 5
 }
 
-test "songs that no pair needed go back to the part of the queue that their group lacks" {
+test "new songs that no pair needed go back to the part of the queue that their group lacks" {
   artists = songs("a b c d e")
   items = List.filled_by(200, i => "p{artists[i / 10 % 5]}{i}")
   added = (library([("n", 8), ("a", 5)]) + loners(135)).map(song => "p{song}")
   expect is_in_each_third(woven(items, 64, added, each(0..20)).items[64..], "pn")
+}
+
+test "each new artist is spread over all of a queue's blocks" (seed: Int) {
+  items = library([("a", 80), ("b", 20), ("d", 20)])
+  order = woven(items, 1, library([("m", 9), ("n", 9)]), seed).items
+  expect order.chunks(46).all(third => 2 <= third.count(song => song.starts_with("m")) <= 4)
 }
