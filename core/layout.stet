@@ -73,18 +73,14 @@ pub fn Layout.of(
 }
 
 fn leads_of(grouping: Grouping, groups: [Group], played: [Size]) -> List<Lead> {
-  proved require are_below(played, grouping.paths.size) and are_below(groups, grouping.levels.size)
+  proved require are_below(played, grouping.paths.size)
   claim result.size == groups.size
 
   depth = if played.last() is some(last) { depth_of(grouping, groups, last) } else { 0 }
-
-  // With a `map` in place of this loop, the search is too long for `stet add`.
-  var leads = List<Lead>()
-  for group in groups {
-    leads.push(Lead { size: playing_run(played, item => grouping.is_in(item, group)), depth })
-  }
-
-  leads
+  List.filled_by(groups.size, level => {
+    size = playing_run(played, item => grouping.group_at(item, level) == groups[level])
+    Lead { size, depth }
+  })
 }
 
 fn depth_of(grouping: Grouping, groups: [Group], item: Size) -> Size {

@@ -31,7 +31,8 @@ fn deal_to_runs(
   ties: Ties,
   edit rng: Rng,
 ) -> List<Size> {
-  proved require wants.size == runs.size and 0 <= size < 1 << 57
+  require wants.size == runs.size
+  proved require 0 <= size < 1 << 57
   claim result.size <= drafted.size and are_below(result, runs.size)
 
   // No want's `length`, `first` or `delay` is above this.
