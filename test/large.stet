@@ -42,6 +42,15 @@ fn song_of(shape: Shape, id: Int, size: Int) -> Song {
   Song { id, artist, album }
 }
 
+fn songs_of(shape: Shape, size: Int) -> List<Song> {
+  List.filled_by(size, id => song_of(shape, id, size))
+}
+
+// Makes `count` more songs for a library of `size`.
+fn songs_to_add(shape: Shape, size: Int, count: Int) -> List<Song> {
+  List.filled_by(count, i => song_of(shape, size + i, size))
+}
+
 fn check_fresh(order: Order<Song, Int>) {
   for group in order.groups {
     separators = order.items.size - group.size
@@ -59,21 +68,45 @@ fn check_has_each_song_once(songs: [Song], size: Int) {
   if songs.map(song => song.id).sorted() != List.filled_by(size, id => id) { panic("a lost song") }
 }
 
+fn check_woven(woven: [Song], items: [Song], played: Int, added: Int) {
+  check_has_each_song_once(woven, items.size + added)
+  if not woven.starts_with(items[..played]) { panic("the played part changed") }
+  if woven.filter(song => song.id < items.size) != items { panic("the queue changed") }
+}
+
 fn timed_weave(items: [Song], added: [Song], edit rng: random.Rng) -> (Order<Song, Int>, Duration) {
   started = Clock.monotonic()
   order = spread.weave(items, 0, added, keys, edit rng)
   took = Clock.monotonic() - started
-  check_has_each_song_once(order.items, items.size + added.size)
-  if order.items.filter(song => song.id < items.size) != items { panic("the queue changed") }
+  check_woven(order.items, items, 0, added.size)
   (order, took)
+}
+
+// Shuffles a library, and weaves more songs into it. Returns how long the two took.
+fn check_shuffle_and_weave(shape: Shape, size: Int, edit rng: random.Rng) -> Duration {
+  started = Clock.monotonic()
+  order = spread.shuffle(songs_of(shape, size), keys, edit rng)
+  shuffled = Clock.monotonic()
+
+  // The new artist has to be in a minority, so that each of its songs is followed by a search for a
+  // new one by someone else.
+  added = songs_to_add(shape, size, if shape is :one_new_artist { size * 4 / 5 } else { size })
+  longer = spread.weave(order.items, size / 10, added, keys, edit rng)
+  ended = Clock.monotonic()
+  Console.print("{shape.name}: shuffle {shuffled - started}, weave {ended - shuffled}")
+
+  check_fresh(order)
+  if shape is :too_large | :both_too_large | :one_other { check_even_runs(order.items) }
+  check_has_each_song_once(order.items, size)
+  check_woven(longer.items, order.items, size / 10, added.size)
+  ended - started
 }
 
 // Sorts the queue into blocks, and adds fewer songs than it has pairs, and then more.
 fn check_edited(shape: Shape, size: Int, limit: Duration, edit rng: random.Rng) {
-  items = List.filled_by(size, id => song_of(shape, id, size)).sorted_by(song => keys(song))
+  items = songs_of(shape, size).sorted_by(song => keys(song))
   for count in [size / 3, size] {
-    added = List.filled_by(count, i => song_of(shape, size + i, size))
-    took = timed_weave(items, added, edit rng).1
+    took = timed_weave(items, songs_to_add(shape, size, count), edit rng).1
     Console.print("{shape.name}: weave {count} into blocks {took}")
     if took > limit { panic("far too slow") }
   }
@@ -123,7 +156,7 @@ fn timed_round(items: [Song], rest: Int, edit rng: random.Rng) -> (Round<Song, I
 
 // Reshuffles a library that's sorted into blocks, and makes the rounds that could follow it.
 fn check_again(shape: Shape, size: Int, limit: Duration, edit rng: random.Rng) {
-  items = List.filled_by(size, id => song_of(shape, id, size)).sorted_by(song => keys(song))
+  items = songs_of(shape, size).sorted_by(song => keys(song))
   started = Clock.monotonic()
   order = spread.reshuffle(items, size / 3, keys, edit rng)
   var times: List<Duration> = [Clock.monotonic() - started]
@@ -167,42 +200,32 @@ fn check_round_after_blocks(
   if took > 10s { panic("far too slow") }
 }
 
-fn main() {
-  size = Env.args().first()?.to_int() else 200_000
-  var rng = random.new(1)
-  var usual: Duration? = none
+// The first shape has no alike songs, so it sets the time limit for them all.
+fn check_every_shape(size: Int, edit rng: random.Rng) {
+  var limit = 0s
   for shape in Shape.all {
-    started = Clock.monotonic()
-    order = spread.shuffle(List.filled_by(size, id => song_of(shape, id, size)), keys, edit rng)
-    shuffled = Clock.monotonic()
+    took = check_shuffle_and_weave(shape, size, edit rng)
+    if shape is :loners { limit = took * max_slowdown }
+    if took > limit { panic("far too slow") }
 
-    // The new artist has to be in a minority, so that each of its songs is followed by a search for
-    // a new one by someone else.
-    added_size = if shape is :one_new_artist { size * 4 / 5 } else { size }
-    added = List.filled_by(added_size, i => song_of(shape, size + i, size))
-    longer = spread.weave(order.items, size / 10, added, keys, edit rng)
-    ended = Clock.monotonic()
-    Console.print("{shape.name}: shuffle {shuffled - started}, weave {ended - shuffled}")
-
-    if shape is :loners { usual = ended - started }
-    if usual is some(time) and ended - started > time * max_slowdown { panic("far too slow") }
-
-    check_fresh(order)
-    if shape is :too_large | :both_too_large | :one_other { check_even_runs(order.items) }
-    check_has_each_song_once(order.items, size)
-    check_has_each_song_once(longer.items, size + added_size)
-    if not longer.items.starts_with(order.items[..size / 10]) { panic("the played part changed") }
-    if longer.items.filter(song => song.id < size) != order.items { panic("the queue changed") }
-    if usual is some(time) {
-      check_edited(shape, size, time * max_slowdown, edit rng)
-      check_again(shape, size, time * max_slowdown, edit rng)
-    }
+    check_edited(shape, size, limit, edit rng)
+    check_again(shape, size, limit, edit rng)
   }
+}
 
+// These have sizes and time limits of their own.
+fn check_largest_libraries(edit rng: random.Rng) {
   check_blocks_of_ten(edit rng)
   for are_albums in [false, true] { check_large_block_and_others(edit rng, are_albums) }
   check_reshuffle_of_blocks(edit rng, played: 10)
   check_reshuffle_of_blocks(edit rng, played: 999_998)  // This is likeliest to be drafted again.
   check_round_after_blocks(edit rng, artists: 100_000, block: 10, rest: 500_000, collisions: 0)
   check_round_after_blocks(edit rng, artists: 2, block: 200_000, rest: 150_000, collisions: 99_998)
+}
+
+fn main() {
+  size = Env.args().first()?.to_int() else 200_000
+  var rng = random.new(1)
+  check_every_shape(size, edit rng)
+  check_largest_libraries(edit rng)
 }
