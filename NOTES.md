@@ -47,11 +47,10 @@ There are none.
   claim. Among equals, the longest runs are cut first if a group is too large, whichever group they're
   in, so a short block takes nothing that a long one needs. Otherwise the songs are spread over the
   pairs. The random numbers choose among equally good places.
-- A group is too large to separate if no order of the unplayed songs, new ones included, could keep
-  it apart. A fresh shuffle begins and ends with such a group. In every call the other songs cut it
-  into even runs, and the random numbers choose which are the longer. The run that's playing counts
-  with its played songs, and so does one that crosses the join.
-- The fewest collisions and changing the next song come first, then an artist's runs, then an
-  album's, and then spreading the new songs. So a too large artist's new songs go to its shortest
-  runs, unless they're needed to separate a pair. But if its album is too large and another of its
-  albums has a block, the albums share the new songs, even where that lengthens the artist's run.
+- A fresh shuffle begins and ends with a group that's too large to separate, and the random numbers
+  choose which of its runs are the longer. In every call, the run that's playing counts with its
+  played songs, and so does one that crosses the join. The fewest collisions come first, then an
+  artist's runs, then an album's, and then spreading the new songs. So a too large artist's new songs
+  go to its shortest runs, unless they're needed to separate a pair. But if its album is too large
+  and another of its albums has a block, the albums share the new songs, even where that lengthens
+  the artist's run.
