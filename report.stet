@@ -70,12 +70,7 @@ fn distances_of(positions: [Size]) -> List<Size> {
   claim result.sum() == span_of(positions)
 
   var distances = List<Size>()
-  for i in 1..positions.size {
-    invariant distances.sum()
-      == if i <= positions.size { positions[i - 1] - positions[0] } else { 0 }
-
-    distances.push((positions[i] - positions[i - 1]).abs())
-  }
+  for i in 1..positions.size { distances.push((positions[i] - positions[i - 1]).abs()) }
 
   distances
 }

@@ -277,6 +277,7 @@ fn pick<T: Copy + Owned>(items: [T], order: [Size]) -> List<T> {
     if item < items.size { picked.push(items[item]) }
   }
 
+  // Picking each position once gives each item once.
   proof lemmas.picks_a_permutation(order, items)
   picked
 }

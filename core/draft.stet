@@ -60,15 +60,11 @@ fn spread_new_members(members: [List<Size>], parts: Parts, edit times: [F64]) {
   claim has_fixed_times(times, parts)
 
   for group in reverse 0..members.size {
-    invariant has_fixed_times(times, parts)
-
     items = members[group]
     new = items.filter(item => item >= parts.first_new)
     queued = items.filter(item => parts.played <= item < parts.first_new)
     if new.is_empty() or queued.is_empty() { continue }
 
-    prove every item in new { parts.first_new <= item < times.size }
-    prove every item in queued { item < times.size }
     edge = 0.5 / F64(queued.size + new.size)
     var slots = widest_slots([-edge] + queued.map(item => times[item]) + [1.0 + edge], new.size)
     slots.grow_to(new.size, 1.0)

@@ -121,6 +121,7 @@ pub fn Grouping.renumbered(self, order: [Size]) -> Grouping {
   proved require every item in 0..@paths.size { order.has(item) }
   claim result.paths.size == @paths.size
 
+  // The same paths in another order still nest, and leave no group empty.
   proof reordered_paths(@paths, @levels, order)
   Grouping { paths: order.map(item => @paths[item]), levels: copy @levels }
 }

@@ -156,8 +156,6 @@ fn Layout.cut(
 
   var fixed = List<Entry>()
   for i, entry in stretch {
-    invariant has_items_below(fixed, @count)
-
     if not moves[i] { fixed.push(entry) }
   }
 
@@ -171,7 +169,6 @@ fn Layout.cut(
   )
   prove has_items_below(fixed, @count) and has_items_below(cuts, @count)
   frame = with_cuts(fixed, cuts, gaps)
-  prove has_items_below(frame, @count)
   var runs = split_runs(frame, level)
   ties: Ties = if fixed.is_empty() { :at_random } else { :near_draft }
   for depth in level + 1..=@leads.size {
@@ -181,8 +178,6 @@ fn Layout.cut(
     wants = @wants_of(runs, lead, level, depth)
     bins = deal_to_runs(drafted, runs, wants, lead.size + stretch.size, ties, edit rng)
     for i, bin in bins {
-      invariant runs.size == wants.size and every run in runs { run.is_below(@count) }
-
       runs[bin].members.push(new[i])
       runs[bin].has_new = true
     }

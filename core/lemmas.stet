@@ -144,6 +144,8 @@ pub proof fn has_each_once(items: [Int], from: Int, to: Int) {
   claim every item in 0..to { items.count_of(item) == Int(item >= from) }
 
   prove range_list(0, to) == range_list(0, from) + range_list(from, to)
+
+  // Each number is once in the whole range, so it's in just one of the two parts.
   prove every item in 0..to { items.count_of(item) == Int(item >= from) } by {
     range_has_each_once(to, item)
     range_has_each_once(from, item)
@@ -174,6 +176,8 @@ pub proof fn joins_to_a_merge(longer: [Int], rest: [Int], parts: Parts) {
   claim is_merge(longer + rest, parts, longer.size)
 
   each_once_is_permutation(longer + rest, parts.count)
+
+  // The rest has no old item.
   filter_none(rest, item => item < parts.first_new)
 }
 
@@ -184,11 +188,17 @@ pub proof fn merges_compose(order: [Int], parts: Parts, step: [Int], now: Parts,
   claim is_merge(step.map(item => order[item]), parts, queued)
 
   picks_a_permutation(step, order)
+
+  // Two reorderings make one.
   permutation_transitive(step.map(item => order[item]), order, range_list(0, parts.count))
   only_old_positions_matter(order, step, now.first_new, parts.first_new)
   prove step.filter(item => item < now.first_new).map(item => order[item]) == order[..now.first_new]
+
+  // The old items are all in the first part of the order.
   prove order == order[..now.first_new] + order[now.first_new..]
   filter_none(order[now.first_new..], item => item < parts.first_new)
+
+  // So leaving out the second part loses none.
   filter_join(order[..now.first_new], order[now.first_new..], item => item < parts.first_new)
 }
 

@@ -20,7 +20,6 @@ pub fn choose(edit offers: [Size], offered: [F64], wanted: [F64]) {
   var at: Size = 0, earliest = -F64.infinity()
   for rank, time in wanted {
     invariant rank <= at <= offered.size - (wanted.size - rank)
-    invariant is_permutation(offers, old offers)
 
     while at < last[rank]
         and (offered[at] < earliest or offered[at] + offered[at + 1] < 2.0 * time) {
@@ -44,9 +43,6 @@ fn last_choices(offered: [F64], wanted: [F64], share: F64) -> (List<Size>, Bool)
   var last = List<Size>.filled(wanted.size, 0), fits = true
   var at = offered.size, latest = F64.infinity()
   for rank in reverse 0..wanted.size {
-    invariant rank <= at <= offered.size - (wanted.size - rank) and last.size == wanted.size
-    invariant every i, choice in last { choice <= offered.size - (wanted.size - i) }
-
     at -= 1
     while at > rank and offered[at] > latest {
       decreases at

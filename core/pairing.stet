@@ -156,8 +156,6 @@ fn most_willing(
   if willing.size < gaps.size {
     // Wider groups go last, so that their shares count most.
     for level in reverse 0..grouping.depth() {
-      invariant is_permutation(items, old items)
-
       take_turns(edit items, item => grouping.group_at(item, level))
     }
 

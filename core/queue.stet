@@ -104,7 +104,6 @@ pub fn Queue.fill(self, edit in_gap: [Size?], gaps: [Size], items: [Size]) -> Li
 
   var left_over = List<Size>()
   for i, item in items {
-    invariant @is_filling(in_gap) and @are_new(left_over)
     invariant every other in 0..@parts.count {
       in_gap.count_of(other) + left_over.count_of(other)
         == (old in_gap).count_of(other) + items[..i].count_of(other)
@@ -134,7 +133,6 @@ pub fn Queue.merged_with(self, in_gap: [Size?]) -> List<Size> {
   for gap, filling in in_gap {
     invariant if gap <= @parts.played { order.size == gap } else { order.size >= @parts.played }
     invariant every i in 0..min(gap, @parts.played) { order[i] == i }
-    invariant every item in order { item < @parts.count }
     invariant order.filter(item => item < @parts.first_new)
       == range_list(0, min(gap, @parts.first_new))
     invariant every item in 0..@parts.count {

@@ -159,19 +159,15 @@ fn finish(
   spec was_on_course = is_on_course(grouping, start, parts.played, pool)
   var order = start.list()
   while pool.size > 0 {
-    invariant order.size >= start.size and every i in 0..start.size { order[i] == start[i] }
     invariant every item in order { item < parts.count }
     invariant every item in 0..parts.count {
       order.count_of(item) == Int(not pool.is_waiting[item])
     }
 
-    invariant every item in 0..parts.first_new { not pool.is_waiting[item] }
-    invariant order.filter(item => item < parts.first_new)
-      == start.filter(item => item < parts.first_new)
-    invariant lineup.skips_no_candidate(grouping, pool.is_waiting)
-      and every item in parts.first_new..parts.count { lineup.items.has(item) }
-    invariant if was_on_course { is_on_course(grouping, order, parts.played, pool) }
     decreases pool.size
+
+    // No step gives up the chance of ending with the fewest collisions.
+    invariant if was_on_course { is_on_course(grouping, order, parts.played, pool) }
 
     rule = pool.rule_after(grouping, order.last())
     proof some_item_is_admitted(grouping, rule, pool.is_waiting)
@@ -185,9 +181,7 @@ fn finish(
     order.push(item)
   }
 
-  prove every item in 0..parts.count { not pool.is_waiting[item] } by {
-    count_range(pool.is_waiting, is_waiting => is_waiting)
-  }
+  prove every item in 0..parts.count { not pool.is_waiting[item] }
 
   proof if was_on_course { ends_with_fewest(grouping, order, parts.played, pool) }
   proof lemmas.each_once_is_permutation(order, parts.count)

@@ -24,6 +24,8 @@ pub proof fn picks_keep_rest<T: Exact>(finished: [T], rest: Int, order: [Int]) {
 
   if finished.first() is some(first) {
     free = range_list(0, finished.size - rest)
+
+    // The opening has each free place once at most.
     prove every item in order[..rest] { order[..rest].count_of(item) <= free.count_of(item) } by {
       lemmas.range_has_each_once(finished.size, item)
     }

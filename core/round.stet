@@ -47,8 +47,9 @@ pub fn repair_round(grouping: Grouping, rest: Size, times: [F64]) -> List<Size> 
     invariant every i in 0..min(order.size, rest) { order[i] < count - rest }
     decreases pool.size
 
-    // No step gives up the chance of ending with the fewest collisions.
     invariant count == 0 or (previous is some(last) and last == (order.last() else (count - 1)))
+
+    // No step gives up the chance of ending with the fewest collisions.
     invariant are_on_course(grouping, rest, order, pool, free)
 
     places = rest - order.size

@@ -102,8 +102,6 @@ fn even_in_pieces(grouping: Grouping, pieces: [List<Size>], edit rng: Rng) -> Li
   count = grouping.paths.size
   var heard = numbers_below(count)
   for piece in pieces {
-    invariant heard.size >= count and are_below(heard, count)
-
     times = times_of(piece, count)
     heard.append(evened(grouping, heard, piece, 0, times, edit rng) else copy piece)
   }

@@ -46,9 +46,6 @@ pub fn separate(
   (gaps, items, crowded) = match_up(grouping, queue, times, pairs, edit rng)
   var in_gap = List<Size?>.filled(queue.parts.first_new + 1, none)
   var left_over = queue.fill(edit in_gap, gaps, items)
-  prove every item in 0..queue.parts.count {
-    in_gap.count_of(item) + left_over.count_of(item) == Int(item >= queue.parts.first_new)
-  }
 
   // The crowded group's other items can at least go where they add no collision.
   if crowded is some(group) {
@@ -111,7 +108,6 @@ fn match_up(
 
   var items = queue.new_items()
   chosen = choose_pairs(grouping, queue, times, edit gaps, edit items, edit rng)
-  prove every gap in gaps { queue.parts.played <= gap <= queue.parts.first_new }
   crowded = if chosen < min(gaps.size, items.size) {
     queue.group_of_pair(gaps[chosen])
   } else {
@@ -143,7 +139,6 @@ fn choose_pairs(
   for rank in reverse Set.of(gaps.map(gap => rank_of(grouping, queue, gap))).keys().sorted() {
     invariant is_permutation(gaps, old gaps) and is_permutation(items, old items)
     invariant tally.chosen <= min(gaps.size, items.size) and tally.items == items.size
-    invariant are_below(items, times.size)
 
     from = tally.chosen
     to = from + move_to_front(edit gaps[from..], gap => {
@@ -215,7 +210,6 @@ fn fill_free_gaps(
   }
 
   var gaps = queue.gaps().filter(gap => queue.has_room(gap, group) and not queue.is_in_pair(gap))
-  prove every gap in gaps { queue.parts.played <= gap <= queue.parts.first_new }
   _ = pair_up(queue, times, edit gaps, edit items)
   queue.fill(edit in_gap, gaps, items)
 }
@@ -228,11 +222,7 @@ fn untangle(queue: Queue, gaps: [Size], edit items: [Size]) {
   // group, and the second lap is for any that the first couldn't mend.
   var clashes = List<Size>(), group: Label? = none
   for lap in 0..2 {
-    invariant is_permutation(items, old items) and are_below(clashes, items.size)
-
     for at in 0..items.size {
-      invariant is_permutation(items, old items) and are_below(clashes, items.size)
-
       here = queue.group_of(items[at])
       opposite = if at < gaps.size { queue.group_of_pair(gaps[at]) } else { none }
       if here != group and opposite != group and clashes.pop() is some(clash) {

@@ -72,6 +72,7 @@ pub proof fn has_all_or_none(pool: Pool, grouping: Grouping, outer: Int, inner: 
     if grouping.contains(outer, item) {
       a_subgroup_is_no_larger(grouping, inner, outer, item, pool.is_waiting)
     } else {
+      // The two groups have no members in common.
       separate_groups_fit(grouping, inner, outer, item, pool.is_waiting)
     }
   }

@@ -92,7 +92,10 @@ proof fn follows_its_neighbor(
   prove every group in 0..grouping.levels.size {
     0 <= pool.members(group) - queue.members(group) <= pool.size - queue.size
   } by {
+    // The pool has as many members as the queue, or more.
     beyond_a_part(pool, queue, grouping, :inside(group))
+
+    // The same goes for its outsiders.
     beyond_a_part(pool, queue, grouping, :outside(group))
   }
 }
@@ -229,10 +232,12 @@ proof fn crossing_leaves_spare(
   } else if grouping.contains(group, head) and not grouping.contains(ruled, head) {
     compare_groups(after, grouping, ruled, group, head)
   } else if grouping.contains(group, head) {
+    // The head is in both groups, so the last item tells them apart.
     if last is some(previous) and grouping.contains(group, item) {
       compare_groups(after, grouping, group, ruled, previous)
     }
   } else if last is some(previous) and not grouping.contains(group, item) {
+    // The head is in neither group, so the last item tells them apart.
     compare_groups(after, grouping, ruled, group, previous)
     if not overlap(grouping, ruled, group) {
       count_apart(grouping, ruled, group, head, after.is_waiting)
@@ -265,6 +270,7 @@ proof fn none_is_short_while_one_is_tight(
   if grouping.contains(tight, head) and not grouping.contains(short, head) {
     compare_groups(pool, grouping, short, tight, head)
   } else if grouping.contains(short, head) and not grouping.contains(tight, head) {
+    // The head tells the groups apart, in the pool as in the queue.
     compare_groups(pool, grouping, tight, short, head)
     compare_groups(queue, grouping, tight, short, head)
   }
