@@ -43,7 +43,6 @@ fn choose_shared_cuts(grouping: Grouping, queue: Queue, draft: [F64], edit rng: 
   proved require draft.size == queue.groups.size
 
   items = queue.new_items()
-  prove are_below(items, draft.size)
   cuts = cuts_among(grouping, queue, _ => true, items.map(item => draft[item]), edit rng)
   (largest, size) = largest_group(queue, queue.pairs().filter(gap => cuts.has(gap)), items)
   if size <= items.size { return cuts }

@@ -78,6 +78,7 @@ fn leads_of(grouping: Grouping, groups: [Group], played: [Size]) -> List<Lead> {
 
   depth = if played.last() is some(last) { depth_of(grouping, groups, last) } else { 0 }
   List.filled_by(groups.size, level => {
+    // `is_in` would leave a guard that `stet add` can't prove.
     size = playing_run(played, item => grouping.group_at(item, level) == groups[level])
     Lead { size, depth }
   })

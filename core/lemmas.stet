@@ -48,7 +48,8 @@ pub spec fn keeps_order<T: Exact>(items: [T], limit: Int, after: [T]) -> Bool {
   }
 }
 
-// Puts `keeps_order` in terms of two lists that were joined.
+// Puts `keeps_order` in terms of two lists that were joined. It's only here to keep the search
+// short enough for `stet add`.
 pub proof fn leaving_out_added<T: Exact>(items: [T], added: [T], after: [T]) {
   require keeps_order(items + added, items.size, after)
   claim if every item in added { items.count_of(item) == 0 } {

@@ -115,6 +115,7 @@ fn merge_by_time(parts: Parts, times: [F64]) -> List<Size> {
   order
 }
 
+// If this is part of `merge_by_time`, the search is too long for `stet add`.
 fn new_by_time(parts: Parts, times: [F64]) -> List<Size> {
   proved require times.size == parts.count
   claim every item in result { parts.first_new <= item < parts.count }

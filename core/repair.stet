@@ -37,7 +37,7 @@ pub fn repair(grouping: Grouping, parts: Parts, times: [F64]) -> List<Size> {
   }
 
   while queue.size > 0 {
-    // The played part stays. The prover can find this by itself, but only by a long search.
+    // The played part stays.
     invariant order.size >= parts.played and every i in 0..parts.played { order[i] == i }
     invariant every item in order { item < parts.count }
     invariant every item in 0..parts.count {

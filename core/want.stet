@@ -31,6 +31,7 @@ fn deal_to_runs(
   ties: Ties,
   edit rng: Rng,
 ) -> List<Size> {
+  // As a `proved require`, this would leave a guard on `wants[i]` that `stet add` can't prove.
   require wants.size == runs.size
   proved require 0 <= size < 1 << 57
   claim result.size <= drafted.size and are_below(result, runs.size)
